@@ -77,6 +77,11 @@ pub fn Edge.rounded_at(self, at: Fraction) -> Point {
   Point { x: round_between(@start.x, @end.x, at), y: round_between(@start.y, @end.y, at) }
 }
 
+// Returns the first whole x that's at or to the right of a point along the edge.
+pub fn Edge.column_after(self, at: Fraction) -> Int {
+  @start.x + Int((at.part * (@end.x - @start.x) + at.whole - 1).floor_div(at.whole))
+}
+
 fn round_between(from: Coordinate, to: Coordinate, at: Fraction) -> Coordinate {
   // The result is the nearest whole number, and a half always goes up.
   spec exact = from * at.whole + (to - from) * at.part
