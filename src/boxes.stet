@@ -1,0 +1,86 @@
+// Upright rectangles, and a tree of them that finds what lies near an edge or a point.
+
+import sorted
+import ./grid { Point }
+
+// Both corners are inside the box.
+pub data Bounds { low: Point, high: Point }
+
+pub fn Bounds.spanning(a: Point, b: Point) -> Bounds {
+  Bounds { low: a, high: a }.joined(Bounds { low: b, high: b })
+}
+
+pub fn Bounds.around<T>(items: [T], bounds_of: fn(T) -> Bounds) -> Bounds {
+  require not items.is_empty()
+
+  var bounds = bounds_of(items[0])
+  for item in items[1..] { bounds = bounds.joined(bounds_of(item)) }
+  bounds
+}
+
+pub fn Bounds.width(self) -> Int { @high.x - @low.x }
+pub fn Bounds.height(self) -> Int { @high.y - @low.y }
+
+fn Bounds.joined(self, other: Bounds) -> Bounds {
+  Bounds {
+    low: Point { x: min(@low.x, other.low.x), y: min(@low.y, other.low.y) },
+    high: Point { x: max(@high.x, other.high.x), y: max(@high.y, other.high.y) },
+  }
+}
+
+const leaf_size = 8
+
+// Node 1 covers all the items, and the two halves of node n are nodes 2n and 2n + 1.
+pub type Tree<T: Plain> { items: List<T>, nodes: List<Bounds> }
+
+pub fn Tree.new(take items: List<T>, bounds_of: fn(T) -> Bounds) -> Tree<T> {
+  var nodes = List<Bounds>()
+  if not items.is_empty() { arrange(edit items, edit nodes, 1, bounds_of) }
+  Tree { items, nodes }
+}
+
+fn arrange<T: Plain>(
+  edit items: [T],
+  edit nodes: List<Bounds>,
+  node: Size,
+  bounds_of: fn(T) -> Bounds,
+) {
+  bounds = Bounds.around(items, bounds_of)
+  nodes.grow_to(node + 1, bounds)
+  nodes[node] = bounds
+  if items.size <= leaf_size { return }
+
+  half = items.size / 2
+  if bounds.width() >= bounds.height() {
+    sorted.select_nth(edit items, half, (a, b) => bounds_of(a).low.x < bounds_of(b).low.x)
+  } else {
+    sorted.select_nth(edit items, half, (a, b) => bounds_of(a).low.y < bounds_of(b).low.y)
+  }
+
+  arrange(edit items[..half], edit nodes, 2 * node, bounds_of)
+  arrange(edit items[half..], edit nodes, 2 * node + 1, bounds_of)
+}
+
+// Visits every item whose bounds `is_near` would accept, and a few others beside them. If `is_near`
+// accepts a box, it has to accept any box around that one.
+pub fn Tree.each_near(self, is_near: fn(Bounds) -> Bool, visit: fn(T)) {
+  if not @items.is_empty() { search(@items, @nodes, 1, is_near, visit) }
+}
+
+fn search<T: Plain>(
+  items: [T],
+  nodes: [Bounds],
+  node: Size,
+  is_near: fn(Bounds) -> Bool,
+  visit: fn(T),
+) {
+  if not is_near(nodes[node]) { return }
+  if items.size <= leaf_size {
+    for item in items { visit(item) }
+    return
+  }
+
+  half = items.size / 2
+  search(items[..half], nodes, 2 * node, is_near, visit)
+  search(items[half..], nodes, 2 * node + 1, is_near, visit)
+}
