@@ -45,6 +45,8 @@ fn arrange<T: Plain>(
   node: Size,
   bounds_of: fn(T) -> Bounds,
 ) {
+  decreases items.size
+
   bounds = Bounds.around(items, bounds_of)
   nodes.grow_to(node + 1, bounds)
   nodes[node] = bounds
@@ -74,6 +76,8 @@ fn search<T: Plain>(
   is_near: fn(Bounds) -> Bool,
   visit: fn(T),
 ) {
+  decreases items.size
+
   if not is_near(nodes[node]) { return }
   if items.size <= leaf_size {
     for item in items { visit(item) }

@@ -31,3 +31,34 @@ pub fn awkward_edges(seed: u64) -> List<Edge> {
   edges.sort_with((a, b) => a.is_before(b))
   edges
 }
+
+// Whether two edges have anything in common but an end of both. It shares no code with the library.
+pub fn collide(a: Edge, b: Edge) -> Bool {
+  if a.start == b.start and a.end == b.end { return true }
+  if is_within(a.start, b) or is_within(a.end, b) { return true }
+  if is_within(b.start, a) or is_within(b.end, a) { return true }
+  straddles(a, b) and straddles(b, a)
+}
+
+fn is_within(point: Point, edge: Edge) -> Bool {
+  along = i128(point.x - edge.start.x) * (point.x - edge.end.x)
+    + i128(point.y - edge.start.y) * (point.y - edge.end.y)
+
+  along < 0 and area([edge.start, edge.end, point]) == 0
+}
+
+fn straddles(edge: Edge, line: Edge) -> Bool {
+  area([line.start, line.end, edge.start]).sign() * area([line.start, line.end, edge.end]).sign()
+    < 0
+}
+
+// Twice the area inside an outline, which is negative if it runs clockwise.
+pub fn area(outline: [Point]) -> i128 {
+  var total = i128(0)
+  for at, point in outline {
+    next = outline[(at + 1) % outline.size]
+    total += i128(point.x) * next.y - i128(point.y) * next.x
+  }
+
+  total
+}

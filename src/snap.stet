@@ -1,0 +1,93 @@
+// Snap rounding, which puts crossings on the grid without making new ones.
+//
+// A grid point's pixel is the square of places that round to it, and it's hot if an edge ends or
+// crosses there. Each edge is bent to pass through the center of every hot pixel that it enters.
+// Edges may then fall on top of each other, but they never change sides, and they only meet at
+// their ends.
+
+import ./boxes { Bounds }
+import ./crossings
+import ./grid { Edge, Point }
+
+// Rounds several layers of edges together, and returns each one merged. An edge that two layers
+// share is bent the same way in both, which is why a weld leaves no sliver.
+pub fn snapped(take layers: List<List<Edge>>) -> List<List<Edge>> {
+  for edit layer in layers { merge(edit layer) }
+
+  pixels = hot_pixels(layers)
+  layers.map(layer => bent(layer, pixels))
+}
+
+// Puts edges in sweep order, and adds up those with the same ends. An edge that's run along equally
+// in both directions separates nothing, so it's dropped.
+pub fn merge(edit edges: List<Edge>) {
+  edges.sort_with((a, b) => a.is_before(b))
+
+  var kept = 0
+  for at in 0..edges.size {
+    edge = edges[at]
+    if kept > 0 and edges[kept - 1].has_same_ends(edge) {
+      edges[kept - 1].weight += edge.weight
+      if edges[kept - 1].weight == 0 { kept -= 1 }
+    } else {
+      edges[kept] = edge
+      kept += 1
+    }
+  }
+
+  edges.truncate(kept)
+}
+
+fn hot_pixels(layers: [List<Edge>]) -> boxes.Tree<Point> {
+  // Edges of different layers mustn't cancel here, since each of them still has to be bent.
+  var edges = List<Edge>()
+  for layer in layers { edges.extend(layer) }
+  if layers.size > 1 { edges.sort_with((a, b) => a.is_before(b)) }
+  edges.dedup_by(edge => (edge.start, edge.end))
+
+  var points = crossings.rounded_crossings(edges)
+  for edge in edges { points.extend([edge.start, edge.end]) }
+  points.sort_with((a, b) => a.is_before(b))
+  points.dedup()
+  boxes.Tree<Point>.new(points, point => Bounds.spanning(point, point))
+}
+
+fn bent(edges: [Edge], pixels: boxes.Tree<Point>) -> List<Edge> {
+  var fragments = List<Edge>(), stops = List<Point>()
+  for edge in edges {
+    stops.clear()
+    pixels.each_near(
+      bounds => enters(edge, bounds),
+      pixel => if enters(edge, Bounds { low: pixel, high: pixel }) { stops.push(pixel) },
+    )
+
+    // An edge never doubles back in x or in y, so this is the order in which it meets them.
+    stops.sort_by_int(stop => stop.x - edge.start.x + (stop.y - edge.start.y).abs())
+    for at in 1..stops.size {
+      step = Edge.from_step(stops[at - 1], stops[at])
+      fragments.push(Edge { ..step, weight: step.weight * edge.weight })
+    }
+  }
+
+  merge(edit fragments)
+  fragments
+}
+
+// Whether some place on the edge rounds to a grid point within the bounds.
+fn enters(edge: Edge, bounds: Bounds) -> Bool {
+  claim never panics
+
+  (start, end, low, high) = (edge.start, edge.end, bounds.low, bounds.high)
+  if end.x < low.x or start.x > high.x { return false }
+  if max(start.y, end.y) < low.y or min(start.y, end.y) > high.y { return false }
+
+  // How far the pixels' center is from the edge's line, and how far their corners reach, both
+  // measured across that line and on one scale.
+  (run, rise) = (end.x - start.x, end.y - start.y)
+  center = i128(run) * (low.y + high.y - 2 * start.y) - i128(rise) * (low.x + high.x - 2 * start.x)
+  corner = i128(run) * (bounds.height() + 1) + i128(rise.abs()) * (bounds.width() + 1)
+
+  // Halves round up, so of its four corners a pixel has only the bottom left one. Only a falling
+  // edge can graze that.
+  -corner < center and (center < corner or (center == corner and rise < 0))
+}

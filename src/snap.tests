@@ -1,0 +1,61 @@
+import ./drawings
+
+fn step(
+  x1: grid.Coordinate,
+  y1: grid.Coordinate,
+  x2: grid.Coordinate,
+  y2: grid.Coordinate,
+) -> Edge {
+  Edge.from_step(Point { x: x1, y: y1 }, Point { x: x2, y: y2 })
+}
+
+test "an edge enters just the pixels that its points round to" {
+  for run in 0..=4 {
+    for rise in -4..=4 {
+      if run == 0 and rise <= 0 { continue }
+
+      // These stops include each place where the edge changes pixel, and one between each two.
+      var visited = Set<Point>()
+      for part in 0..=48 {
+        x = (run * part + 24).floor_div(48)
+        visited.add(Point { x, y: (rise * part + 24).floor_div(48) })
+      }
+
+      for x in -1..=5 {
+        for y in -5..=5 {
+          pixel = Point { x, y }
+          expect enters(step(0, 0, run, rise), Bounds.spanning(pixel, pixel)) == visited.has(pixel)
+        }
+      }
+    }
+  }
+}
+
+test "edges that run both ways cancel, and others add up" {
+  var edges: List<Edge> = [step(5, 5, 6, 6), step(0, 0, 3, 1), step(6, 6, 5, 5), step(0, 0, 3, 1)]
+  merge(edit edges)
+  expect edges == [Edge { ..step(0, 0, 3, 1), weight: 2 }]
+}
+
+test "an edge bends to a corner that it passes within half a unit of" {
+  layers = snapped([[step(0, 0, 10, 1)], [step(4, 0, 4, -5)]])
+  expect layers[0] == [step(0, 0, 4, 0), step(4, 0, 10, 1)]
+}
+
+test "snapped edges meet only at their ends, and still form closed loops" (seed: u64) {
+  layers = snapped(drawings.awkward_outlines(seed).map(outline => grid.edges_around(outline)))
+  for layer in layers {
+    var balance = Map<Point, Int>()
+    for edge in layer {
+      balance.get_or_insert(edge.start, 0) += edge.weight
+      balance.get_or_insert(edge.end, 0) -= edge.weight
+    }
+
+    expect balance.all((_, surplus) => surplus == 0)
+  }
+
+  edges = layers.flat_map(layer => layer)
+  for at, edge in edges {
+    expect edges[..at].all(other => edge.has_same_ends(other) or not drawings.collide(edge, other))
+  }
+}
