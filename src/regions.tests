@@ -1,0 +1,44 @@
+import ./drawings
+
+fn box(low: grid.Coordinate, high: grid.Coordinate) -> List<Edge> {
+  corners = [(low, low), (high, low), (high, high), (low, high)]
+  grid.edges_around(corners.map(((x, y)) => Point { x, y }))
+}
+
+fn merged(take edges: List<Edge>) -> List<Edge> {
+  snap.merge(edit edges)
+  edges
+}
+
+fn backward(edges: [Edge]) -> List<Edge> {
+  edges.map(edge => Edge { ..edge, weight: -edge.weight })
+}
+
+test "each rule reads a square inside a square in its own way" {
+  nested = merged(box(0, 9) + box(3, 6))
+  expect region(nested, :odd) == merged(box(0, 9) + backward(box(3, 6)))
+  expect region(nested, :nonzero) == merged(box(0, 9))
+  expect region(nested, :positive) == merged(box(0, 9))
+  expect region(backward(nested), :nonzero) == merged(box(0, 9))
+  expect region(backward(nested), :positive).is_empty()
+}
+
+test "a union keeps an edge that's drawn twice, and drops one that's inside" {
+  expect union([merged(box(0, 9)), merged(box(0, 9)), merged(box(3, 6))]) == merged(box(0, 9))
+}
+
+test "a region is its own region, under any rule" (seed: u64, first: Rule, second: Rule) {
+  once = region(snap.snapped([drawings.awkward_edges(seed)])[0], first)
+  expect region(once, second) == once
+}
+
+test "the check on neighbors rejects just the pairs that collide" (seed: u64) {
+  edges = drawings.awkward_edges(seed)
+  for at, edge in edges {
+    for earlier in edges[..at] {
+      if not edge.start.is_before(earlier.end) { continue }  // The sweep never cuts both.
+      is_accepted = stays_below(edge, earlier) or stays_below(earlier, edge)
+      expect is_accepted == not drawings.collide(edge, earlier)
+    }
+  }
+}
