@@ -62,3 +62,15 @@ pub fn area(outline: [Point]) -> i128 {
 
   total
 }
+
+pub fn outline(corners: [(Int, Int)]) -> List<Point> { corners.map(((x, y)) => Point { x, y }) }
+
+// Runs counterclockwise from the bottom left.
+pub fn rectangle(left: Int, bottom: Int, right: Int, top: Int) -> List<Point> {
+  outline([(left, bottom), (right, bottom), (right, top), (left, top)])
+}
+
+// Runs clockwise from the bottom left.
+pub fn rectangular_hole(left: Int, bottom: Int, right: Int, top: Int) -> List<Point> {
+  outline([(left, bottom), (left, top), (right, top), (right, bottom)])
+}

@@ -1,0 +1,141 @@
+// Joins a region's edges into closed rings, and gives each hole to its piece.
+
+import ./grid { Edge, Point }
+import ./regions
+
+// A ring never visits a point twice, and has the material on its left. So the outside of a piece
+// runs counterclockwise, and a hole runs clockwise.
+pub type Ring {
+  // Its corners, starting from the one that a sweep meets first.
+  pub corners: List<Point>,
+  pub is_hole: Bool,
+  // Positions in the region, with the least one first.
+  edges: List<Size>,
+}
+
+pub data Piece { outer: List<Point>, holes: List<List<Point>> }
+
+// Returns the pieces in the order that a sweep meets them.
+pub fn pieces(region: [Edge]) -> List<Piece> {
+  below = regions.edges_below(region)
+  var found = List<Piece>(), owners = List<Size?>.filled(region.size, none)
+  for ring in take rings(region) {
+    // Just under a hole is material, so the next edge down belongs to the same piece.
+    owner = if ring.is_hole {
+      floor = below[ring.edges[0]] else panic("a hole has material below it")
+      owners[floor] else panic("an earlier edge has an owner")
+    } else {
+      found.size
+    }
+
+    for edge in ring.edges { owners[edge] = owner }
+    if ring.is_hole {
+      found[owner].holes.push(take ring.corners)
+    } else {
+      found.push(Piece { outer: take ring.corners, holes: [] })
+    }
+  }
+
+  found
+}
+
+// Returns the rings in the order that a sweep meets them.
+pub fn rings(region: [Edge]) -> List<Ring> {
+  links = link(region)
+  var found = List<Ring>(), path = List<Size>()
+  var is_traced = List.filled(region.size, false)
+  var place_on_path = List<Size?>.filled(region.size, none)  // For each vertex.
+
+  for first in 0..region.size {
+    var edge = first, vertex = links[first].from
+    while not is_traced[edge] {
+      is_traced[edge] = true
+      place_on_path[vertex] = path.size
+      path.push(edge)
+      edge = links[edge].next
+      vertex = links[edge].from
+
+      // Where a hole touches the outside or another hole, the walk comes back to a vertex early.
+      // Each such loop is a ring of its own.
+      if place_on_path[vertex] is some(place) {
+        for traced in path[place..] { place_on_path[links[traced].from] = none }
+        found.push(ring_of(region, path[place..]))
+        path.truncate(place)
+      }
+    }
+  }
+
+  found.sort_by_int(ring => ring.edges[0])
+  found
+}
+
+fn tail(edge: Edge) -> Point {
+  if edge.weight > 0 { edge.start } else { edge.end }
+}
+
+fn head(edge: Edge) -> Point {
+  if edge.weight > 0 { edge.end } else { edge.start }
+}
+
+fn ring_of(region: [Edge], path: [Size]) -> Ring {
+  first = path.find_min_by(edge => edge) else panic("a ring has edges")
+  edges = path[first..] + path[..first]
+  is_hole = region[edges[0]].weight < 0
+
+  // A hole's first edge runs into its first corner, and not out of it.
+  var corners = List<Point>()
+  var previous = region[edges[if is_hole { 0 } else { edges.size - 1 }]]
+  for step in 0..edges.size {
+    edge = region[edges[(step + Int(is_hole)) % edges.size]]
+    if previous.turn_to(edge) != 0 { corners.push(tail(edge)) }
+    previous = edge
+  }
+
+  Ring { corners, is_hole, edges }
+}
+
+// The number of the vertex that an edge leaves, and the edge that follows it.
+type Link { from: Size = 0, next: Size = 0 }
+
+// An edge as it's seen from one of its ends.
+type Spoke { hub: Point, tip: Point, edge: Size }
+
+// Orders spokes by their hubs, and then counterclockwise from straight down.
+fn Spoke.is_before(self, other: Spoke) -> Bool {
+  if @hub != other.hub { return @hub.is_before(other.hub) }
+  points_right = @hub.is_before(@tip)
+  if points_right != @hub.is_before(other.tip) { return points_right }
+  grid.turn(@hub, @tip, other.tip) > 0
+}
+
+// Where several rings meet, an edge is followed by the one that bounds the same wedge of material.
+// So pieces that only touch at a point stay separate.
+fn link(region: [Edge]) -> List<Link> {
+  var leaving = List<Spoke>(), arriving = List<Spoke>()
+  for index, edge in region {
+    leaving.push(Spoke { hub: tail(edge), tip: head(edge), edge: index })
+    arriving.push(Spoke { hub: head(edge), tip: tail(edge), edge: index })
+  }
+
+  leaving.sort_with((a, b) => a.is_before(b))
+  arriving.sort_with((a, b) => a.is_before(b))
+
+  var links = List.filled(region.size, Link {}), start = 0
+  while start < leaving.size {
+    hub = leaving[start].hub
+    count = leaving[start..].find_where(spoke => spoke.hub != hub) else (leaving.size - start)
+
+    // The two kinds of spoke alternate, and each that arrives pairs with the one just before it.
+    shift = if leaving[start].is_before(arriving[start]) { 0 } else { 1 }
+    for at in 0..count {
+      (before, after) = (arriving[start + (at + shift) % count], leaving[start + at])
+      if before.hub != hub { panic("an outline doesn't close") }
+      links[before.edge].next = after.edge
+      links[after.edge].from = start
+    }
+
+    start += count
+  }
+
+  links
+}

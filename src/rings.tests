@@ -1,0 +1,46 @@
+import ./drawings { outline, rectangle, rectangular_hole }
+import ./snap
+
+fn pieces_of(outlines: [List<Point>]) -> List<Piece> {
+  edges = outlines.flat_map(corners => grid.edges_around(corners))
+  pieces(regions.region(snap.snapped([edges])[0], :odd))
+}
+
+test "each hole goes to the piece that it's in, and not to one around that" {
+  squares = List.filled_by(5, depth => rectangle(depth, depth, 20 - depth, 20 - depth))
+  expect pieces_of(squares) == [
+    Piece { outer: squares[0], holes: [rectangular_hole(1, 1, 19, 19)] },
+    Piece { outer: squares[2], holes: [rectangular_hole(3, 3, 17, 17)] },
+    Piece { outer: squares[4], holes: [] },
+  ]
+}
+
+test "a hole above another hole has the same owner" {
+  panel = rectangle(0, 0, 9, 9)
+  holes: List<List<Point>> = [rectangular_hole(1, 1, 8, 3), rectangular_hole(2, 5, 7, 7)]
+  expect pieces_of([panel] + holes) == [Piece { outer: panel, holes }]
+}
+
+test "squares that touch at a corner are separate pieces" {
+  (lower, upper) = (rectangle(0, 0, 2, 2), rectangle(2, 2, 4, 4))
+  expect pieces_of([lower, upper])
+    == [Piece { outer: lower, holes: [] }, Piece { outer: upper, holes: [] }]
+}
+
+test "a hole that touches the outside is still a ring of its own" {
+  panel = rectangle(0, 0, 8, 8)
+  hole = outline(each([(0, 0), (2, 4), (4, 2)], [(0, 4), (4, 6), (4, 2)], [(2, 4), (6, 4), (4, 0)]))
+  expect pieces_of([panel, hole]) == [Piece { outer: panel, holes: [hole] }]
+}
+
+test "a hole that touches both sides parts the piece in two" {
+  expect pieces_of([rectangle(0, 0, 8, 8), outline([(0, 4), (4, 6), (8, 4), (4, 2)])]) == [
+    Piece { outer: outline([(0, 0), (8, 0), (8, 4), (4, 2), (0, 4)]), holes: [] },
+    Piece { outer: outline([(0, 4), (4, 6), (8, 4), (8, 8), (0, 8)]), holes: [] },
+  ]
+}
+
+test "a point along a straight side isn't a corner" {
+  drawn = outline([(4, 0), (8, 0), (8, 8), (0, 8), (0, 3), (0, 0)])
+  expect pieces_of([drawn]) == [Piece { outer: rectangle(0, 0, 8, 8), holes: [] }]
+}
