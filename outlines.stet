@@ -1,3 +1,110 @@
 // Welds, subtracts and offsets closed outlines on an integer grid, for a laser cutter.
+//
+// "Counterclockwise" and "left" assume that x runs to the right and y runs up.
 
 pub module
+
+import ./src/grid { Edge }
+import ./src/regions
+import ./src/rings
+import ./src/snap
+
+// No coordinate may be further than this from zero.
+export const max_coordinate = 100_000_000_000
+
+pub data Point { x: Int, y: Int }
+
+// How a shape's own outlines decide what's material, where they nest, overlap or cross themselves.
+pub type Fill =
+  // Each outline that you cross swaps material and hole, whichever way it runs.
+  | even_odd
+  // Outlines that run the same way add up, and one that runs the other way cuts a hole, as in a
+  // font.
+  | nonzero
+
+// One object in a drawing, such as a letter or a panel. Each outline's last point joins its first.
+pub data Shape { outlines: List<List<Point>>, fill: Fill = :even_odd }
+
+// One connected piece of material. The outer outline runs counterclockwise, and the holes run
+// clockwise. An island in a hole is a piece of its own, and comes later in the same list.
+pub data Piece { outer: List<Point>, holes: List<List<Point>> }
+
+// Where a point is in a call's arguments, counting from zero.
+pub data Place { shape: Size, outline: Size, point: Size }
+
+pub type Problem = off_grid(Place)
+
+Problem is Shown {
+  fn text(self) -> Text {
+    match self {
+      :off_grid(at) =>
+        "point {at.point} of outline {at.outline} of shape {at.shape} is off the grid"
+    }
+  }
+}
+
+// Returns the material that's in any of the shapes.
+export fn weld(shapes: [Shape]) -> List<Piece> fails Problem {
+  claim succeeds == are_on_grid(shapes)
+
+  if find_off_grid(shapes) is some(place) { fail :off_grid(place) }
+  pieces_of(regions.union(regions_of(shapes)))
+}
+
+spec fn are_on_grid(shapes: [Shape]) -> Bool {
+  every shape in shapes {
+    every outline in shape.outlines {
+      every point in outline {
+        -max_coordinate <= point.x <= max_coordinate
+          and -max_coordinate <= point.y <= max_coordinate
+      }
+    }
+  }
+}
+
+fn find_off_grid(shapes: [Shape]) -> Place? {
+  claim (result is none) == are_on_grid(shapes)
+
+  for shape, each_shape in shapes {
+    for outline, points in each_shape.outlines {
+      if points.find_where(is_off_grid) is some(point) { return Place { shape, outline, point } }
+    }
+  }
+
+  none
+}
+
+fn is_off_grid(point: Point) -> Bool {
+  min(point.x, point.y) < -max_coordinate or max(point.x, point.y) > max_coordinate
+}
+
+// Returns each shape's region. They're all rounded together, and only once.
+fn regions_of(shapes: [Shape]) -> List<List<Edge>> {
+  var layers = snap.snapped(shapes.map(edges_of))
+  for index, shape in shapes {
+    layers[index] = match shape.fill {
+      :even_odd => regions.region(layers[index], :odd)
+      :nonzero => regions.region(layers[index], :nonzero)
+    }
+  }
+
+  layers
+}
+
+fn edges_of(shape: Shape) -> List<Edge> {
+  shape.outlines.flat_map(outline => grid.edges_around(outline.map(point => grid.Point {
+    x: point.x,
+    y: point.y,
+  })))
+}
+
+fn pieces_of(region: [Edge]) -> List<Piece> {
+  rings.pieces(region).map(piece => Piece {
+    outer: outline_of(piece.outer),
+    holes: piece.holes.map(hole => outline_of(hole)),
+  })
+}
+
+fn outline_of(corners: [grid.Point]) -> List<Point> {
+  corners.map(corner => Point { x: corner.x, y: corner.y })
+}
