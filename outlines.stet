@@ -32,23 +32,39 @@ pub data Piece { outer: List<Point>, holes: List<List<Point>> }
 // Where a point is in a call's arguments, counting from zero.
 pub data Place { shape: Size, outline: Size, point: Size }
 
-pub type Problem = off_grid(Place)
+pub type Problem = shape_off_grid(Place) | cutter_off_grid(Place)
 
 Problem is Shown {
   fn text(self) -> Text {
     match self {
-      :off_grid(at) =>
-        "point {at.point} of outline {at.outline} of shape {at.shape} is off the grid"
+      :shape_off_grid(place) => place.off_grid_message("shape")
+      :cutter_off_grid(place) => place.off_grid_message("cutter")
     }
   }
+}
+
+fn Place.off_grid_message(self, role: Str) -> Text {
+  "point {@point} of outline {@outline} of {role} {@shape} has a coordinate beyond {max_coordinate}"
 }
 
 // Returns the material that's in any of the shapes.
 export fn weld(shapes: [Shape]) -> List<Piece> fails Problem {
   claim succeeds == are_on_grid(shapes)
 
-  if find_off_grid(shapes) is some(place) { fail :off_grid(place) }
+  if find_off_grid(shapes) is some(place) { fail :shape_off_grid(place) }
   pieces_of(regions.union(regions_of(shapes)))
+}
+
+// Returns the material that's in any of the shapes, and in none of the cutters.
+export fn subtract(shapes: [Shape], cutters: [Shape]) -> List<Piece> fails Problem {
+  claim succeeds == (are_on_grid(shapes) and are_on_grid(cutters))
+
+  if find_off_grid(shapes) is some(place) { fail :shape_off_grid(place) }
+  if find_off_grid(cutters) is some(place) { fail :cutter_off_grid(place) }
+
+  layers = regions_of(shapes + cutters)
+  kept = regions.union(layers[..shapes.size])
+  pieces_of(regions.difference(kept, regions.union(layers[shapes.size..])))
 }
 
 spec fn are_on_grid(shapes: [Shape]) -> Bool {

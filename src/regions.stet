@@ -43,6 +43,19 @@ pub fn union(regions: [List<Edge>]) -> List<Edge> {
   region(edges, :positive)
 }
 
+// Returns what's left of a region once another, which was snapped with it, is cut away.
+pub fn difference(kept: [Edge], removed: [Edge]) -> List<Edge> {
+  var edges = reversed(removed)
+  edges.extend(kept)
+  snap.merge(edit edges)
+  region(edges, :positive)
+}
+
+// Returns the edges with the material on their other sides.
+pub fn reversed(edges: [Edge]) -> List<Edge> {
+  edges.map(edge => Edge { ..edge, weight: -edge.weight })
+}
+
 type Ending { point: Point, edge: Size }
 
 fn ends_sooner(a: Ending, b: Ending) -> Bool { a.point.is_before(b.point) }

@@ -10,17 +10,13 @@ fn merged(take edges: List<Edge>) -> List<Edge> {
   edges
 }
 
-fn backward(edges: [Edge]) -> List<Edge> {
-  edges.map(edge => Edge { ..edge, weight: -edge.weight })
-}
-
 test "each rule reads a square inside a square in its own way" {
   nested = merged(box(0, 9) + box(3, 6))
-  expect region(nested, :odd) == merged(box(0, 9) + backward(box(3, 6)))
+  expect region(nested, :odd) == merged(box(0, 9) + reversed(box(3, 6)))
   expect region(nested, :nonzero) == merged(box(0, 9))
   expect region(nested, :positive) == merged(box(0, 9))
-  expect region(backward(nested), :nonzero) == merged(box(0, 9))
-  expect region(backward(nested), :positive).is_empty()
+  expect region(reversed(nested), :nonzero) == merged(box(0, 9))
+  expect region(reversed(nested), :positive).is_empty()
 }
 
 test "a union keeps an edge that's drawn twice, and drops one that's inside" {

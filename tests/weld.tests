@@ -70,5 +70,5 @@ test "outlines with no area add nothing" {
 test "a point off the grid is refused, and named" {
   stray = Point { x: 0, y: each(max_coordinate + 1, -max_coordinate - 1, Int.min_value()) }
   drawn = Shape { outlines: [[], [], [Point { x: 0, y: 0 }, stray]] }
-  expect weld([drawn]) fails :off_grid(outlines.Place { shape: 0, outline: 2, point: 1 })
+  expect weld([drawn]) fails :shape_off_grid(outlines.Place { shape: 0, outline: 2, point: 1 })
 }
