@@ -43,6 +43,9 @@ Problem is Shown {
   }
 }
 
+// Says what's wrong, in a sentence for a person.
+export fn describe(problem: Problem) -> Text { "{problem}" }
+
 fn Place.off_grid_message(self, role: Str) -> Text {
   "point {@point} of outline {@outline} of {role} {@shape} has a coordinate beyond {max_coordinate}"
 }

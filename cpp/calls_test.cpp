@@ -1,0 +1,58 @@
+// Checks that values and errors get across the C++ boundary intact.
+#include <thread>
+
+#include "checks.hpp"
+
+using namespace outlines;
+
+template <class F>
+static std::string refusal(F call) {
+  try {
+    call();
+  } catch (const std::invalid_argument &error) {
+    return error.what();
+  }
+  return "no refusal";
+}
+
+static void test_pieces() {
+  Pieces welded = weld({box(0, 0, 5, 10), box(5, 0, 10, 10)});
+  expect(welded.size() == 1 && welded[0].outer == rectangle(0, 0, 10, 10), "a shared edge welds");
+
+  Shape letter{{rectangle(2, 2, 8, 8), rectangle(4, 4, 6, 6)}};
+  Pieces cut = subtract(as_shapes(welded), {letter});
+  expect(cut.size() == 2 && cut[1].outer == rectangle(4, 4, 6, 6), "an island is its own piece");
+  expect(cut[0].holes == std::vector<Outline>{{{2, 2}, {2, 8}, {8, 8}, {8, 2}}}, "a hole runs clockwise");
+  expect(weld(as_shapes(cut))[0].holes == cut[0].holes, "a result can be passed back");
+
+  letter.fill = Fill::nonzero;
+  expect(weld({letter})[0].holes.empty(), "the fill gets across");
+  expect(weld({}).empty() && weld({Shape{}, Shape{{Outline{}}}}).empty(), "empty vectors are fine");
+}
+
+static void test_refusals() {
+  expect(refusal([] { subtract({}, {box(0, 0, 1, 1), box(0, 0, 1, INT64_MAX)}); }) ==
+             "point 2 of outline 0 of cutter 1 has a coordinate beyond 100000000000",
+         "a stray point is named");
+}
+
+static void test_threads() {
+  Shapes slots;
+  for (int i = 0; i < 200; i++) slots.push_back(box(4 * i + 1, 1, 4 * i + 3, 9));
+
+  std::vector<std::thread> threads;
+  for (int i = 0; i < 4; i++) {
+    threads.emplace_back([&] {
+      for (int run = 0; run < 20; run++) {
+        expect(subtract({box(0, 0, 800, 10)}, slots).at(0).holes.size() == 200, "threads share a drawing");
+      }
+    });
+  }
+  for (std::thread &thread : threads) thread.join();
+}
+
+int main() {
+  test_pieces();
+  test_refusals();
+  test_threads();
+}
