@@ -5,11 +5,13 @@
 pub module
 
 import ./src/grid { Edge }
+import ./src/offsets
+import ./src/pen { Pen }
 import ./src/regions
 import ./src/rings
 import ./src/snap
 
-// No coordinate may be further than this from zero.
+// No coordinate or distance may be further than this from zero.
 export const max_coordinate = 100_000_000_000
 
 pub data Point { x: Int, y: Int }
@@ -32,13 +34,19 @@ pub data Piece { outer: List<Point>, holes: List<List<Point>> }
 // Where a point is in a call's arguments, counting from zero.
 pub data Place { shape: Size, outline: Size, point: Size }
 
-pub type Problem = shape_off_grid(Place) | cutter_off_grid(Place)
+pub type Problem =
+  | shape_off_grid(Place)
+  | cutter_off_grid(Place)
+  | distance_too_large
+  | tolerance_too_small
 
 Problem is Shown {
   fn text(self) -> Text {
     match self {
       :shape_off_grid(place) => place.off_grid_message("shape")
       :cutter_off_grid(place) => place.off_grid_message("cutter")
+      :distance_too_large => "the distance is beyond {max_coordinate}"
+      :tolerance_too_small => "the tolerance has to be at least 1"
     }
   }
 }
@@ -68,6 +76,23 @@ export fn subtract(shapes: [Shape], cutters: [Shape]) -> List<Piece> fails Probl
   layers = regions_of(shapes + cutters)
   kept = regions.union(layers[..shapes.size])
   pieces_of(regions.difference(kept, regions.union(layers[shapes.size..])))
+}
+
+// Welds the shapes, and then moves every edge outward by `distance`, or inward if that's negative.
+// Corners that the edges move away from become round, as a laser's spot is. `tolerance` is how far
+// the straight sides that stand for a circle may fall short of it.
+export fn offset(shapes: [Shape], distance: Int, tolerance: Int = 1) -> List<Piece> fails Problem {
+  claim succeeds == (are_on_grid(shapes) and distance.abs() <= max_coordinate and tolerance >= 1)
+
+  if find_off_grid(shapes) is some(place) { fail :shape_off_grid(place) }
+  if not -max_coordinate <= distance <= max_coordinate { fail :distance_too_large }
+  if tolerance < 1 { fail :tolerance_too_small }
+
+  before = regions.union(regions_of(shapes))
+  if distance == 0 { return pieces_of(before) }
+
+  pen = Pen(distance.abs(), tolerance)
+  pieces_of(if distance > 0 { offsets.grown(before, pen) } else { offsets.shrunk(before, pen) })
 }
 
 spec fn are_on_grid(shapes: [Shape]) -> Bool {

@@ -1,5 +1,6 @@
 // A slow, plain account of what a result should be, which uses none of the library's geometry.
 
+import math { tau }
 import outlines { Piece, Point, Shape }
 import random
 import /src/drawings
@@ -12,6 +13,16 @@ pub fn rectangle(left: Int, bottom: Int, right: Int, top: Int) -> List<Point> {
 
 pub fn rectangular_hole(left: Int, bottom: Int, right: Int, top: Int) -> List<Point> {
   outline([(left, bottom), (left, top), (right, top), (right, bottom)])
+}
+
+pub fn circle(x: Int, y: Int, radius: Int, sides: Size) -> List<Point> {
+  List.filled_by(sides, side => moved(Point { x, y }, F64(radius), tau * F64(side) / F64(sides)))
+}
+
+pub fn moved(point: Point, distance: F64, angle: F64) -> Point {
+  run = (distance * angle.cos()).round().to_int() else panic("a test's distances are small")
+  rise = (distance * angle.sin()).round().to_int() else panic("a test's distances are small")
+  Point { x: point.x + run, y: point.y + rise }
 }
 
 pub fn shape(corners: [Point]) -> Shape { Shape { outlines: [corners] } }

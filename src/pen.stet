@@ -1,0 +1,114 @@
+// The round spot that an offset is drawn with, as a convex polygon on the grid.
+//
+// Choosing its corners takes floating point. From then on an offset is an exact Minkowski sum with
+// that polygon, and so an error in a float can't put a crack or a speck in the material.
+
+import math { pi }
+import ./boxes { Bounds }
+import ./grid { Edge, Point }
+import ./rings { Ring }
+
+// The corners run counterclockwise round the origin. The first quarter of them go from the right
+// side to the top, and each other quarter is the last one turned.
+pub type Pen { corners: List<Point> }
+
+// Even with a loose tolerance, a pen has to be round enough to tell a corner from a thin spike.
+const min_sides_per_quarter = 4
+
+// Returns a pen that's within `tolerance` of a circle, before its corners are rounded to the grid.
+// It's exactly two radii wide and tall, so level and upright edges move by exactly the radius.
+pub fn Pen.new(radius: Int, tolerance: Int) -> Pen {
+  require radius >= 1, tolerance >= 1
+
+  // A chord across the angle a falls short of its arc by at most radius * a * a / 8.
+  widest_angle = (8.0 * F64(tolerance) / F64(radius)).sqrt()
+  sides = max(nearest((pi / 2.0 / widest_angle).ceil()), min_sides_per_quarter)
+
+  var arc = List<Point>()
+  for side in 0..=sides {
+    angle = pi / 2.0 * F64(side) / F64(sides)
+    corner = Point { x: nearest(F64(radius) * angle.cos()), y: nearest(F64(radius) * angle.sin()) }
+
+    // Rounding may have made a dent.
+    while arc is [.., a, b] and grid.turn(a, b, corner) <= 0 { arc.pop() }
+    arc.push(corner)
+  }
+
+  Pen.from_quarter(arc)
+}
+
+fn Pen.from_quarter(take corners: List<Point>) -> Pen {
+  for at in 0..3 * corners.size { corners.push(Point { x: -corners[at].y, y: corners[at].x }) }
+  Pen { corners }
+}
+
+fn nearest(number: F64) -> Int {
+  number.round().to_int() else panic("the number is within reach")
+}
+
+// Returns the edges of curves that wind counterclockwise round everything that the pen covers when
+// its center is on the rings' material, and round nothing else. They cross each other freely.
+//
+// This is the convolution of Guibas, Ramshaw and Stolfi. Its winding number at a point is the
+// number of separate bits of material under a pen that's centered there, less the number of holes
+// that lie wholly under it. So the holes that are small enough for that have to be left out, which
+// is right because the pen fills them in.
+pub fn Pen.spread(self, rings: [Ring]) -> List<Edge> {
+  var edges = List<Edge>()
+  for ring in rings {
+    if ring.is_hole and @is_wider_than(ring.corners) { continue }
+    edges.append(grid.edges_around(@curve_around(ring.corners)))
+  }
+
+  edges
+}
+
+fn Pen.is_wider_than(self, corners: [Point]) -> Bool {
+  bounds = Bounds.around(corners, corner => Bounds.spanning(corner, corner))
+  min(bounds.width(), bounds.height()) <= 2 * @corners[0].x
+}
+
+fn Pen.curve_around(self, ring: [Point]) -> List<Point> {
+  var curve = List<Point>(), before = ring[ring.size - 1]
+  var contact = @rightmost_corner(before, ring[0])
+  for at, corner in ring {
+    after = ring[(at + 1) % ring.size]
+    next_contact = @rightmost_corner(corner, after)
+
+    // The curve follows the pen round an outside corner. At an inside corner it goes straight back
+    // across the pen, which only leaves a loop in what's covered anyway.
+    is_outside = grid.turn(before, corner, after) > 0
+    while contact != next_contact {
+      curve.push(@corner_at(corner, contact))
+      contact = if is_outside { (contact + 1) % @corners.size } else { next_contact }
+    }
+
+    curve.push(@corner_at(corner, contact))
+    before = corner
+  }
+
+  curve
+}
+
+fn Pen.corner_at(self, center: Point, index: Int) -> Point {
+  Point { x: center.x + @corners[index].x, y: center.y + @corners[index].y }
+}
+
+// Returns the index of the corner that's furthest to the right, as the pen moves along a side.
+fn Pen.rightmost_corner(self, from: Point, to: Point) -> Int {
+  require from != to
+
+  // Turn the heading until it matches the sides of the first quarter, which head up and left.
+  var run = to.x - from.x, rise = to.y - from.y, turns = 0
+  while not (run <= 0 and rise > 0) { (run, rise, turns) = (rise, -run, turns + 1) }
+
+  quarter = @corners.size / 4
+  var low = 0, high = quarter - 1
+  while low < high {
+    middle = (low + high) / 2
+    (a, b) = (@corners[middle], @corners[middle + 1])
+    if i128(b.x - a.x) * rise >= i128(b.y - a.y) * run { low = middle + 1 } else { high = middle }
+  }
+
+  turns * quarter + low
+}

@@ -1,0 +1,88 @@
+import math { tau }
+import outlines { Piece, Point, Shape, max_coordinate, offset, weld }
+import random
+import ./model { awkward_shapes, circle, rectangle, shape, solid }
+
+fn expect_true_offset(shapes: [Shape], distance: Int, tolerance: Int, seed: u64) {
+  before = weld(shapes).map(model.as_shape)
+  sides = model.sides_of(before)
+  after = offset(shapes, distance, tolerance)
+  model.expect_clean(after)
+
+  // Every new edge is at the right distance, so there's no crack or speck anywhere.
+  reach = F64(distance.abs())
+  (nearest, furthest) = (reach - F64(tolerance) - 1.5, reach + 1.5)
+  for side in model.sides_of(after.map(model.as_shape)) {
+    expect nearest <= model.distance_to(sides, side.from) <= furthest
+  }
+
+  var rng = random.new(seed)
+  for start in model.probes(sides, seed, 100) {
+    point = model.moved(start, 1.5 * reach * rng.float(), tau * rng.float())
+    gap = model.distance_to(sides, point)
+    if gap < nearest { expect model.cover(after, point) == Int(distance > 0) }
+    if gap > furthest {
+      expect model.cover(after, point) == Int(model.is_material(before, point))
+    }
+  }
+}
+
+test "an offset is clean, and changes just what's within its distance of an edge" (
+  seed: u64,
+  fraction: u8,
+  is_inward: Bool,
+) {
+  shapes = awkward_shapes(seed)
+  size = model.sides_of(shapes).map(side => side.from.x.abs()).max() else 0
+  distance = 1 + size / (1 + Int(fraction) / 4)
+  expect_true_offset(shapes, if is_inward { -distance } else { distance }, 1 + distance / 50, seed)
+}
+
+test "curves whose radius is close to the distance leave no specks" (seed: u64, change: i8) {
+  // The offset of the hole's wall collapses to a knot near its center, which the island covers.
+  radius = 200 + Int(change) / 16
+  ring = Shape { outlines: [circle(0, 0, 900, 9), circle(0, 0, radius, 40), circle(90, 20, 30, 5)] }
+  expect_true_offset([ring], 200, 1, seed)
+  expect_true_offset([Shape { outlines: ring.outlines[1..] }], -200, 1, seed)
+}
+
+test "level and upright edges move by exactly the distance" {
+  frame = Shape { outlines: [rectangle(0, 0, 900, 900), rectangle(300, 300, 600, 600)] }
+  expect offset([frame], -100)[0].outer == rectangle(100, 100, 800, 800)
+  expect offset([frame], 100)[0].holes == [model.rectangular_hole(400, 400, 500, 500)]
+}
+
+test "growing and then shrinking a rectangle gives it back" {
+  panel = rectangle(0, 0, 5_000, 3_000)
+  expect offset(offset([shape(panel)], 100).map(model.as_shape), -100) == [solid(panel)]
+}
+
+test "a circle that's shrunk past its center doesn't turn inside out" {
+  expect offset([shape(circle(0, 0, 1_000, 200))], each(-1_000, -1_001, -5_000)).is_empty()
+}
+
+test "an island and the letter around it keep their places as they grow" {
+  squares = List.filled_by(5, depth => {
+    half = 1_000 - 200 * depth
+    rectangle(-half, -half, half, half)
+  })
+
+  expect offset([Shape { outlines: squares }], 99).map(piece => piece.holes.size) == [1, 1, 0]
+  expect offset([Shape { outlines: squares }], 150).map(piece => piece.holes.size) == [0]
+}
+
+test "no distance is just a weld" (seed: u64) {
+  expect offset(awkward_shapes(seed), 0) == weld(awkward_shapes(seed))
+}
+
+test "the largest shape can move by the largest distance" {
+  far = max_coordinate
+  frame = Shape { outlines: [rectangle(-far, -far, far, far), rectangle(0, 0, far - 1, far - 1)] }
+  expect_true_offset([frame], each(far, -far, -far / 3), far / 100, 1)
+}
+
+test "a bad distance or tolerance is refused" {
+  expect offset([], each(max_coordinate + 1, Int.min_value())) fails :distance_too_large
+  expect offset([], 5, each(0, -1)) fails :tolerance_too_small
+  expect offset([shape(rectangle(0, 0, Int.max_value(), 1))], 5) fails :shape_off_grid(_)
+}
