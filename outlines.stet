@@ -5,6 +5,7 @@
 pub module
 
 import ./src/grid { Edge }
+import ./src/marks
 import ./src/offsets
 import ./src/pen { Pen }
 import ./src/regions
@@ -30,6 +31,13 @@ pub data Shape { outlines: List<List<Point>>, fill: Fill = :even_odd }
 // One connected piece of material. The outer outline runs counterclockwise, and the holes run
 // clockwise. An island in a hole is a piece of its own, and comes later in the same list.
 pub data Piece { outer: List<Point>, holes: List<List<Point>> }
+
+pub data Offset {
+  pieces: List<Piece>,
+  // Patches over the places where a thin feature was lost: material for an inward offset, and a gap
+  // or a hole for an outward one. They're for showing to a person, and not for cutting.
+  vanished: List<Piece>,
+}
 
 // Where a point is in a call's arguments, counting from zero.
 pub data Place { shape: Size, outline: Size, point: Size }
@@ -81,7 +89,7 @@ export fn subtract(shapes: [Shape], cutters: [Shape]) -> List<Piece> fails Probl
 // Welds the shapes, and then moves every edge outward by `distance`, or inward if that's negative.
 // Corners that the edges move away from become round, as a laser's spot is. `tolerance` is how far
 // the straight sides that stand for a circle may fall short of it.
-export fn offset(shapes: [Shape], distance: Int, tolerance: Int = 1) -> List<Piece> fails Problem {
+export fn offset(shapes: [Shape], distance: Int, tolerance: Int = 1) -> Offset fails Problem {
   claim succeeds == (are_on_grid(shapes) and distance.abs() <= max_coordinate and tolerance >= 1)
 
   if find_off_grid(shapes) is some(place) { fail :shape_off_grid(place) }
@@ -89,10 +97,17 @@ export fn offset(shapes: [Shape], distance: Int, tolerance: Int = 1) -> List<Pie
   if tolerance < 1 { fail :tolerance_too_small }
 
   before = regions.union(regions_of(shapes))
-  if distance == 0 { return pieces_of(before) }
+  if distance == 0 { return Offset { pieces: pieces_of(before), vanished: [] } }
 
   pen = Pen(distance.abs(), tolerance)
-  pieces_of(if distance > 0 { offsets.grown(before, pen) } else { offsets.shrunk(before, pen) })
+  after = if distance > 0 { offsets.grown(before, pen) } else { offsets.shrunk(before, pen) }
+  vanished = if distance > 0 {
+    marks.vanished(regions.reversed(before), regions.reversed(after), pen)
+  } else {
+    marks.vanished(before, after, pen)
+  }
+
+  Offset { pieces: pieces_of(after), vanished: pieces_of(vanished) }
 }
 
 spec fn are_on_grid(shapes: [Shape]) -> Bool {

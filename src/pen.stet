@@ -37,6 +37,16 @@ pub fn Pen.new(radius: Int, tolerance: Int) -> Pen {
   Pen.from_quarter(arc)
 }
 
+// Returns this pen with a square's worth added all round. Its other sides stay exactly as they
+// were, so they cancel against arcs that this pen drew, where slightly different ones would all
+// cross.
+pub fn Pen.widened(self, margin: Size) -> Pen {
+  quarter = @corners[..@corners.size / 4]
+  Pen.from_quarter(quarter.map(corner => Point { x: corner.x + margin, y: corner.y + margin }))
+}
+
+pub fn Pen.radius(self) -> Int { @corners[0].x }
+
 fn Pen.from_quarter(take corners: List<Point>) -> Pen {
   for at in 0..3 * corners.size { corners.push(Point { x: -corners[at].y, y: corners[at].x }) }
   Pen { corners }
@@ -63,9 +73,10 @@ pub fn Pen.spread(self, rings: [Ring]) -> List<Edge> {
   edges
 }
 
-fn Pen.is_wider_than(self, corners: [Point]) -> Bool {
+// Whether an outline is too narrow or too low for the pen to move inside it.
+pub fn Pen.is_wider_than(self, corners: [Point]) -> Bool {
   bounds = Bounds.around(corners, corner => Bounds.spanning(corner, corner))
-  min(bounds.width(), bounds.height()) <= 2 * @corners[0].x
+  min(bounds.width(), bounds.height()) <= 2 * @radius()
 }
 
 fn Pen.curve_around(self, ring: [Point]) -> List<Point> {

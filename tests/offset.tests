@@ -1,12 +1,12 @@
 import math { tau }
-import outlines { Piece, Point, Shape, max_coordinate, offset, weld }
+import outlines { Offset, Shape, max_coordinate, offset, weld }
 import random
 import ./model { awkward_shapes, circle, rectangle, shape, solid }
 
 fn expect_true_offset(shapes: [Shape], distance: Int, tolerance: Int, seed: u64) {
   before = weld(shapes).map(model.as_shape)
   sides = model.sides_of(before)
-  after = offset(shapes, distance, tolerance)
+  after = offset(shapes, distance, tolerance).pieces
   model.expect_clean(after)
 
   // Every new edge is at the right distance, so there's no crack or speck anywhere.
@@ -48,17 +48,18 @@ test "curves whose radius is close to the distance leave no specks" (seed: u64, 
 
 test "level and upright edges move by exactly the distance" {
   frame = Shape { outlines: [rectangle(0, 0, 900, 900), rectangle(300, 300, 600, 600)] }
-  expect offset([frame], -100)[0].outer == rectangle(100, 100, 800, 800)
-  expect offset([frame], 100)[0].holes == [model.rectangular_hole(400, 400, 500, 500)]
+  expect offset([frame], -100).pieces[0].outer == rectangle(100, 100, 800, 800)
+  expect offset([frame], 100).pieces[0].holes == [model.rectangular_hole(400, 400, 500, 500)]
 }
 
 test "growing and then shrinking a rectangle gives it back" {
   panel = rectangle(0, 0, 5_000, 3_000)
-  expect offset(offset([shape(panel)], 100).map(model.as_shape), -100) == [solid(panel)]
+  expect offset(offset([shape(panel)], 100).pieces.map(model.as_shape), -100).pieces
+    == [solid(panel)]
 }
 
 test "a circle that's shrunk past its center doesn't turn inside out" {
-  expect offset([shape(circle(0, 0, 1_000, 200))], each(-1_000, -1_001, -5_000)).is_empty()
+  expect offset([shape(circle(0, 0, 1_000, 200))], each(-1_000, -1_001, -5_000)).pieces.is_empty()
 }
 
 test "an island and the letter around it keep their places as they grow" {
@@ -67,12 +68,14 @@ test "an island and the letter around it keep their places as they grow" {
     rectangle(-half, -half, half, half)
   })
 
-  expect offset([Shape { outlines: squares }], 99).map(piece => piece.holes.size) == [1, 1, 0]
-  expect offset([Shape { outlines: squares }], 150).map(piece => piece.holes.size) == [0]
+  expect offset([Shape { outlines: squares }], 99).pieces.map(piece => piece.holes.size)
+    == [1, 1, 0]
+  expect offset([Shape { outlines: squares }], 150).pieces.map(piece => piece.holes.size) == [0]
 }
 
 test "no distance is just a weld" (seed: u64) {
-  expect offset(awkward_shapes(seed), 0) == weld(awkward_shapes(seed))
+  expect offset(awkward_shapes(seed), 0)
+    == Offset { pieces: weld(awkward_shapes(seed)), vanished: [] }
 }
 
 test "the largest shape can move by the largest distance" {

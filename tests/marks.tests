@@ -1,0 +1,75 @@
+import math { tau }
+import outlines { Piece, Point, Shape, offset, subtract, weld }
+import ./model { awkward_shapes, circle, outline, rectangle, shape, solid }
+
+fn is_marked(vanished: [Piece], point: Point) -> Bool {
+  model.cover(vanished, point) == 1
+    or model.distance_to(model.sides_of(vanished.map(model.as_shape)), point) <= 1.0
+}
+
+// Returns the marks for shrinking the shapes by 100, or for growing a panel that they're cut out
+// of. The same things are thin either way.
+fn marks_for(shapes: [Shape], is_cut_out: Bool) -> List<Piece> {
+  if not is_cut_out { return offset(shapes, -100).vanished }
+  panel = shape(rectangle(-50_000, -50_000, 50_000, 50_000))
+  offset(subtract([panel], shapes).map(model.as_shape), 100).vanished
+}
+
+// Turns an outline about the origin by some 256ths of a circle.
+fn turned(corners: [Point], turn: u8) -> List<Point> {
+  corners.map(corner => {
+    (x, y) = (F64(corner.x), F64(corner.y))
+    model.moved(Point { x: 0, y: 0 }, x.hypot(y), y.atan2(x) + tau * F64(turn) / 256.0)
+  })
+}
+
+fn turned_point(x: Int, y: Int, turn: u8) -> Point { turned([Point { x, y }], turn)[0] }
+
+test "sturdy parts aren't marked, at any angle" (turn: u8, sides: u8, is_cut_out: Bool) {
+  polygon = turned(circle(0, 0, 5_000, 3 + Int(sides)), turn)
+  window = turned(rectangle(-900, -900, 900, 900), turn)
+  strip = turned(rectangle(-700, -105, 700, 105), turn)
+  expect marks_for([Shape { outlines: [polygon, window, strip] }], is_cut_out).is_empty()
+}
+
+test "a piece or a hole that vanishes whole is marked, however small" (is_cut_out: Bool) {
+  dot = each(rectangle(0, 0, 1, 1), rectangle(0, 0, 200, 200), rectangle(0, 0, 3_000, 20))
+  expect marks_for([shape(dot), shape(rectangle(-900, 0, -1, 900))], is_cut_out) == [solid(dot)]
+}
+
+test "a thin ring is marked as a ring" (is_cut_out: Bool) {
+  ring = Shape { outlines: [rectangle(0, 0, 900, 900), rectangle(50, 50, 850, 850)] }
+  expect marks_for([ring], is_cut_out).map(mark => mark.holes.size) == [1]
+}
+
+test "a fin or a spike is marked, and its body isn't" (turn: u8, is_cut_out: Bool) {
+  body = turned(rectangle(-1_000, -500, 0, 500), turn)
+  fin = each(rectangle(-9, -40, 700, 40), outline([(-9, -150), (700, 0), (-9, 150)]))
+  marks = marks_for([shape(body), shape(turned(fin, turn))], is_cut_out)
+  expect marks.size == 1 and is_marked(marks, turned_point(680, 0, turn))
+  expect not is_marked(marks, turned_point(-100, 0, turn))
+}
+
+test "whatever was lost far from all that's left is marked" (
+  seed: u64,
+  fraction: u8,
+  is_inward: Bool,
+) {
+  before = weld(awkward_shapes(seed)).map(model.as_shape)
+  sides = model.sides_of(before)
+  distance = 1 + (sides.map(side => side.from.x.abs()).max() else 0) / (4 + Int(fraction) / 4)
+  result = offset(before, if is_inward { -distance } else { distance }, 1 + distance / 50)
+  model.expect_clean(result.vanished)
+
+  after = result.pieces.map(model.as_shape)
+  new_sides = model.sides_of(after)
+  for point in model.probes(sides, seed, 100) {
+    depth = model.distance_to(sides, point)
+    if depth > F64(2 * distance + 6) { expect not is_marked(result.vanished, point) }
+
+    is_lost = model.is_material(before, point) != model.is_material(after, point)
+    if is_lost and depth > 1.0 and model.distance_to(new_sides, point) > F64(4 * distance + 6) {
+      expect is_marked(result.vanished, point)
+    }
+  }
+}
