@@ -21,6 +21,11 @@ pub fn Bounds.around<T>(items: [T], bounds_of: fn(T) -> Bounds) -> Bounds {
 pub fn Bounds.width(self) -> Int { @high.x - @low.x }
 pub fn Bounds.height(self) -> Int { @high.y - @low.y }
 
+// Whether the point is no more than `gap` outside the box, in x and in y.
+pub fn Bounds.is_within(self, gap: Int, point: Point) -> Bool {
+  @low.x - gap <= point.x <= @high.x + gap and @low.y - gap <= point.y <= @high.y + gap
+}
+
 fn Bounds.joined(self, other: Bounds) -> Bounds {
   Bounds {
     low: Point { x: min(@low.x, other.low.x), y: min(@low.y, other.low.y) },
@@ -66,7 +71,15 @@ fn arrange<T: Plain>(
 // Visits every item whose bounds `is_near` would accept, and a few others beside them. If `is_near`
 // accepts a box, it has to accept any box around that one.
 pub fn Tree.each_near(self, is_near: fn(Bounds) -> Bool, visit: fn(T)) {
-  if not @items.is_empty() { search(@items, @nodes, 1, is_near, visit) }
+  _ = @any_near(is_near, item => {
+    visit(item)
+    false
+  })
+}
+
+// Tests the items that `each_near` would visit, until one passes.
+pub fn Tree.any_near(self, is_near: fn(Bounds) -> Bool, passes: fn(T) -> Bool) -> Bool {
+  not @items.is_empty() and search(@items, @nodes, 1, is_near, passes)
 }
 
 fn search<T: Plain>(
@@ -74,17 +87,14 @@ fn search<T: Plain>(
   nodes: [Bounds],
   node: Size,
   is_near: fn(Bounds) -> Bool,
-  visit: fn(T),
-) {
+  passes: fn(T) -> Bool,
+) -> Bool {
   decreases items.size
 
-  if not is_near(nodes[node]) { return }
-  if items.size <= leaf_size {
-    for item in items { visit(item) }
-    return
-  }
+  if not is_near(nodes[node]) { return false }
+  if items.size <= leaf_size { return items.any(passes) }
 
   half = items.size / 2
-  search(items[..half], nodes, 2 * node, is_near, visit)
-  search(items[half..], nodes, 2 * node + 1, is_near, visit)
+  search(items[..half], nodes, 2 * node, is_near, passes)
+    or search(items[half..], nodes, 2 * node + 1, is_near, passes)
 }

@@ -4,9 +4,11 @@
 // material, and for an outward one it's the gaps, so the caller passes reversed regions.
 
 import math { pi }
+import ./boxes { Bounds }
 import ./grid { Edge, Point }
+import ./necks { Neck }
 import ./offsets
-import ./pen { Pen }
+import ./pen { Pen, nearest }
 import ./regions
 import ./rings
 
@@ -20,10 +22,17 @@ pub fn vanished(before: [Edge], after: [Edge], pen: Pen) -> List<Edge> {
     if not ring.is_hole and pen.is_wider_than(ring.corners) { patches.push(ring.corners) }
   }
 
+  // Rounding the pen and then the result can break a neck that's up to 3 units wider than the pen.
+  broken = necks.narrower_than(outlines, 2 * pen.radius() + 3)
+  for neck in broken { patches.push(round_patch(neck)) }
+
   // The pen can't reach into any corner, so those are always lost. But unless one is sharper than
-  // about 55 degrees, what it loses is shorter than the pen is wide.
+  // about 55 degrees, what it loses is shorter than the pen is wide. So a short loss only counts if
+  // it's at a neck, as the middle of a bridge is.
+  near_necks = boxes.Tree<Neck>.new(broken, surroundings)
   for piece in take rings.pieces(out_of_reach(before, after, pen)) {
-    if length_of(piece.outer) > F64(2 * pen.radius()) {
+    is_long = length_of(piece.outer) > F64(2 * pen.radius())
+    if is_long or piece.outer.any(corner => is_at_neck(corner, near_necks)) {
       patches.push(take piece.outer)
       patches.append(take piece.holes)
     }
@@ -41,6 +50,32 @@ fn out_of_reach(before: [Edge], after: [Edge], pen: Pen) -> List<Edge> {
   var edges = regions.reversed(pen.widened(rounding_margin).spread(rings.rings(after)))
   edges.extend(before)
   offsets.covered_by(edges)
+}
+
+// The patch for a neck reaches a little past the neck's circle. So it has some area even if the
+// neck has no width, and it joins the patch for a thin strip that starts there.
+fn patch_radius(neck: Neck) -> F64 { neck.width / 2.0 + F64(2 * rounding_margin) }
+
+// Returns a polygon that covers a circle of that radius, even after its corners are rounded.
+fn round_patch(neck: Neck) -> List<Point> {
+  radius = (patch_radius(neck) + 1.0) / (pi / 16.0).cos()
+  List.filled_by(16, corner => {
+    angle = pi / 8.0 * F64(corner)
+    Point { x: nearest(neck.x + radius * angle.cos()), y: nearest(neck.y + radius * angle.sin()) }
+  })
+}
+
+fn surroundings(neck: Neck) -> Bounds {
+  radius = patch_radius(neck)
+  low = Point { x: nearest(neck.x - radius), y: nearest(neck.y - radius) }
+  Bounds { low, high: Point { x: nearest(neck.x + radius), y: nearest(neck.y + radius) } }
+}
+
+fn is_at_neck(point: Point, tree: boxes.Tree<Neck>) -> Bool {
+  tree.any_near(
+    bounds => bounds.is_within(0, point),
+    neck => (F64(point.x) - neck.x).hypot(F64(point.y) - neck.y) <= patch_radius(neck),
+  )
 }
 
 // Returns the greatest distance between two corners, to within half a percent.

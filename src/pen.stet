@@ -52,10 +52,6 @@ fn Pen.from_quarter(take corners: List<Point>) -> Pen {
   Pen { corners }
 }
 
-fn nearest(number: F64) -> Int {
-  number.round().to_int() else panic("the number is within reach")
-}
-
 // Returns the edges of curves that wind counterclockwise round everything that the pen covers when
 // its center is on the rings' material, and round nothing else. They cross each other freely.
 //
@@ -122,4 +118,8 @@ fn Pen.rightmost_corner(self, from: Point, to: Point) -> Int {
   }
 
   turns * quarter + low
+}
+
+pub fn nearest(number: F64) -> Int {
+  number.round().to_int() else panic("the number is within reach")
 }

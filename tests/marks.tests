@@ -1,5 +1,6 @@
 import math { tau }
 import outlines { Piece, Point, Shape, offset, subtract, weld }
+import random
 import ./model { awkward_shapes, circle, outline, rectangle, shape, solid }
 
 fn is_marked(vanished: [Piece], point: Point) -> Bool {
@@ -65,11 +66,63 @@ test "whatever was lost far from all that's left is marked" (
   new_sides = model.sides_of(after)
   for point in model.probes(sides, seed, 100) {
     depth = model.distance_to(sides, point)
-    if depth > F64(2 * distance + 6) { expect not is_marked(result.vanished, point) }
+    if depth > 1.5 * F64(distance) + 10.0 { expect not is_marked(result.vanished, point) }
 
     is_lost = model.is_material(before, point) != model.is_material(after, point)
     if is_lost and depth > 1.0 and model.distance_to(new_sides, point) > F64(4 * distance + 6) {
       expect is_marked(result.vanished, point)
     }
+  }
+}
+
+test "a bridge that breaks gets one mark, however short it is" (turn: u8, is_cut_out: Bool) {
+  (half_length, half_width) = (each(1, 30, 600), each(5, 95))
+  parts = [
+    rectangle(-2_000, -500, -half_length, 500),
+    rectangle(-1_000, -half_width, 1_000, half_width),
+    rectangle(half_length, -500, 2_000, 500),
+  ]
+
+  marks = marks_for(parts.map(part => shape(turned(part, turn))), is_cut_out)
+  expect marks.size == 1 and is_marked(marks, Point { x: 0, y: 0 })
+}
+
+test "a waist is marked if it breaks, and not if it holds" (turn: u8, is_cut_out: Bool) {
+  half = each(98, 104)
+  waisted = outline([(-900, -400), (0, -half), (900, -400), (900, 400), (0, half), (-900, 400)])
+  expect marks_for([shape(turned(waisted, turn))], is_cut_out).size == Int(half < 100)
+}
+
+test "the wall between a round hole and the edge is marked where it breaks" {
+  panel = Shape { outlines: [rectangle(-2_000, 0, 2_000, 3_000), circle(0, 1_190, 1_000, 90)] }
+  result = offset([panel], -100)
+  expect result.pieces.map(piece => piece.holes.size) == [0]
+  expect result.vanished.size == 1 and is_marked(result.vanished, Point { x: 0, y: 95 })
+}
+
+test "a point where pieces touch is marked" {
+  result =
+    offset([shape(rectangle(-900, -900, 0, 0)), shape(rectangle(0, 0, 900, 900))], each(9, -9))
+  expect result.vanished.size == 1 and is_marked(result.vanished, Point { x: 0, y: 0 })
+}
+
+// Blunt shapes, so that many drawings have nothing to mark.
+fn blobs(seed: u64) -> List<Shape> {
+  var rng = random.new(seed)
+  all = List.filled_by(4, _ => {
+    corners = circle(rng.below(2_000), rng.below(2_000), 100 + rng.below(900), 4 + rng.below(12))
+    shape(turned(corners, u8(rng.below(32))))
+  })
+
+  subtract(all[..2], all[2..]).map(model.as_shape) + all[2..2 + rng.below(2)]
+}
+
+test "if nothing is marked, no piece or hole has come or gone" (seed: u64, distance: i8) {
+  for variation in 0..8 {
+    before = weld(blobs(seed +% u64(variation)))
+    result = offset(before.map(model.as_shape), distance)
+    if not result.vanished.is_empty() { continue }
+    expect result.pieces.map(piece => piece.holes.size).sorted()
+      == before.map(piece => piece.holes.size).sorted()
   }
 }

@@ -1,0 +1,113 @@
+// Finds necks, which are where two walls of a region come closest before they part again.
+//
+// A piece only breaks in two, and a gap only seals, at a neck. If the neck is short, hardly any
+// area is lost there, so it has to be looked for directly.
+
+import ./boxes { Bounds }
+import ./grid { Point }
+import ./rings { Ring }
+
+// A circle that fits between the two walls, and touches both.
+pub data Neck { x: F64, y: F64, width: F64 }
+
+// A side of a ring, and the corner before it. The region is on its left.
+type Wall { before: Point, from: Point, to: Point }
+
+// Returns the necks that are no wider than `widest`. A point where outlines touch is a neck of no
+// width. Of a row of necks along two walls that run side by side, it keeps only a few per width.
+pub fn narrower_than(rings: [Ring], widest: Int) -> List<Neck> {
+  walls = rings.flat_map(ring => walls_of(ring.corners))
+  tree = boxes.Tree<Wall>.new(walls, wall => Bounds.spanning(wall.from, wall.to))
+
+  var found = List<Neck>()
+  for wall in walls {
+    tree.each_near(
+      bounds => wall.may_face(bounds, widest),
+      other => if wall.neck_to(other) is some(neck) and neck.width <= F64(widest) {
+        is_repeat = found.last() is some(last)
+          and (neck.x - last.x).hypot(neck.y - last.y) <= last.width / 4.0
+
+        if not is_repeat and neck.is_clear(tree) { found.push(neck) }
+      },
+    )
+  }
+
+  found
+}
+
+fn walls_of(corners: [Point]) -> List<Wall> {
+  List.filled_by(corners.size, at => Wall {
+    before: corners[(at + corners.size - 1) % corners.size],
+    from: corners[at],
+    to: corners[(at + 1) % corners.size],
+  })
+}
+
+// Whether the wall's first corner juts into the region. Every neck has such a corner at one end.
+fn Wall.juts(self) -> Bool { grid.turn(@before, @from, @to) < 0 }
+
+// Whether no part of the corner's two sides is further in this direction than the corner itself.
+fn Wall.faces(self, run: Int, rise: Int) -> Bool {
+  @juts() and along(@from, @before, run, rise) <= 0 and along(@from, @to, run, rise) <= 0
+}
+
+// Returns the dot product of a step and a direction.
+fn along(from: Point, to: Point, run: Int, rise: Int) -> i128 {
+  i128(to.x - from.x) * run + i128(to.y - from.y) * rise
+}
+
+// Whether the bounds could hold the far end of a neck that starts at the wall's first corner.
+fn Wall.may_face(self, bounds: Bounds, widest: Int) -> Bool {
+  if not bounds.is_within(if @juts() { widest } else { 0 }, @from) { return false }
+
+  [@before, @to].all(neighbor => {
+    (run, rise) = (neighbor.x - @from.x, neighbor.y - @from.y)
+    x = if run > 0 { bounds.low.x } else { bounds.high.x }
+    y = if rise > 0 { bounds.low.y } else { bounds.high.y }
+    along(@from, Point { x, y }, run, rise) <= 0
+  })
+}
+
+// Returns the neck from this wall's first corner to the other wall, if they face each other. The
+// other's last corner is left to the wall that starts there.
+fn Wall.neck_to(self, other: Wall) -> Neck? {
+  (run, rise) = (other.to.x - other.from.x, other.to.y - other.from.y)
+  if self == other or along(other.to, @from, run, rise) >= 0 { return none }
+  if @from == other.from { return @neck_across(0.0, 0.0) }
+
+  if along(other.from, @from, run, rise) > 0 {
+    area = grid.turn(other.from, other.to, @from)
+    if area < 0 or (area > 0 and not @faces(rise, -run)) { return none }
+    return @neck_across(F64(area) / F64(run).hypot(F64(rise)), F64(-run).atan2(F64(rise)))
+  }
+
+  (x, y) = (other.from.x - @from.x, other.from.y - @from.y)
+  if not (@faces(x, y) and other.faces(-x, -y)) { return none }
+  @neck_across(F64(x).hypot(F64(y)), F64(y).atan2(F64(x)))
+}
+
+fn Wall.neck_across(self, width: F64, angle: F64) -> Neck {
+  x = F64(@from.x) + width / 2.0 * angle.cos()
+  Neck { x, y: F64(@from.y) + width / 2.0 * angle.sin(), width }
+}
+
+// Whether no other wall comes between the two that face each other. The circle is taken a unit
+// smaller, so that those two can't seem to be inside it.
+fn Neck.is_clear(self, tree: boxes.Tree<Wall>) -> Bool {
+  radius = @width / 2.0 - 1.0
+  not tree.any_near(
+    bounds => {
+      x = @x.clamp(F64(bounds.low.x), F64(bounds.high.x))
+      y = @y.clamp(F64(bounds.low.y), F64(bounds.high.y))
+      (x - @x).hypot(y - @y) < radius
+    },
+    wall => @distance_to(wall) < radius,
+  )
+}
+
+fn Neck.distance_to(self, wall: Wall) -> F64 {
+  (x, y) = (@x - F64(wall.from.x), @y - F64(wall.from.y))
+  (run, rise) = (F64(wall.to.x - wall.from.x), F64(wall.to.y - wall.from.y))
+  part = ((x * run + y * rise) / (run * run + rise * rise)).clamp(0.0, 1.0)
+  (x - part * run).hypot(y - part * rise)
+}
