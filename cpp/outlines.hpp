@@ -10,6 +10,10 @@
 #include <string>
 #include <vector>
 
+// Otherwise the C types are hidden, and g++ warns about each class that holds a Point.
+#ifndef STET_HIDES_NOTHING
+#define STET_HIDES_NOTHING
+#endif
 #include "outlines.h"
 
 inline bool operator==(outlines_Point a, outlines_Point b) { return a.x == b.x && a.y == b.y; }
@@ -33,6 +37,11 @@ struct Piece {
 
 using Shapes = std::vector<Shape>;
 using Pieces = std::vector<Piece>;
+
+struct Offset {
+  Pieces pieces;
+  Pieces vanished;  // Patches over the thin features that were lost.
+};
 
 // Turns one call's result into the next call's argument.
 inline Shapes as_shapes(const Pieces &pieces) {
@@ -115,6 +124,14 @@ inline Pieces subtract(const Shapes &shapes, const Shapes &cutters) {
   call.check(outlines_try_subtract(&call.heap, detail::Lent(shapes).slice(), detail::Lent(cutters).slice(), &result));
   if (result.kind == outlines_PieceListOrProblem_failed) call.refuse(result.failed);
   return detail::copy(result.ok);
+}
+
+inline Offset offset(const Shapes &shapes, int64_t distance, int64_t tolerance = 1) {
+  detail::Call call;
+  outlines_OffsetOrProblem result;
+  call.check(outlines_try_offset(&call.heap, detail::Lent(shapes).slice(), distance, tolerance, &result));
+  if (result.kind == outlines_OffsetOrProblem_failed) call.refuse(result.failed);
+  return {detail::copy(result.ok.pieces), detail::copy(result.ok.vanished)};
 }
 
 }  // namespace outlines
