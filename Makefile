@@ -2,7 +2,7 @@
 CXXFLAGS = -std=c++17 -O2 -Wall -Wextra
 LIBRARY = dist/c/outlines_try.o dist/c/outlines_rt.o dist/c/liboutlines.a
 
-all: dist/lamp dist/calls_test
+all: dist/lamp dist/calls_test dist/large_test
 
 dist/%: cpp/%.cpp $(wildcard cpp/*.hpp) $(LIBRARY)
 	$(CXX) $(CXXFLAGS) -Idist/c $< $(LIBRARY) -pthread -o $@

@@ -6,9 +6,8 @@ import ./grid { Point }
 // Both corners are inside the box.
 pub data Bounds { low: Point, high: Point }
 
-pub fn Bounds.spanning(a: Point, b: Point) -> Bounds {
-  Bounds { low: a, high: a }.joined(Bounds { low: b, high: b })
-}
+pub fn Bounds.at(point: Point) -> Bounds { Bounds { low: point, high: point } }
+pub fn Bounds.spanning(a: Point, b: Point) -> Bounds { Bounds.at(a).joined(Bounds.at(b)) }
 
 pub fn Bounds.around<T>(items: [T], bounds_of: fn(T) -> Bounds) -> Bounds {
   require not items.is_empty()
@@ -24,6 +23,10 @@ pub fn Bounds.height(self) -> Int { @high.y - @low.y }
 // Whether the point is no more than `gap` outside the box, in x and in y.
 pub fn Bounds.is_within(self, gap: Int, point: Point) -> Bool {
   @low.x - gap <= point.x <= @high.x + gap and @low.y - gap <= point.y <= @high.y + gap
+}
+
+fn Bounds.center(self) -> Point {
+  Point { x: (@low.x + @high.x) >> 1, y: (@low.y + @high.y) >> 1 }
 }
 
 fn Bounds.joined(self, other: Bounds) -> Bounds {
@@ -52,20 +55,25 @@ fn arrange<T: Plain>(
 ) {
   decreases items.size
 
-  bounds = Bounds.around(items, bounds_of)
-  nodes.grow_to(node + 1, bounds)
-  nodes[node] = bounds
-  if items.size <= leaf_size { return }
+  if items.size <= leaf_size {
+    bounds = Bounds.around(items, bounds_of)
+    nodes.grow_to(node + 1, bounds)
+    nodes[node] = bounds
+    return
+  }
 
+  // Splitting by centers keeps long level items apart from long upright ones.
+  centers = Bounds.around(items, item => Bounds.at(bounds_of(item).center()))
   half = items.size / 2
-  if bounds.width() >= bounds.height() {
-    sorted.select_nth(edit items, half, (a, b) => bounds_of(a).low.x < bounds_of(b).low.x)
+  if centers.width() >= centers.height() {
+    sorted.select_nth(edit items, half, (a, b) => bounds_of(a).center().x < bounds_of(b).center().x)
   } else {
-    sorted.select_nth(edit items, half, (a, b) => bounds_of(a).low.y < bounds_of(b).low.y)
+    sorted.select_nth(edit items, half, (a, b) => bounds_of(a).center().y < bounds_of(b).center().y)
   }
 
   arrange(edit items[..half], edit nodes, 2 * node, bounds_of)
   arrange(edit items[half..], edit nodes, 2 * node + 1, bounds_of)
+  nodes[node] = nodes[2 * node].joined(nodes[2 * node + 1])
 }
 
 // Visits every item whose bounds `is_near` would accept, and a few others beside them. If `is_near`

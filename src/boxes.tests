@@ -1,6 +1,6 @@
 import ./drawings
 
-fn just(point: Point) -> Bounds { Bounds.spanning(point, point) }
+fn just(point: Point) -> Bounds { Bounds.at(point) }
 
 fn holds(bounds: Bounds, point: Point) -> Bool {
   bounds.low.x <= point.x <= bounds.high.x and bounds.low.y <= point.y <= bounds.high.y

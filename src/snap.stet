@@ -49,7 +49,7 @@ fn hot_pixels(layers: [List<Edge>]) -> boxes.Tree<Point> {
   for edge in edges { points.extend([edge.start, edge.end]) }
   points.sort_with((a, b) => a.is_before(b))
   points.dedup()
-  boxes.Tree<Point>.new(points, point => Bounds.spanning(point, point))
+  boxes.Tree<Point>.new(points, point => Bounds.at(point))
 }
 
 fn bent(edges: [Edge], pixels: boxes.Tree<Point>) -> List<Edge> {
@@ -58,7 +58,7 @@ fn bent(edges: [Edge], pixels: boxes.Tree<Point>) -> List<Edge> {
     stops.clear()
     pixels.each_near(
       bounds => enters(edge, bounds),
-      pixel => if enters(edge, Bounds { low: pixel, high: pixel }) { stops.push(pixel) },
+      pixel => if enters(edge, Bounds.at(pixel)) { stops.push(pixel) },
     )
 
     // An edge never doubles back in x or in y, so this is the order in which it meets them.

@@ -24,7 +24,7 @@ test "an edge enters just the pixels that its points round to" {
       for x in -1..=5 {
         for y in -5..=5 {
           pixel = Point { x, y }
-          expect enters(step(0, 0, run, rise), Bounds.spanning(pixel, pixel)) == visited.has(pixel)
+          expect enters(step(0, 0, run, rise), Bounds.at(pixel)) == visited.has(pixel)
         }
       }
     }

@@ -5,6 +5,7 @@ set -e
 stet build --lib c outlines.stet -o dist/c
 make -s -j4
 dist/calls_test
+dist/large_test
 
 # The lamp has its star as a second piece. Four slits and three sharp crevices are too narrow.
 rm -f dist/before.svg dist/after.svg

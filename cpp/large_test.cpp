@@ -1,0 +1,114 @@
+// Runs large and awkward drawings, checks their counts and prints how long each took.
+//
+//     large_test [SCALE]
+#include <chrono>
+#include <cmath>
+#include <random>
+
+#include "checks.hpp"
+
+using namespace outlines;
+
+static Outline circle(int64_t x, int64_t y, double radius, int sides) {
+  Outline points;
+  for (int i = 0; i < sides; i++) {
+    double angle = 2 * M_PI * i / sides;
+    points.push_back({x + std::llround(radius * cos(angle)), y + std::llround(radius * sin(angle))});
+  }
+  return points;
+}
+
+template <class F>
+static auto timed(const char *name, const Shapes &shapes, F call) {
+  size_t points = 0;
+  for (const Shape &shape : shapes) {
+    for (const Outline &outline : shape.outlines) points += outline.size();
+  }
+
+  auto start = std::chrono::steady_clock::now();
+  auto result = call(shapes);
+  std::chrono::duration<double> taken = std::chrono::steady_clock::now() - start;
+  std::printf("%-36s %9zu points %7.2f s\n", name, points, taken.count());
+  return result;
+}
+
+static void test_sheet_of_letters(size_t count) {
+  Shapes letters;
+  for (size_t i = 0; i < count; i++) {
+    int64_t x = i % 100 * 10'000, y = i / 100 * 10'000 + i % 7;
+    letters.push_back({{circle(x, y, 4000, 60), circle(x, y, 3000, 40)}});
+  }
+
+  expect(timed("weld letters", letters, weld).size() == count, "each letter is a piece");
+  Pieces stencil = timed("subtract letters", letters, [](const Shapes &cutters) {
+    return subtract({box(-9000, -9000, 1'000'000, 1'000'000'000)}, cutters);
+  });
+  expect(stencil.size() == count + 1 && stencil[0].holes.size() == count, "each letter leaves an island");
+
+  Offset kerf = timed("offset by a kerf", as_shapes(stencil), [](const Shapes &all) { return offset(all, 100); });
+  expect(kerf.pieces.size() == count + 1 && kerf.vanished.empty(), "a kerf loses nothing");
+  Offset lost = timed("offset until the letters vanish", letters, [](const Shapes &all) { return offset(all, -600); });
+  expect(lost.pieces.empty() && lost.vanished.size() == count, "each lost letter is marked");
+}
+
+static void test_tiles(int64_t side) {
+  Shapes tiles, black;
+  for (int64_t i = 0; i < side * side; i++) {
+    int64_t x = i % side, y = i / side;
+    tiles.push_back(box(x, y, x + 1, y + 1));
+    if ((x + y) % 2 == 0) black.push_back(tiles.back());
+  }
+
+  Pieces floor = timed("weld tiles", tiles, weld);
+  expect(floor.size() == 1 && floor[0].outer == rectangle(0, 0, side, side) && floor[0].holes.empty(), "no seams");
+  expect(timed("weld a checkerboard", black, weld).size() == black.size(), "corners don't join squares");
+}
+
+static void test_lattice(int64_t bars) {
+  Shapes strips;
+  for (int64_t at = 0; at < bars * 100; at += 100) {
+    int64_t end = bars * 100 + 100;
+    strips.push_back({{{{-100, at}, {end, at + 37}, {end, at + 67}, {-100, at + 30}}}});
+    strips.push_back({{{{at, -100}, {at + 30, -100}, {at + 71, end}, {at + 41, end}}}});
+  }
+
+  Pieces lattice = timed("weld a slanting lattice", strips, weld);
+  expect(lattice.size() == 1 && int64_t(lattice[0].holes.size()) == (bars - 1) * (bars - 1), "a hole in each cell");
+}
+
+static void test_nesting(int64_t depth) {
+  Shape target;
+  for (int64_t i = 1; i <= 2 * depth; i++) target.outlines.push_back(rectangle(-9 * i, -9 * i, 9 * i, 9 * i));
+
+  Offset grown = timed("offset nested frames", {target}, [](const Shapes &all) { return offset(all, 1); });
+  expect(int64_t(grown.pieces.size()) == depth, "each frame is a piece");
+  for (const Piece &frame : grown.pieces) {
+    expect(frame.holes.size() == 1 && frame.holes[0][0].x == frame.outer[0].x + 11, "each frame has its own hole");
+  }
+}
+
+static void test_fine_curve(int sides) {
+  Shape ring{{circle(0, 0, 5e8, sides), circle(0, 0, 4e8, sides)}};
+  Offset kerf = timed("offset a fine curve, in nanometers", {ring}, [](const Shapes &all) { return offset(all, 100'000); });
+  expect(kerf.pieces.size() == 1 && kerf.pieces[0].holes.size() == 1 && kerf.vanished.empty(), "a ring stays a ring");
+}
+
+// On so small a grid, nearly every pixel is hot. The library's own check is the test here.
+static void test_scribble(int points) {
+  std::mt19937 random(1);
+  Outline scribble;
+  for (int i = 0; i < points; i++) scribble.push_back({int64_t(random() % 500), int64_t(random() % 500)});
+  expect(!timed("weld a scribble", {{{scribble}}}, weld).empty(), "a scribble has some material");
+}
+
+int main(int count, char **arguments) {
+  int scale = count > 1 ? std::atoi(arguments[1]) : 1;
+  expect(scale >= 1, "the scale is a positive number");
+
+  test_sheet_of_letters(1000 * scale);
+  test_tiles(std::llround(160 * std::sqrt(scale)));
+  test_lattice(std::llround(160 * std::sqrt(scale)));
+  test_nesting(5000 * scale);
+  test_fine_curve(50'000 * scale);
+  test_scribble(std::llround(600 * std::sqrt(scale)));
+}
