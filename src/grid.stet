@@ -74,18 +74,28 @@ pub fn Edge.crossing(self, other: Edge) -> Fraction? {
 
 // Returns the grid point that's nearest to a point along the edge.
 pub fn Edge.rounded_at(self, at: Fraction) -> Point {
+  claim is_nearest(result.x, @start.x, @end.x, at) and is_nearest(result.y, @start.y, @end.y, at)
+
   Point { x: round_between(@start.x, @end.x, at), y: round_between(@start.y, @end.y, at) }
 }
 
 // Returns the first whole x that's at or to the right of a point along the edge.
 pub fn Edge.column_after(self, at: Fraction) -> Int {
+  spec exact = @start.x * at.whole + (@end.x - @start.x) * at.part
+  claim (result - 1) * at.whole < exact <= result * at.whole
+
   @start.x + Int((at.part * (@end.x - @start.x) + at.whole - 1).floor_div(at.whole))
 }
 
+// Whether `rounded` is the nearest whole number to the place that far between two others. A half
+// always goes up.
+pub spec fn is_nearest(rounded: Int, from: Int, to: Int, at: Fraction) -> Bool {
+  exact = from * at.whole + (to - from) * at.part
+  (2 * rounded - 1) * at.whole <= 2 * exact < (2 * rounded + 1) * at.whole
+}
+
 fn round_between(from: Coordinate, to: Coordinate, at: Fraction) -> Coordinate {
-  // The result is the nearest whole number, and a half always goes up.
-  spec exact = from * at.whole + (to - from) * at.part
-  claim (2 * result - 1) * at.whole <= 2 * exact < (2 * result + 1) * at.whole
+  claim is_nearest(result, from, to, at)
 
   from + Int((at.part * (2 * (to - from)) + at.whole).floor_div(2 * at.whole))
 }

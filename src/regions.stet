@@ -101,6 +101,10 @@ fn check_above(line: SweepLine, edges: [Edge], below: Size?) {
 
 // Whether `lower` is strictly below `upper` wherever the sweep cuts both, except at a shared end.
 fn stays_below(lower: Edge, upper: Edge) -> Bool {
+  spec last_start = if lower.start.is_before(upper.start) { upper.start } else { lower.start }
+  spec is_cut = last_start.is_before(lower.end) and last_start.is_before(upper.end)
+  claim if result and is_cut { not lower.crosses(upper) }
+
   starts_below = if lower.start.is_before(upper.start) {
     lower.side(upper.start) > 0
   } else {
