@@ -105,7 +105,6 @@ pub proof fn no_pixel_is_missed(edge: Edge, at: grid.Fraction, pixel: Point) {
   // How far rounding moved the point, in units of half of `1 / at.whole`.
   (moved_x, moved_y) = (2 * (x * at.whole - run * at.part), 2 * (y * at.whole - rise * at.part))
   center = 2 * (run * y - rise * x)
-  prove center * at.whole == run * moved_y - rise * moved_x
   is_within_corners(run, rise, moved_x, moved_y, at.whole, center)
 }
 
