@@ -17,3 +17,20 @@
    part.
 6. **An awkward drawing never crashes my application or overflows.** A number that's out of range
    is refused, and I'm told which.
+
+## Other rules that a user would notice
+- An outline with no area, such as one with fewer than three points, adds nothing and isn't an error.
+- Pieces that touch only at a point stay separate pieces.
+- A gap of a unit or two between shapes is a real gap, and a weld doesn't close it.
+- Results have no points along a straight side. Each outline starts at its leftmost corner, the
+  lowest of those if there are several, and pieces and holes come in that order too.
+- Each call rounds afresh, so passing a result back in may move an edge by up to a unit again.
+- An outward offset may return coordinates beyond the limit, which a later call then refuses.
+- A feature that's exactly twice the distance wide vanishes.
+- A neck is marked if it's up to 3 units wider than twice the distance, so a mark may show one that
+  survived as a hair.
+- A loss that lies within 2 units of what the offset kept, once that's grown back, isn't marked,
+  unless it's a neck or a whole piece or hole that's narrow in x or in y.
+- Marks that overlap are joined into one, and a neck's round patch may overlap what survived.
+- A quarter circle has at least four sides before rounding, however loose the tolerance is.
+- A call needs about 128 KB of stack. With too little, it throws `std::logic_error`.

@@ -1,2 +1,105 @@
 # outlines
-A geometry library that welds, subtracts and offsets shapes for a C++ laser cutting application.
+A geometry library for a C++ laser cutting application. It welds, subtracts and offsets closed
+outlines on an integer grid, returns pieces with their holes, and marks where an offset made a thin
+feature vanish. It's written in Stet, with a sweep line and exact arithmetic.
+
+## Build it and run the demo
+    stet release outlines.stet --lib c -o dist/c
+    make
+    dist/lamp dist
+
+The demo, cpp/lamp.cpp, draws the side of a plywood lamp and runs it on a simulated machine. It
+writes dist/before.svg and dist/after.svg, with the marks in red. Try a wider kerf with
+`dist/lamp dist 3500`.
+
+## Call it
+```cpp
+#include <cstdio>
+#include "outlines.hpp"
+
+int main() {
+  using namespace outlines;
+
+  // Here a unit is a micrometer.
+  Shape panel{{{{0, 0}, {50000, 0}, {50000, 30000}, {0, 30000}}}};
+  Shape tab{{{{50000, 10000}, {54000, 10000}, {54000, 20000}, {50000, 20000}}}};
+  Shape slot{{{{10000, 5000}, {14000, 5000}, {14000, 25000}, {10000, 25000}}}};
+  Shape slit{{{{30000, 5000}, {30100, 5000}, {30100, 25000}, {30000, 25000}}}};
+
+  Pieces part = subtract({panel, tab}, {slot, slit});
+  Offset beam = offset(as_shapes(part), 100);  // Half of a 0.2 mm kerf.
+
+  // Prints "1 piece, 1 hole, 1 mark". The slit is too narrow for the beam.
+  std::printf("%zu piece, %zu hole, %zu mark\n", beam.pieces.size(), beam.pieces[0].holes.size(),
+              beam.vanished.size());
+}
+```
+Save that as example.cpp, and after `make`:
+
+    g++ -std=c++17 -Icpp -Idist/c example.cpp dist/c/*.o dist/c/liboutlines.a -pthread -o dist/example
+
+| Call | Returns |
+|-|-|
+| `weld(shapes)` | What's in any of the shapes. |
+| `subtract(shapes, cutters)` | What's in any of the shapes and none of the cutters. |
+| `offset(shapes, distance, tolerance = 1)` | The weld, grown by the distance or shrunk if that's negative, and the marks. |
+
+Coordinates and distances may be up to 100,000,000,000 either way. Anything beyond that throws
+`std::invalid_argument`, with a message that says which point it was.
+
+**Shapes.** A shape is a list of outlines, which may touch, overlap or cross themselves. Its `fill`
+says what's material. With `even_odd`, the default, each outline swaps material and hole, whichever
+way it runs. With `nonzero`, direction counts, as in a font. Separate shapes never cancel.
+
+**Pieces.** A piece has an outer outline, which runs counterclockwise when y is up, and holes, which
+run clockwise. An outline never touches itself, and two outlines share at most single points. An
+island is a piece of its own, and comes after the piece that it's in. So cut the list backward.
+
+**Rounding.** A crossing goes to the nearest grid point, and any edge that passes within half a unit
+of a corner or a crossing, in x and in y, is bent through it (snap rounding). That moves an edge by
+less than one unit.
+
+**Offsets.** Corners are round, as the beam is. Level and upright edges move by exactly the distance.
+Others may fall short of it by `tolerance`, and rounding adds up to 1.5 units either way.
+
+**Marks.** `vanished` has patches over what was no wider than twice the distance. That's material
+for an inward offset, and gaps for an outward one. A patch covers:
+- a piece or a hole that's gone
+- a neck, where a piece broke or a gap sealed, and any point where two outlines touched
+- a fin or a crevice that's longer than twice the distance. That includes the tip of a corner that's
+  sharper than about 55 degrees, but not an ordinary corner.
+
+## What's proved, and what isn't
+**Proved,** for every input:
+- A call is refused exactly when a coordinate, the distance or the tolerance is out of range.
+- The arithmetic that says which side of an edge a point is on, where two edges cross, and whether
+  an edge enters a grid point's square can't overflow.
+- The crossing of two edges is worked out exactly, and rounded to the nearest grid point.
+- The test for whether an edge enters a grid point's square never misses one that it does enter.
+- Two edges that pass the run-time check on neighbors, below, don't cross.
+
+**Checked on every call:** each outline closes, and no two edges of a result cross or overlap. The
+sweep checks each pair of edges that become neighbors. If that check or any other guard ever fails,
+the call throws `std::logic_error` and returns nothing.
+
+**Only tested:** that the sweeps find every crossing and every pair of neighbors, what's material
+and what's hole, which piece a hole belongs to, that seams vanish, the offsets' distances, the marks
+and the C++ header. The tests compare results with a slow, plain model, on generated drawings that
+are full of shared edges, near misses and self-crossings. Floating point is used only to choose the
+corners of the offset's circle, and to place marks.
+
+## Speed
+`dist/large_test 10` times large drawings. On one core, a million points take about 2 s to weld or
+subtract, and 10 s to offset by a kerf. If all of them vanish, it's 30 s and 2 GB. Two things are
+slower than their size suggests:
+- Offsetting a very finely flattened curve by almost exactly its radius. Shrinking a circle of
+  20,000 points by 99% takes 25 s.
+- Offsetting thousands of long slanting strips that lie side by side. 5,000 take 4 s.
+
+## Where things are
+| Path | What it has |
+|-|-|
+| outlines.stet | The three calls |
+| src/ | Their steps, in order: grid, crossings, snap, regions and rings, then pen, offsets, marks and necks |
+| tests/ | The plain model, and the calls' tests |
+| cpp/ | The C++ header, the demo and the C++ tests, which test/hosts.sh runs |
