@@ -1,3 +1,5 @@
+import sim
+import tasks
 import ./drawings
 
 fn box(low: grid.Coordinate, high: grid.Coordinate) -> List<Edge> {
@@ -36,5 +38,19 @@ test "the check on neighbors rejects just the pairs that collide" (seed: u64) {
       is_accepted = stays_below(edge, earlier) or stays_below(earlier, edge)
       expect is_accepted == not drawings.collide(edge, earlier)
     }
+  }
+}
+
+test "the sweep panics just when some two edges collide" (seed: u64) {
+  edges = drawings.awkward_edges(seed)
+  sim.allow_panics(edges.size)
+
+  // The edges are added one at a time, so that only the last one can be at fault.
+  var clear = List<Edge>()
+  for edge in edges {
+    tried = clear + [edge]
+    is_accepted = tasks.isolated(() => edges_below(tried).size > 0) catch _ { false }
+    expect is_accepted == not clear.any(other => drawings.collide(edge, other))
+    if is_accepted { clear.push(edge) }
   }
 }
