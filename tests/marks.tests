@@ -126,3 +126,32 @@ test "if nothing is marked, no piece or hole has come or gone" (seed: u64, dista
       == before.map(piece => piece.holes.size).sorted()
   }
 }
+
+// Two panels, 2 units apart, and what joins them.
+fn bridged(bridges: [List<Point>]) -> List<Shape> {
+  panels = [rectangle(-2_000, -5_000, -1, 5_000), rectangle(1, -5_000, 2_000, 5_000)]
+  (panels + bridges).map(shape)
+}
+
+test "a neck is marked up to 3 units wider than twice the distance" (is_cut_out: Bool) {
+  width = each(199..=205)
+  marks = marks_for(bridged([rectangle(-1, 0, 1, width)]), is_cut_out)
+  expect marks.size == Int(width <= 203)
+}
+
+test "each of several necks is marked, however close they are" (turn: u8, is_cut_out: Bool) {
+  (width, gap) = (each(10, 150), each(5, 400))
+  bottoms = List.filled_by(3, index => index * (width + gap))
+  drawing = bridged(bottoms.map(bottom => rectangle(-9, bottom, 9, bottom + width)))
+  marks = marks_for(drawing.map(part => shape(turned(part.outlines[0], turn))), is_cut_out)
+  expect bottoms.all(bottom => is_marked(marks, turned_point(0, bottom + width / 2, turn)))
+}
+
+test "a loss is marked once it's more than 2 units from what was kept" (is_cut_out: Bool) {
+  // A hair runs beside the panel, and is joined to it at one end.
+  height = each(2, 3)
+  hair = [rectangle(0, 0, 9, height), rectangle(0, 1, 3_000, height)]
+  marks = marks_for([shape(rectangle(-900, -900, 4_000, 0))] + hair.map(shape), is_cut_out)
+  expect is_marked(marks, Point { x: 9, y: 1 })  // Its root is a neck.
+  expect is_marked(marks, Point { x: 2_000, y: height }) == (height == 3)
+}

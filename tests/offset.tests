@@ -52,6 +52,12 @@ test "level and upright edges move by exactly the distance" {
   expect offset([frame], 100).pieces[0].holes == [model.rectangular_hole(400, 400, 500, 500)]
 }
 
+test "a quarter circle has four sides, however loose the tolerance is" {
+  grown = offset([shape(rectangle(0, 0, 900, 900))], 1_000, each(100, 1_000, Int.max_value()))
+  expect grown.pieces[0].outer.filter(corner => corner.x >= 900 and corner.y >= 900)
+    == model.outline([(1_900, 900), (1_824, 1_283), (1_607, 1_607), (1_283, 1_824), (900, 1_900)])
+}
+
 test "growing and then shrinking a rectangle gives it back" {
   panel = rectangle(0, 0, 5_000, 3_000)
   expect offset(offset([shape(panel)], 100).pieces.map(model.as_shape), -100).pieces
