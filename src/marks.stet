@@ -10,16 +10,16 @@ import ./necks { Neck }
 import ./offsets
 import ./pen { Pen, nearest }
 import ./regions
-import ./rings
+import ./rings { Ring }
 
 // Returns a region that covers each place where something thin was lost.
 pub fn vanished(before: [Edge], after: [Edge], pen: Pen) -> List<Edge> {
-  var patches = List<List<Point>>()
-
-  // A piece that's narrower than the pen is gone, however small it was.
+  // A piece with nothing left on it is gone, however small it was. What's left never touches the
+  // old edges, since even the smallest pen reaches a unit in x and y, and rounding takes back half.
   outlines = rings.rings(before)
-  for ring in outlines {
-    if not ring.is_hole and pen.is_wider_than(ring.corners) { patches.push(ring.corners) }
+  var patches = List<List<Point>>(), slivers = List<Ring>()
+  for ring in take rings.bare_pieces(before, outlines, after) {
+    if is_sliver(ring) { slivers.push(ring) } else { patches.push(take ring.corners) }
   }
 
   // Rounding the pen and then the result can break a neck that's up to 3 units wider than the pen.
@@ -38,7 +38,22 @@ pub fn vanished(before: [Edge], after: [Edge], pen: Pen) -> List<Edge> {
     }
   }
 
-  offsets.covered_by(patches.flat_map(patch => grid.edges_around(patch)))
+  thickened = Pen(1, 1).spread(slivers)
+  offsets.covered_by(patches.flat_map(patch => grid.edges_around(patch)) + thickened)
+}
+
+// Whether rounding could flatten a piece's own outline to nothing, if that were its patch. A level
+// or upright side stays where it is, and any other can sweep up to half of its run and rise.
+fn is_sliver(ring: Ring) -> Bool {
+  var twice_area = i128(0), twice_swept = i128(0)
+  for at, from in ring.corners {
+    to = ring.corners[(at + 1) % ring.corners.size]
+    twice_area += grid.turn(ring.corners[0], from, to)
+    (run, rise) = ((to.x - from.x).abs(), (to.y - from.y).abs())
+    if run > 0 and rise > 0 { twice_swept += run + rise }
+  }
+
+  not ring.is_hole and twice_area <= twice_swept
 }
 
 // Rounding has moved the edges of `after` a little. Without this much extra, a sliver would seem to

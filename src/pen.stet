@@ -70,7 +70,7 @@ pub fn Pen.spread(self, rings: [Ring]) -> List<Edge> {
 }
 
 // Whether an outline is too narrow or too low for the pen to move inside it.
-pub fn Pen.is_wider_than(self, corners: [Point]) -> Bool {
+fn Pen.is_wider_than(self, corners: [Point]) -> Bool {
   bounds = Bounds.around(corners, corner => Bounds.at(corner))
   min(bounds.width(), bounds.height()) <= 2 * @radius()
 }

@@ -39,6 +39,48 @@ pub fn pieces(region: [Edge]) -> List<Piece> {
   found
 }
 
+// An edge, and which of a region's rings it's in, if any.
+type Labeled { edge: Edge, ring: Size? = none }
+
+// Of a region's rings, returns those of the pieces that have none of the `inner` edges on them.
+// The inner edges have to be on its material, and clear of its own edges. The region may be a
+// reversed one, and the endless piece around that is never returned.
+pub fn bare_pieces(region: [Edge], outlines: [Ring], inner: [Edge]) -> List<Ring> {
+  var labeled = region.map(edge => Labeled { edge })
+  for index, ring in outlines {
+    for edge in ring.edges { labeled[edge].ring = index }
+  }
+
+  for edge in inner { labeled.push(Labeled { edge }) }
+  labeled.sort_with((a, b) => a.edge.is_before(b.edge))
+
+  // A piece is known by the position of its outer ring, and the endless one has none.
+  var ring_owners = List<Size?>(), edge_owners = List<Size?>()
+  var is_bare = List.filled(outlines.size, true)
+  for index, lower in regions.edges_below(labeled.map(each => each.edge)) {
+    var owner = if lower is some(floor) { edge_owners[floor] } else { none }
+    if labeled[index].ring is some(ring) {
+      is_first = ring == ring_owners.size
+      if is_first {
+        ring_owners.push(if outlines[ring].is_hole { owner } else { ring })
+      }
+
+      owner = ring_owners[ring]
+    } else if owner is some(piece) {
+      is_bare[piece] = false
+    }
+
+    edge_owners.push(owner)
+  }
+
+  var found = List<Ring>()
+  for index, owner in ring_owners {
+    if owner is some(piece) and is_bare[piece] { found.push(outlines[index]) }
+  }
+
+  found
+}
+
 // Returns the rings in the order that a sweep meets them.
 pub fn rings(region: [Edge]) -> List<Ring> {
   links = link(region)

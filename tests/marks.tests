@@ -155,3 +155,53 @@ test "a loss is marked once it's more than 2 units from what was kept" (is_cut_o
   expect is_marked(marks, Point { x: 9, y: 1 })  // Its root is a neck.
   expect is_marked(marks, Point { x: 2_000, y: height }) == (height == 3)
 }
+
+test "a slanting hair that vanishes right beside a panel is marked" (is_cut_out: Bool) {
+  panel = outline([(0, 0), (3_000, 3_000), (0, 6_000), (-3_000, 3_000)])
+  hair = outline([(501, 500), (502, 500), (2_002, 2_000), (2_001, 2_000)])
+  marks = marks_for([shape(panel), shape(hair)], is_cut_out)
+  expect marks.size == 1 and hair.all(corner => model.cover(marks, corner) == 1)
+  expect not is_marked(marks, Point { x: 1_000, y: 1_004 })
+}
+
+test "a sliver that rounding would flatten is marked" {
+  // The crossings round to a triangle with an area of half a unit.
+  drawing = [shape(outline([(1, -1), (2, 2), (-1, -1), (1, 2), (0, -1), (0, 1), (2, 0), (0, -1)]))]
+  sliver = outline([(1, 0), (2, 2), (1, 1)])
+  expect weld(drawing) == [solid(sliver)]
+  marks = offset(drawing, -2).vanished
+  expect sliver.all(corner => model.cover(marks, corner) == 1)
+}
+
+test "an island that vanishes from a snug hole is marked" (is_cut_out: Bool) {
+  island = circle(0, 0, 101, 16)
+  drawing = Shape { outlines: [rectangle(-900, -900, 900, 900), circle(0, 0, 102, 16), island] }
+  expect marks_for([drawing], is_cut_out).map(mark => Set.of(mark.outer)) == [Set.of(island)]
+}
+
+// Returns the pieces that have none of the points in them.
+fn without_any(pieces: [Piece], points: [Point]) -> List<Piece> {
+  pieces.filter(piece => points.all(point => model.cover([piece], point) == 0))
+}
+
+// Returns the holes that have no island, as if they were pieces.
+fn empty_holes(pieces: [Piece]) -> List<Piece> {
+  holes = pieces.flat_map(piece => piece.holes.map(hole => solid(hole.reversed())))
+  without_any(holes, pieces.flat_map(piece => piece.outer))
+}
+
+test "every piece or hole that's gone is marked, whatever its shape" (seed: u64, fraction: u8) {
+  for variation in 0..4 {
+    shapes = awkward_shapes(seed +% u64(variation))
+    before = weld(shapes)
+    size = model.sides_of(shapes).map(side => side.from.x.abs()).max() else 0
+    distance = 1 + size / (2 + Int(fraction))
+    for sign in [-1, 1] {
+      result = offset(shapes, sign * distance, 1 + distance / 50)
+      kept = model.sides_of(result.pieces.map(model.as_shape)).map(side => side.from)
+      for gone in without_any(if sign < 0 { before } else { empty_holes(before) }, kept) {
+        expect gone.outer.any(corner => is_marked(result.vanished, corner))
+      }
+    }
+  }
+}
