@@ -29,8 +29,9 @@
 - A feature that's exactly twice the distance wide vanishes.
 - A neck is marked if it's up to 3 units wider than twice the distance, so a mark may show one that
   survived as a hair.
-- A loss that lies within 2 units of what the offset kept, once that's grown back, isn't marked,
-  unless it's a neck or a whole piece or hole that's narrow in x or in y.
+- A loss that lies within 2 units, in x and in y, of what the offset kept, once that's grown back,
+  isn't marked, unless it's a neck or a whole piece or hole. Nor does it count toward a fin's length.
+- The mark for a slanting sliver, which rounding could flatten, is a unit larger all round.
 - Marks that overlap are joined into one, and a neck's round patch may overlap what survived.
 - A quarter circle has at least four sides before rounding, however loose the tolerance is.
 - A call needs about 128 KB of stack. With too little, it throws `std::logic_error`.

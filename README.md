@@ -66,8 +66,11 @@ Others may fall short of it by `tolerance`, and rounding adds up to 1.5 units ei
 for an inward offset, and gaps for an outward one. A patch covers:
 - a piece or a hole that's gone
 - a neck, where a piece broke or a gap sealed, and any point where two outlines touched
-- a fin or a crevice that's longer than twice the distance. That includes the tip of a corner that's
-  sharper than about 55 degrees, but not an ordinary corner.
+- a fin or a crevice that's longer than twice the distance
+- the tip of a corner that's sharper than 55 degrees. An ordinary corner, of 60 or more, isn't marked.
+
+Fins and tips are measured with 2 units of slack for rounding, which NOTES.md describes. So at a
+distance of under 5 units, a tip may lose too little to be marked.
 
 ## What's proved, and what isn't
 **Proved,** for every input:

@@ -23,6 +23,11 @@ pub fn turn(a: Point, b: Point, c: Point) -> i128 {
   i128(b.x - a.x) * (c.y - a.y) - i128(b.y - a.y) * (c.x - a.x)
 }
 
+// Returns the dot product of a step and a direction.
+pub fn along(from: Point, to: Point, run: Int, rise: Int) -> i128 {
+  i128(to.x - from.x) * run + i128(to.y - from.y) * rise
+}
+
 // An edge always starts at the end that a sweep meets first. `weight` is the number of outlines
 // that run along it in that direction, less the number that run the other way. So it's also how
 // much the winding number grows from below the edge to above it.

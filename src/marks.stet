@@ -26,13 +26,14 @@ pub fn vanished(before: [Edge], after: [Edge], pen: Pen) -> List<Edge> {
   broken = necks.narrower_than(outlines, 2 * pen.radius() + 3)
   for neck in broken { patches.push(round_patch(neck)) }
 
-  // The pen can't reach into any corner, so those are always lost. But unless one is sharper than
-  // about 55 degrees, what it loses is shorter than the pen is wide. So a short loss only counts if
-  // it's at a neck, as the middle of a bridge is.
+  // The pen can't reach into any corner, so those are always lost. But what an ordinary corner
+  // loses is shorter than the pen is wide. So a short loss only counts if it's at a sharp tip, or
+  // at a neck, as the middle of a bridge is.
+  tips = sharp_tips(outlines)
   near_necks = boxes.Tree<Neck>.new(broken, surroundings)
   for piece in take rings.pieces(out_of_reach(before, after, pen)) {
     is_long = length_of(piece.outer) > F64(2 * pen.radius())
-    if is_long or piece.outer.any(corner => is_at_neck(corner, near_necks)) {
+    if is_long or piece.outer.any(corner => tips.has(corner) or is_at_neck(corner, near_necks)) {
       patches.push(take piece.outer)
       patches.append(take piece.holes)
     }
@@ -54,6 +55,27 @@ fn is_sliver(ring: Ring) -> Bool {
   }
 
   not ring.is_hole and twice_area <= twice_swept
+}
+
+// A tip of 53 degrees loses a length of twice the radius. But the length that's measured is
+// shorter, by an amount that depends on the radius and the tolerance, so a tip is judged by its
+// angle.
+const sharp_degrees = 55.0
+
+fn sharp_tips(outlines: [Ring]) -> Set<Point> {
+  var tips = Set<Point>()
+  for ring in outlines {
+    corners = ring.corners
+    for at, tip in corners {
+      (before, after) =
+        (corners[(at - 1).floor_mod(corners.size)], corners[(at + 1) % corners.size])
+      along = grid.along(tip, before, after.x - tip.x, after.y - tip.y)
+      angle = F64(grid.turn(before, tip, after)).atan2(F64(along))
+      if 0.0 < angle < sharp_degrees.to_radians() { tips.add(tip) }
+    }
+  }
+
+  tips
 }
 
 // Rounding has moved the edges of `after` a little. Without this much extra, a sliver would seem to

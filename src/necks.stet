@@ -4,7 +4,7 @@
 // area is lost there, so it has to be looked for directly.
 
 import ./boxes { Bounds }
-import ./grid { Point }
+import ./grid { Point, along }
 import ./rings { Ring }
 
 // A circle that fits between the two walls, and touches both.
@@ -49,11 +49,6 @@ fn Wall.juts(self) -> Bool { grid.turn(@before, @from, @to) < 0 }
 // Whether no part of the corner's two sides is further in this direction than the corner itself.
 fn Wall.faces(self, run: Int, rise: Int) -> Bool {
   @juts() and along(@from, @before, run, rise) <= 0 and along(@from, @to, run, rise) <= 0
-}
-
-// Returns the dot product of a step and a direction.
-fn along(from: Point, to: Point, run: Int, rise: Int) -> i128 {
-  i128(to.x - from.x) * run + i128(to.y - from.y) * rise
 }
 
 // Whether the bounds could hold the far end of a neck that starts at the wall's first corner.

@@ -205,3 +205,30 @@ test "every piece or hole that's gone is marked, whatever its shape" (seed: u64,
     }
   }
 }
+
+// A long bar whose left end comes to a point at the origin. Its other corners are blunt.
+fn pointed_bar(degrees: Int, length: Int) -> List<Point> {
+  side = model.moved(Point { x: 0, y: 0 }, F64(length), F64(degrees).to_radians() / 2.0)
+  outline([
+    (0, 0),
+    (side.x, -side.y),
+    (3 * length, -side.y),
+    (3 * length, side.y),
+    (side.x, side.y),
+  ])
+}
+
+test "a tip that's sharper than 55 degrees is marked, and one of 60 isn't" (turn: u8) {
+  for (distance, tolerance) in [(5, 1), (20, 1), (100, 1), (100_000, 100), (100_000, 100_000)] {
+    length = 1_000 + 20 * distance
+    panel = shape(rectangle(-5 * length, -5 * length, 5 * length, 5 * length))
+    for degrees in [20, 45, 50, 54, 60, 90] {
+      bar = shape(turned(pointed_bar(degrees, length), turn))
+      crevice = subtract([panel], [bar]).map(model.as_shape)
+      for result in [offset([bar], -distance, tolerance), offset(crevice, distance, tolerance)] {
+        expect result.vanished.size == Int(degrees < 55)
+        expect is_marked(result.vanished, Point { x: 0, y: 0 }) == (degrees < 55)
+      }
+    }
+  }
+}
