@@ -5,6 +5,8 @@
 // Edges may then fall on top of each other, but they never change sides, and they only meet at
 // their ends.
 
+part proofs/snap
+
 import ./boxes { Bounds }
 import ./crossings
 import ./grid { Edge, Point }
@@ -90,29 +92,4 @@ fn enters(edge: Edge, bounds: Bounds) -> Bool {
   // Halves round up, so of its four corners a pixel has only the bottom left one. Only a falling
   // edge can graze that.
   -corner < center and (center < corner or (center == corner and rise < 0))
-}
-
-// An edge is never bent past a pixel that it goes through.
-pub proof fn no_pixel_is_missed(edge: Edge, at: grid.Fraction, pixel: Point) {
-  require edge.start.is_before(edge.end)
-  require grid.is_nearest(pixel.x, edge.start.x, edge.end.x, at)
-  require grid.is_nearest(pixel.y, edge.start.y, edge.end.y, at)
-  claim enters(edge, Bounds.at(pixel))
-
-  (run, rise) = (edge.end.x - edge.start.x, edge.end.y - edge.start.y)
-  (x, y) = (pixel.x - edge.start.x, pixel.y - edge.start.y)
-
-  // How far rounding moved the point, in units of half of `1 / at.whole`.
-  (moved_x, moved_y) = (2 * (x * at.whole - run * at.part), 2 * (y * at.whole - rise * at.part))
-  center = 2 * (run * y - rise * x)
-  is_within_corners(run, rise, moved_x, moved_y, at.whole, center)
-}
-
-proof fn is_within_corners(run: Int, rise: Int, x: Int, y: Int, whole: Int, center: Int) {
-  require run > 0 or (run == 0 and rise > 0)
-  require -whole < x <= whole, -whole < y <= whole, center * whole == run * y - rise * x
-
-  spec corner = run + rise.abs()
-  claim -corner < center or (run == 0 and center == -corner)
-  claim center < corner or (center == corner and rise <= 0)
 }

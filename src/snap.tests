@@ -59,3 +59,26 @@ test "snapped edges meet only at their ends, and still form closed loops" (seed:
     expect edges[..at].all(other => edge.has_same_ends(other) or not drawings.collide(edge, other))
   }
 }
+
+test "an edge is bent through each hot pixel that it enters, in order, and no other" (seed: u64) {
+  var edges = drawings.awkward_edges(seed)
+  merge(edit edges)
+
+  var hot = Set<Point>()
+  for edge in edges {
+    hot.extend([edge.start, edge.end])
+    hot.extend(edges.filter_map(other => edge.rounded_at(try edge.crossing(other))))
+  }
+
+  pixels = hot_pixels([edges])
+  for edge in edges {
+    (run, rise) = (edge.end.x - edge.start.x, edge.end.y - edge.start.y)
+    stops = hot.keys()
+      .filter(pixel => enters(edge, Bounds.at(pixel)))
+      .sorted_by(pixel => grid.along(edge.start, pixel, run, rise))
+
+    expect stops.first() == edge.start and stops.last() == edge.end
+    steps = List.filled_by(stops.size - 1, at => Edge.from_step(stops[at], stops[at + 1]))
+    expect Set.of(bent([Edge { ..edge, weight: 1 }], pixels)) == Set.of(steps)
+  }
+}
