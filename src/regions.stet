@@ -3,6 +3,8 @@
 // A region is a list of such edges in sweep order, each with material on just one side. Its weight
 // is 1 if the material is above it, and -1 if it's below.
 
+part proofs/collisions
+
 import ./grid { Edge, Point }
 import ./snap
 import ./sweep_line { SweepLine }
@@ -101,9 +103,7 @@ fn check_above(line: SweepLine, edges: [Edge], below: Size?) {
 
 // Whether `lower` is strictly below `upper` wherever the sweep cuts both, except at a shared end.
 fn stays_below(lower: Edge, upper: Edge) -> Bool {
-  spec last_start = if lower.start.is_before(upper.start) { upper.start } else { lower.start }
-  spec is_cut = last_start.is_before(lower.end) and last_start.is_before(upper.end)
-  claim if result and is_cut { not lower.crosses(upper) }
+  claim if result { not lower.crosses(upper) }
 
   starts_below = if lower.start.is_before(upper.start) {
     lower.side(upper.start) > 0
