@@ -31,9 +31,11 @@ pub fn along(from: Point, to: Point, run: Int, rise: Int) -> i128 {
 // An edge always starts at the end that a sweep meets first. `weight` is the number of outlines
 // that run along it in that direction, less the number that run the other way. So it's also how
 // much the winding number grows from below the edge to above it.
-pub data Edge { start: Point, end: Point, weight: Int }
+pub data Edge { start: Point, end: Point, weight: Int } where start.is_before(end)
 
 pub fn Edge.from_step(from: Point, to: Point) -> Edge {
+  require from != to
+
   if from.is_before(to) {
     Edge { start: from, end: to, weight: 1 }
   } else {

@@ -6,8 +6,12 @@
 part proofs/collisions
 
 import ./grid { Edge, Point }
-import ./snap
+import ./snap { are_merged, net_weight }
 import ./sweep_line { SweepLine }
+
+pub spec fn is_region(edges: [Edge]) -> Bool {
+  are_merged(edges) and every edge in edges { edge.weight == 1 or edge.weight == -1 }
+}
 
 // Which places are material, by the number of times that outlines wind counterclockwise round them.
 pub type Rule = odd | nonzero | positive
@@ -22,8 +26,20 @@ fn Rule.is_material(self, winding: Int) -> Bool {
 
 // Returns the region that the rule picks out. The edges have to be snapped and merged.
 pub fn region(edges: [Edge], rule: Rule) -> List<Edge> {
+  claim if are_merged(edges) { is_region(result) }
+
+  // It makes up no edge, and keeps none that has canceled out.
+  claim if are_merged(edges) {
+    every edge in result { net_weight(edges, edge) != 0 }
+  }
+
   var boundary = List<Edge>(), winding_above = List<Int>()
   for index, lower in edges_below(edges) {
+    invariant if are_merged(edges) { is_region(boundary) }
+    invariant every kept in boundary {
+      any at in 0..index { edges[at].has_same_ends(kept) and edges[at].weight != 0 }
+    }
+
     edge = edges[index]
     winding = if lower is some(other) { winding_above[other] } else { 0 }
     winding_above.push(winding + edge.weight)
@@ -32,21 +48,42 @@ pub fn region(edges: [Edge], rule: Rule) -> List<Edge> {
     if weight != 0 { boundary.push(Edge { ..edge, weight }) }
   }
 
+  proof snap.each_is_alone(edges)
   boundary
 }
 
 // Returns what's in any of several regions that were snapped together.
 pub fn union(regions: [List<Edge>]) -> List<Edge> {
-  if regions is [only] { return only }
+  // No seam is left. Where one region has material above an edge and another has it below, their
+  // weights add up to nothing, and the result has no edge there.
+  claim if every each in regions { is_region(each) } {
+    is_region(result) and every edge in result { regions.sum(each => net_weight(each, edge)) != 0 }
+  }
+
+  if regions is [only] {
+    proof snap.each_is_alone(only)
+    return only
+  }
 
   var edges = List<Edge>()
-  for each_region in regions { edges.extend(each_region) }
+  for at, each_region in regions {
+    invariant every line: Edge {
+      net_weight(edges, line) == regions[..at].sum(each => net_weight(each, line))
+    }
+
+    edges.extend(each_region)
+  }
+
   snap.merge(edit edges)
   region(edges, :positive)
 }
 
 // Returns what's left of a region once another, which was snapped with it, is cut away.
 pub fn difference(kept: [Edge], removed: [Edge]) -> List<Edge> {
+  // A cutter that's flush with an edge leaves no line there.
+  claim is_region(result)
+  claim every edge in result { net_weight(kept, edge) != net_weight(removed, edge) }
+
   var edges = reversed(removed)
   edges.extend(kept)
   snap.merge(edit edges)
@@ -55,6 +92,8 @@ pub fn difference(kept: [Edge], removed: [Edge]) -> List<Edge> {
 
 // Returns the edges with the material on their other sides.
 pub fn reversed(edges: [Edge]) -> List<Edge> {
+  claim every line: Edge { net_weight(result, line) == -net_weight(edges, line) }
+
   edges.map(edge => Edge { ..edge, weight: -edge.weight })
 }
 

@@ -23,10 +23,29 @@ pub fn snapped(take layers: List<List<Edge>>) -> List<List<Edge>> {
 // Puts edges in sweep order, and adds up those with the same ends. An edge that's run along equally
 // in both directions separates nothing, so it's dropped.
 pub fn merge(edit edges: List<Edge>) {
+  claim are_merged(edges)
+  claim every line: Edge { net_weight(edges, line) == net_weight(old edges, line) }
+
+  proof can_be_sorted(edges)
   edges.sort_with((a, b) => a.is_before(b))
+  spec sorted = edges
 
   var kept = 0
   for at in 0..edges.size {
+    invariant kept <= at and edges.size == sorted.size
+    invariant every i in at..edges.size { edges[i] == sorted[i] }
+    invariant every i in 0..kept {
+      every j in 0..i { edges[j].is_before(edges[i]) }
+    }
+
+    invariant every i in 0..kept {
+      every j in at..sorted.size { not sorted[j].is_before(edges[i]) }
+    }
+
+    invariant every line: Edge {
+      net_weight(edges[..kept], line) == net_weight(sorted[..at], line)
+    }
+
     edge = edges[at]
     if kept > 0 and edges[kept - 1].has_same_ends(edge) {
       edges[kept - 1].weight += edge.weight
@@ -38,6 +57,18 @@ pub fn merge(edit edges: List<Edge>) {
   }
 
   edges.truncate(kept)
+}
+
+// Whether the edges are in sweep order, and no two have the same ends.
+pub spec fn are_merged(edges: [Edge]) -> Bool {
+  every i in 0..edges.size {
+    every j in 0..i { edges[j].is_before(edges[i]) }
+  }
+}
+
+// How many outlines run from the line's start straight to its end, less those that run back.
+pub spec fn net_weight(edges: [Edge], line: Edge) -> Int {
+  edges.sum(edge => if edge.start == line.start and edge.end == line.end { edge.weight } else { 0 })
 }
 
 fn hot_pixels(layers: [List<Edge>]) -> boxes.Tree<Point> {

@@ -1,10 +1,9 @@
-// What `enters` means, for one pixel and for a box of them.
+// What `enters` means, for one pixel and for a box of them, and why `merge` can sort edges.
 
 part of snap
 
 // An edge is never bent past a pixel that it goes through.
 pub proof fn no_pixel_is_missed(edge: Edge, at: grid.Fraction, pixel: Point) {
-  require edge.start.is_before(edge.end)
   require grid.is_nearest(pixel.x, edge.start.x, edge.end.x, at)
   require grid.is_nearest(pixel.y, edge.start.y, edge.end.y, at)
   claim enters(edge, Bounds.at(pixel))
@@ -41,7 +40,7 @@ pub spec data Place { part: Int, whole: Int }
 // An edge is only bent through a pixel that some place on it rounds to. So a bend is within half a
 // unit of the edge, in x and in y.
 pub proof fn no_pixel_is_invented(edge: Edge, pixel: Point) {
-  require edge.start.is_before(edge.end), enters(edge, Bounds.at(pixel))
+  require enters(edge, Bounds.at(pixel))
   claim any at: Place { rounds_to(edge, at.part, at.whole, pixel) }
 
   (run, rise) = (edge.end.x - edge.start.x, edge.end.y - edge.start.y)
@@ -70,8 +69,61 @@ spec fn place_in(run: Int, rise: Int, x: Int, y: Int) -> Place {
 // If a box is accepted, so is any box around it. So the tree's search, which passes over a box that
 // `enters` rejects, loses no pixel that way.
 pub proof fn no_box_is_missed(edge: Edge, inner: Bounds, outer: Bounds) {
-  require edge.start.is_before(edge.end), enters(edge, inner)
+  require enters(edge, inner)
   require outer.low.x <= inner.low.x, inner.high.x <= outer.high.x
   require outer.low.y <= inner.low.y, inner.high.y <= outer.high.y
   claim enters(edge, outer)
+}
+
+// Sweep order is a true order, so a sort brings edges with the same ends together.
+proof fn can_be_sorted(edges: [Edge]) {
+  claim is_strict_weak_order(edges, (a, b) => a.is_before(b))
+
+  prove every a in edges {
+    every b in edges {
+      every c in edges { not a.is_before(c) or a.is_before(b) or b.is_before(c) }
+    }
+  } by {
+    sweep_order_is_valid(a, b, c)
+  }
+}
+
+proof fn sweep_order_is_valid(a: Edge, b: Edge, c: Edge) {
+  claim not (a.is_before(b) and b.is_before(a))
+  claim a.is_before(b) or b.is_before(a) or a.has_same_ends(b)
+  claim if a.is_before(c) { a.is_before(b) or b.is_before(c) }
+
+  (ax, bx, cx) = (a.end.x - a.start.x, b.end.x - b.start.x, c.end.x - c.start.x)
+  (ay, by_, cy) = (a.end.y - a.start.y, b.end.y - b.start.y, c.end.y - c.start.y)
+  angles_are_ordered(ax, ay, bx, by_, cx, cy)
+}
+
+proof fn angles_are_ordered(ax: Int, ay: Int, bx: Int, b_y: Int, cx: Int, cy: Int) {
+  require ax > 0 or (ax == 0 and ay > 0),
+    bx > 0 or (bx == 0 and b_y > 0),
+    cx > 0 or (cx == 0 and cy > 0)
+
+  spec ab = ax * b_y - ay * bx
+  spec bc = bx * cy - b_y * cx
+  spec ac = ax * cy - ay * cx
+  claim if ab <= 0 and bc <= 0 { ac <= 0 and (ac < 0 or (ab == 0 and bc == 0)) }
+
+  prove ac * bx == ab * cx + bc * ax
+}
+
+// Among merged edges, no other adds to an edge's weight.
+pub proof fn each_is_alone(edges: [Edge]) {
+  claim if are_merged(edges) {
+    every edge in edges {
+      every line: Edge {
+        if edge.has_same_ends(line) { net_weight(edges, line) == edge.weight }
+      }
+    }
+  }
+}
+
+// Two outlines that share a side in opposite directions, as neighbors do, cancel there.
+pub proof fn opposite_steps_cancel(from: Point, to: Point, line: Edge) {
+  require from != to
+  claim net_weight([Edge.from_step(from, to), Edge.from_step(to, from)], line) == 0
 }
