@@ -3,7 +3,7 @@
 // A region is a list of such edges in sweep order, each with material on just one side. Its weight
 // is 1 if the material is above it, and -1 if it's below.
 
-part proofs/collisions
+part proofs/collisions, proofs/winding
 
 import ./grid { Edge, Point }
 import ./snap { are_merged, net_weight }
@@ -33,8 +33,30 @@ pub fn region(edges: [Edge], rule: Rule) -> List<Edge> {
     every edge in result { net_weight(edges, edge) != 0 }
   }
 
+  // An edge is kept just where material meets empty space, and says which side the material is on.
+  // That rests on the outlines being closed and on the sweep, which are only tested.
+  spec is_sound = are_merged(edges) and are_closed(edges) and is_swept(edges, edges_below(edges))
+  claim if is_sound {
+    every edge in edges { net_weight(result, edge) == material_step(edges, edge, rule) }
+  }
+
   var boundary = List<Edge>(), winding_above = List<Int>()
-  for index, lower in edges_below(edges) {
+  below = edges_below(edges)
+  for index, lower in below {
+    invariant winding_above.size == index
+    invariant if is_sound {
+      every at in 0..index {
+        winding_above[at] == winding_under(edges, edges[at]) + edges[at].weight
+      }
+    }
+
+    invariant if is_sound {
+      every at in 0..edges.size {
+        net_weight(boundary, edges[at])
+          == if at < index { material_step(edges, edges[at], rule) } else { 0 }
+      }
+    }
+
     invariant if are_merged(edges) { is_region(boundary) }
     invariant every kept in boundary {
       any at in 0..index { edges[at].has_same_ends(kept) and edges[at].weight != 0 }
@@ -42,6 +64,10 @@ pub fn region(edges: [Edge], rule: Rule) -> List<Edge> {
 
     edge = edges[index]
     winding = if lower is some(other) { winding_above[other] } else { 0 }
+    prove if is_sound { winding == winding_under(edges, edge) } by {
+      winding_is_inherited(edges, below, index)
+    }
+
     winding_above.push(winding + edge.weight)
 
     weight = Int(rule.is_material(winding + edge.weight)) - Int(rule.is_material(winding))
@@ -108,6 +134,8 @@ fn ends_sooner(a: Ending, b: Ending) -> Bool { a.point.is_before(b.point) }
 // sweep line at some time, so it's enough to check those. Every result passes through here, so a
 // mistake in rounding can't reach the laser as an outline that crosses itself.
 pub fn edges_below(edges: [Edge]) -> List<Size?> {
+  tested claim if are_merged(edges) { is_swept(edges, result) }
+
   var line = SweepLine(edges.size), endings = Heap<Ending>(), found = List<Size?>()
   for index, edge in edges {
     while endings.peek() is some(next) and not edge.start.is_before(next.point) {
