@@ -69,6 +69,9 @@ fn Place.off_grid_message(self, role: Str) -> Text {
 // Returns the material that's in any of the shapes.
 export fn weld(shapes: [Shape]) -> List<Piece> fails Problem {
   claim succeeds == are_on_grid(shapes)
+  claim if fails problem {
+    problem is :shape_off_grid(place) and is_stray(shapes, place)
+  }
 
   if find_off_grid(shapes) is some(place) { fail :shape_off_grid(place) }
   pieces_of(regions.union(regions_of(shapes)))
@@ -77,6 +80,10 @@ export fn weld(shapes: [Shape]) -> List<Piece> fails Problem {
 // Returns the material that's in any of the shapes, and in none of the cutters.
 export fn subtract(shapes: [Shape], cutters: [Shape]) -> List<Piece> fails Problem {
   claim succeeds == (are_on_grid(shapes) and are_on_grid(cutters))
+  claim if fails problem {
+    (problem is :shape_off_grid(place) and is_stray(shapes, place))
+      or (problem is :cutter_off_grid(spot) and is_stray(cutters, spot))
+  }
 
   if find_off_grid(shapes) is some(place) { fail :shape_off_grid(place) }
   if find_off_grid(cutters) is some(place) { fail :cutter_off_grid(place) }
@@ -91,6 +98,14 @@ export fn subtract(shapes: [Shape], cutters: [Shape]) -> List<Piece> fails Probl
 // the straight sides that stand for a circle may fall short of it.
 export fn offset(shapes: [Shape], distance: Int, tolerance: Int = 1) -> Offset fails Problem {
   claim succeeds == (are_on_grid(shapes) and distance.abs() <= max_coordinate and tolerance >= 1)
+  claim if fails problem {
+    match problem {
+      :shape_off_grid(place) => is_stray(shapes, place)
+      :cutter_off_grid(_) => false
+      :distance_too_large => distance.abs() > max_coordinate
+      :tolerance_too_small => tolerance < 1
+    }
+  }
 
   if find_off_grid(shapes) is some(place) { fail :shape_off_grid(place) }
   if not -max_coordinate <= distance <= max_coordinate { fail :distance_too_large }
@@ -121,8 +136,17 @@ spec fn are_on_grid(shapes: [Shape]) -> Bool {
   }
 }
 
+// Whether there's a point at that place, and it's off the grid.
+spec fn is_stray(shapes: [Shape], place: Place) -> Bool {
+  shape = shapes.get(place.shape) else return false
+  outline = shape.outlines.get(place.outline) else return false
+  point = outline.get(place.point) else return false
+  point.x.abs() > max_coordinate or point.y.abs() > max_coordinate
+}
+
 fn find_off_grid(shapes: [Shape]) -> Place? {
   claim (result is none) == are_on_grid(shapes)
+  claim if result is some(place) { is_stray(shapes, place) }
 
   for shape, each_shape in shapes {
     for outline, points in each_shape.outlines {
