@@ -1,10 +1,14 @@
+import sim
+import tasks
 import ./drawings { outline, rectangle, rectangular_hole }
 import ./snap
 
-fn pieces_of(outlines: [List<Point>]) -> List<Piece> {
+fn region_of(outlines: [List<Point>]) -> List<Edge> {
   edges = outlines.flat_map(corners => grid.edges_around(corners))
-  pieces(regions.region(snap.snapped([edges])[0], :odd))
+  regions.region(snap.snapped([edges])[0], :odd)
 }
+
+fn pieces_of(outlines: [List<Point>]) -> List<Piece> { pieces(region_of(outlines)) }
 
 test "each hole goes to the piece that it's in, and not to one around that" {
   squares = List.filled_by(5, depth => rectangle(depth, depth, 20 - depth, 20 - depth))
@@ -43,4 +47,24 @@ test "a hole that touches both sides parts the piece in two" {
 test "a point along a straight side isn't a corner" {
   drawn = outline([(4, 0), (8, 0), (8, 8), (0, 8), (0, 3), (0, 0)])
   expect pieces_of([drawn]) == [Piece { outer: rectangle(0, 0, 8, 8), holes: [] }]
+}
+
+test "what's left above a hole keeps the hole's piece, and not its island" {
+  (frame, hole, island) =
+    (rectangle(0, 0, 20, 20), rectangular_hole(1, 1, 19, 9), rectangle(3, 3, 9, 7))
+  region = region_of([frame, hole, island])
+  above_hole = bare_pieces(region, rings(region), region_of([rectangle(2, 12, 5, 15)]))
+  expect above_hole.map(ring => ring.corners) == [island]
+  on_island = bare_pieces(region, rings(region), region_of([rectangle(4, 4, 5, 5)]))
+  expect on_island.map(ring => ring.corners) == [frame, hole]
+}
+
+test "an outline with an edge missing is never returned" (seed: u64, choice: u8) {
+  sim.allow_panics(1)
+  var region = region_of(drawings.awkward_outlines(seed))
+  if region.is_empty() { return }
+
+  region.remove(choice % region.size)
+  is_returned = tasks.isolated(() => rings(region).size >= 0) catch _ { false }
+  expect not is_returned
 }

@@ -232,3 +232,48 @@ test "a tip that's sharper than 55 degrees is marked, and one of 60 isn't" (turn
     }
   }
 }
+
+test "a blunt fin is marked if it loses more than twice the distance" (turn: u8) {
+  // With its point cut off, it has neither a sharp tip nor a neck. At 51 degrees it loses 2.1 times
+  // the distance, and at 55 degrees 1.9 times.
+  degrees = each(51, 55)
+  fin = [Point { x: 0, y: -50 }] + pointed_bar(degrees, 2_000_000)[1..] + [Point { x: 0, y: 50 }]
+  marks = offset([shape(turned(fin, turn))], -100_000).vanished
+  expect marks.size == Int(degrees == 51)
+}
+
+test "a low tab isn't a neck, though it's narrower than twice the distance" (
+  turn: u8,
+  is_cut_out: Bool,
+) {
+  parts = [rectangle(-900, -900, 900, 0), rectangle(0, -9, 150, each(3, 60))]
+  expect marks_for(parts.map(part => shape(turned(part, turn))), is_cut_out).is_empty()
+}
+
+test "a neck's mark spans the neck, and stops a few units beyond it" (is_cut_out: Bool) {
+  marks = marks_for(bridged([rectangle(-1, -100, 1, 100)]), is_cut_out)
+  for turn in 0..256 by 8 {
+    expect is_marked(marks, turned_point(100, 0, u8(turn)))
+    expect not is_marked(marks, turned_point(112, 0, u8(turn)))
+  }
+}
+
+test "a corner that comes close to a wall makes a neck, even if it touches" (is_cut_out: Bool) {
+  gap = each(0, 1, 200, 203, 204)
+  hole = outline([(0, gap), (900, gap + 900), (0, gap + 1_800), (-900, gap + 900)])
+  marks = marks_for([Shape { outlines: [rectangle(-3_000, 0, 3_000, 3_000), hole] }], is_cut_out)
+  expect is_marked(marks, Point { x: 0, y: gap / 2 }) == (gap <= 203)
+}
+
+test "a waist that breaks is marked, however narrowly" (turn: u8, size: u8, has_wall: Bool) {
+  distance = 1 + Int(size) % 40
+  for spare in -1..=4 {
+    width = 2 * distance + spare
+    bottom = if has_wall { 0 } else { -400 }
+    waisted = outline([(-900, bottom), (0, 0), (900, bottom), (900, 500), (0, width), (-900, 500)])
+    result = offset([shape(turned(waisted, turn))], -distance)
+    if result.pieces.size != 1 {
+      expect is_marked(result.vanished, turned_point(0, width / 2, turn))
+    }
+  }
+}
