@@ -134,8 +134,6 @@ fn ends_sooner(a: Ending, b: Ending) -> Bool { a.point.is_before(b.point) }
 // sweep line at some time, so it's enough to check those. Every result passes through here, so a
 // mistake in rounding can't reach the laser as an outline that crosses itself.
 pub fn edges_below(edges: [Edge]) -> List<Size?> {
-  tested claim if are_merged(edges) { is_swept(edges, result) }
-
   var line = SweepLine(edges.size), endings = Heap<Ending>(), found = List<Size?>()
   for index, edge in edges {
     while endings.peek() is some(next) and not edge.start.is_before(next.point) {

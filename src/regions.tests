@@ -54,3 +54,15 @@ test "the sweep panics just when some two edges collide" (seed: u64) {
     if is_accepted { clear.push(edge) }
   }
 }
+
+test "what the proof of `region` takes for granted is so" (seed: u64, rule: Rule) {
+  layers = snap.snapped(drawings.awkward_outlines(seed).map(outline => grid.edges_around(outline)))
+  found = layers.map(layer => region(layer, rule))
+
+  // These are what a shape's fill, a union and a difference pass to it.
+  (all, rest) = (found.flat_map(each => each), union(found[1..]))
+  for edges in layers + [merged(all), merged(found[0] + reversed(rest))] {
+    below = edges_below(edges)
+    claim are_merged(edges) and are_closed(edges) and is_swept(edges, below)
+  }
+}

@@ -42,7 +42,9 @@ spec fn outflow(edges: [Edge], points: [Point]) -> Int {
 }
 
 spec fn are_closed(edges: [Edge]) -> Bool {
-  every point: Point { outflow(edges, [point]) == 0 }
+  every edge in edges {
+    outflow(edges, [edge.start]) == 0 and outflow(edges, [edge.end]) == 0
+  }
 }
 
 // Whether no two edges collide, and `below` gives the edge that's directly under each one's start.
@@ -146,7 +148,10 @@ proof fn nothing_flows_out(edges: [Edge], points: [Point]) {
   if points.last() is some(last) {
     rest = points[..points.size - 1]
     nothing_flows_out(edges, rest)
-    prove outflow(edges, [last]) == 0
+    prove outflow(edges, [last]) == 0 by {
+      cases edges.any(edge => edge.start == last or edge.end == last)
+    }
+
     prove every point: Point { points.has(point) == (rest.has(point) or point == last) }
     if rest.has(last) {
       prove outflow(edges, points) == outflow(edges, rest)
