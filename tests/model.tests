@@ -122,8 +122,21 @@ pub fn cover(pieces: [Piece], point: Point) -> Int {
   })
 }
 
+// Each outline starts at its lowest leftmost corner, and pieces and holes are in that order. So an
+// island comes after the piece that it's in.
+fn expect_in_order(pieces: [Piece]) {
+  expect pieces.map(piece => (piece.outer[0].x, piece.outer[0].y)).is_sorted()
+  for piece in pieces {
+    expect piece.holes.map(hole => (hole[0].x, hole[0].y)).is_sorted()
+    for corners in [piece.outer] + piece.holes {
+      expect corners.min_by(corner => (corner.x, corner.y)) == corners[0]
+    }
+  }
+}
+
 // No outline touches itself, and two outlines never cross or share more than a point.
 pub fn expect_clean(pieces: [Piece]) {
+  expect_in_order(pieces)
   for piece in pieces {
     for index, corners in [piece.outer] + piece.holes {
       sides = sides_around(corners)

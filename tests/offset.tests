@@ -1,7 +1,9 @@
 import math { tau }
-import outlines { Offset, Shape, max_coordinate, offset, weld }
+import outlines { Offset, Point, Shape, max_coordinate, offset, weld }
 import random
 import ./model { awkward_shapes, circle, rectangle, shape, solid }
+
+fn sum(a: Point, b: Point) -> Point { Point { x: a.x + b.x, y: a.y + b.y } }
 
 fn expect_true_offset(shapes: [Shape], distance: Int, tolerance: Int, seed: u64) {
   before = weld(shapes).map(model.as_shape)
@@ -14,6 +16,13 @@ fn expect_true_offset(shapes: [Shape], distance: Int, tolerance: Int, seed: u64)
   (nearest, furthest) = (reach - F64(tolerance) - 1.5, reach + 1.5)
   for side in model.sides_of(after.map(model.as_shape)) {
     expect nearest <= model.distance_to(sides, side.from) <= furthest
+  }
+
+  // A side that stands for an arc falls furthest short of it in the middle.
+  doubled =
+    sides.map(side => model.Side { from: sum(side.from, side.from), to: sum(side.to, side.to) })
+  for side in model.sides_of(after.map(model.as_shape)) {
+    expect nearest <= model.distance_to(doubled, sum(side.from, side.to)) / 2.0 <= furthest
   }
 
   var rng = random.new(seed)
@@ -50,6 +59,21 @@ test "level and upright edges move by exactly the distance" {
   frame = Shape { outlines: [rectangle(0, 0, 900, 900), rectangle(300, 300, 600, 600)] }
   expect offset([frame], -100).pieces[0].outer == rectangle(100, 100, 800, 800)
   expect offset([frame], 100).pieces[0].holes == [model.rectangular_hole(400, 400, 500, 500)]
+}
+
+test "a round corner is within the tolerance, which is 1 unless it's given" {
+  square = [shape(rectangle(0, 0, 900, 900))]
+  expect_true_offset(square, 100_000, each(1, 2, 30), 1)
+  expect offset(square, 100_000) == offset(square, 100_000, 1)
+}
+
+test "a piece or a hole vanishes if it's twice the distance wide, and not if it's any wider" {
+  width = each(199..=202)
+  slot = each(rectangle(0, 0, width, 700), rectangle(0, 0, 700, width))
+  expect offset([shape(slot)], -100).pieces.size == Int(width > 200)
+
+  panel = Shape { outlines: [rectangle(-900, -900, 900, 900), slot] }
+  expect offset([panel], 100).pieces.map(piece => piece.holes.size) == [Int(width > 200)]
 }
 
 test "a quarter circle has four sides, however loose the tolerance is" {
