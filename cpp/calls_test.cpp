@@ -1,4 +1,6 @@
 // Checks that values and errors get across the C++ boundary intact.
+#include <pthread.h>
+
 #include <thread>
 
 #include "checks.hpp"
@@ -59,9 +61,39 @@ static void test_threads() {
   for (std::thread &thread : threads) thread.join();
 }
 
+// Offsets some strips until they vanish, on a thread with that much stack, and says how it went.
+static std::string outcome_with_stack(size_t kilobytes) {
+  auto run = [](void *outcome) -> void * {
+    Shapes strips;
+    for (int i = 0; i < 5000; i++) strips.push_back(box(10 * i, 0, 10 * i + 5, 900));
+    try {
+      *static_cast<std::string *>(outcome) = std::to_string(offset(strips, -3).vanished.size()) + " marks";
+    } catch (const std::logic_error &) {
+      *static_cast<std::string *>(outcome) = "stopped";
+    }
+    return nullptr;
+  };
+
+  std::string outcome;
+  pthread_attr_t attributes;
+  pthread_t thread;
+  pthread_attr_init(&attributes);
+  expect(pthread_attr_setstacksize(&attributes, kilobytes * 1024) == 0, "a thread can have that stack");
+  expect(pthread_create(&thread, &attributes, run, &outcome) == 0, "a thread starts");
+  pthread_join(thread, nullptr);
+  pthread_attr_destroy(&attributes);
+  return outcome;
+}
+
+static void test_stack() {
+  expect(outcome_with_stack(32) == "stopped", "a call that's stopped throws, and doesn't crash");
+  expect(outcome_with_stack(128) == "5000 marks", "128 KB of stack is enough");
+}
+
 int main() {
   test_pieces();
   test_offset();
   test_refusals();
   test_threads();
+  test_stack();
 }
