@@ -86,10 +86,7 @@ pub fn union(regions: [List<Edge>]) -> List<Edge> {
     is_region(result) and every edge in result { regions.sum(each => net_weight(each, edge)) != 0 }
   }
 
-  if regions is [only] {
-    proof snap.each_is_alone(only)
-    return only
-  }
+  if regions is [only] { return only }
 
   var edges = List<Edge>()
   for at, each_region in regions {

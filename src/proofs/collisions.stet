@@ -20,9 +20,12 @@ pub proof fn neighbors_only_share_an_end(lower: Place, upper: Place) {
   require lower.x() == upper.x(), lower.y() == upper.y()
   claim lower.is_end() and upper.is_end()
 
-  (a, b) = (lower.edge, upper.edge)
   ends_are_either_side(lower, upper)
   ends_are_either_side(upper, lower)
+
+  // Each difference is the cross product of the two edges. So if the check found one end of each on
+  // the right side, their other ends can't both be across.
+  (a, b) = (lower.edge, upper.edge)
   prove a.side(b.end) - a.side(b.start) == b.side(a.start) - b.side(a.end)
 }
 
@@ -38,9 +41,6 @@ proof fn ends_are_either_side(on_line: Place, place: Place) {
   claim not (start > 0 and end > 0) and not (start < 0 and end < 0)
   claim if (start == 0) != (end == 0) { place.is_end() }
 
-  (run, rise) = (line.end.x - line.start.x, line.end.y - line.start.y)
-  multiply_both_sides(on_line.x(), place.x(), rise)
-  multiply_both_sides(on_line.y(), place.y(), run)
   weighted_sum_is_zero(start, end, place.part, place.whole)
 }
 

@@ -78,37 +78,6 @@ pub proof fn no_box_is_missed(edge: Edge, inner: Bounds, outer: Bounds) {
 // Sweep order is a true order, so a sort brings edges with the same ends together.
 proof fn can_be_sorted(edges: [Edge]) {
   claim is_strict_weak_order(edges, (a, b) => a.is_before(b))
-
-  prove every a in edges {
-    every b in edges {
-      every c in edges { not a.is_before(c) or a.is_before(b) or b.is_before(c) }
-    }
-  } by {
-    sweep_order_is_valid(a, b, c)
-  }
-}
-
-proof fn sweep_order_is_valid(a: Edge, b: Edge, c: Edge) {
-  claim not (a.is_before(b) and b.is_before(a))
-  claim a.is_before(b) or b.is_before(a) or a.has_same_ends(b)
-  claim if a.is_before(c) { a.is_before(b) or b.is_before(c) }
-
-  (ax, bx, cx) = (a.end.x - a.start.x, b.end.x - b.start.x, c.end.x - c.start.x)
-  (ay, by_, cy) = (a.end.y - a.start.y, b.end.y - b.start.y, c.end.y - c.start.y)
-  angles_are_ordered(ax, ay, bx, by_, cx, cy)
-}
-
-proof fn angles_are_ordered(ax: Int, ay: Int, bx: Int, b_y: Int, cx: Int, cy: Int) {
-  require ax > 0 or (ax == 0 and ay > 0),
-    bx > 0 or (bx == 0 and b_y > 0),
-    cx > 0 or (cx == 0 and cy > 0)
-
-  spec ab = ax * b_y - ay * bx
-  spec bc = bx * cy - b_y * cx
-  spec ac = ax * cy - ay * cx
-  claim if ab <= 0 and bc <= 0 { ac <= 0 and (ac < 0 or (ab == 0 and bc == 0)) }
-
-  prove ac * bx == ab * cx + bc * ax
 }
 
 // Among merged edges, no other adds to an edge's weight.

@@ -93,8 +93,6 @@ proof fn winding_is_inherited(edges: [Edge], below: [Size?], index: Int) {
     ends = edges.map(each => each.start) + edges.map(each => each.end)
     passed = ends.filter(point => is_passed(point, floor, edge.start))
     nothing_flows_out(edges, passed)
-    prove is_clear(edges, at) and is_floor(edges, at, edge)
-    prove is_under(floor, edge)
     prove every i, other in edges {
       passed.has(other.start) == is_passed(other.start, floor, edge.start)
     }
@@ -148,16 +146,7 @@ proof fn nothing_flows_out(edges: [Edge], points: [Point]) {
   if points.last() is some(last) {
     rest = points[..points.size - 1]
     nothing_flows_out(edges, rest)
-    prove outflow(edges, [last]) == 0 by {
-      cases edges.any(edge => edge.start == last or edge.end == last)
-    }
-
-    prove every point: Point { points.has(point) == (rest.has(point) or point == last) }
-    if rest.has(last) {
-      prove outflow(edges, points) == outflow(edges, rest)
-    } else {
-      outflows_add_up(edges, points, rest, last)
-    }
+    if not rest.has(last) { outflows_add_up(edges, points, rest, last) }
   }
 }
 
@@ -167,9 +156,5 @@ proof fn outflows_add_up(edges: [Edge], points: [Point], rest: [Point], last: Po
   claim outflow(edges, points) == outflow(edges, rest) + outflow(edges, [last])
   decreases edges.size
 
-  if edges.last() is some(edge) {
-    outflows_add_up(edges[..edges.size - 1], points, rest, last)
-    prove points.has(edge.start) == (rest.has(edge.start) or edge.start == last)
-    prove points.has(edge.end) == (rest.has(edge.end) or edge.end == last)
-  }
+  if edges.last() is some(edge) { outflows_add_up(edges[..edges.size - 1], points, rest, last) }
 }
