@@ -259,8 +259,9 @@ test "a neck's mark spans the neck, and stops a few units beyond it" (is_cut_out
 }
 
 test "a corner that comes close to a wall makes a neck, even if it touches" (is_cut_out: Bool) {
-  gap = each(0, 1, 200, 203, 204)
-  hole = outline([(0, gap), (900, gap + 900), (0, gap + 1_800), (-900, gap + 900)])
+  // Beside the narrower hole, the material has no sharp tip that would be marked anyway.
+  (gap, half) = (each(0, 1, 200, 203, 204), each(300, 900))
+  hole = outline([(0, gap), (half, gap + 900), (0, gap + 1_800), (-half, gap + 900)])
   marks = marks_for([Shape { outlines: [rectangle(-3_000, 0, 3_000, 3_000), hole] }], is_cut_out)
   expect is_marked(marks, Point { x: 0, y: gap / 2 }) == (gap <= 203)
 }
@@ -276,4 +277,11 @@ test "a waist that breaks is marked, however narrowly" (turn: u8, size: u8, has_
       expect is_marked(result.vanished, turned_point(0, width / 2, turn))
     }
   }
+}
+
+test "the wall between two round holes is marked up to the same width" (is_cut_out: Bool) {
+  width = each(203, 204)
+  holes = [circle(-1_000, 0, 1_000, 64), circle(1_000 + width, 0, 1_000, 64)]
+  panel = Shape { outlines: [rectangle(-4_000, -4_000, 4_000, 4_000)] + holes }
+  expect is_marked(marks_for([panel], is_cut_out), Point { x: 100, y: 0 }) == (width == 203)
 }

@@ -65,6 +65,7 @@ test "a round corner is within the tolerance, which is 1 unless it's given" {
   square = [shape(rectangle(0, 0, 900, 900))]
   expect_true_offset(square, 100_000, each(1, 2, 30), 1)
   expect offset(square, 100_000) == offset(square, 100_000, 1)
+  expect offset(square, 100_000) != offset(square, 100_000, 2)
 }
 
 test "a piece or a hole vanishes if it's twice the distance wide, and not if it's any wider" {
