@@ -31,6 +31,8 @@
   survived as a hair.
 - A loss that lies within 2 units, in x and in y, of what the offset kept, once that's grown back,
   isn't marked, unless it's a neck or a whole piece or hole. Nor does it count toward a fin's length.
+- Rounding can pinch a speck off the end of a crevice that an offset narrowed, and leave it as a hole
+  about a unit across. That isn't a neck, so it may have no mark.
 - The mark for a slanting sliver, which rounding could flatten, is a unit larger all round.
 - Marks that overlap are joined into one, and a neck's round patch may overlap what survived.
 - A quarter circle has at least four sides before rounding, however loose the tolerance is.

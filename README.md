@@ -67,29 +67,50 @@ for an inward offset, and gaps for an outward one. A patch covers:
 - a piece or a hole that's gone
 - a neck, where a piece broke or a gap sealed, and any point where two outlines touched
 - a fin or a crevice that's longer than twice the distance
-- the tip of a corner that's sharper than 55 degrees. An ordinary corner, of 60 or more, isn't marked.
+- the tip of a corner that's sharper than 55 degrees, but not an ordinary corner of 60 or more
 
 Fins and tips are measured with 2 units of slack for rounding, which NOTES.md describes. So at a
 distance of under 5 units, a tip may lose too little to be marked.
 
 ## What's proved, and what isn't
+The proofs are about single steps, and no proof joins them into a whole weld or offset. Those that
+are about a result say nothing of a call that throws `std::logic_error`.
+
 **Proved,** for every input:
-- A call is refused exactly when a coordinate, the distance or the tolerance is out of range.
-- The arithmetic that says which side of an edge a point is on, where two edges cross, and whether
-  an edge enters a grid point's square can't overflow.
-- The crossing of two edges is worked out exactly, and rounded to the nearest grid point.
-- The test for whether an edge enters a grid point's square never misses one that it does enter.
-- Two edges that pass the run-time check on neighbors, below, don't cross.
+- **Refusals.** A call is refused exactly when a coordinate, the distance or the tolerance is out of
+  range, and the problem that it names is a real one.
+- **Arithmetic.** Working out which side of an edge a point is on, where two edges cross, and whether
+  an edge enters a grid point's square can't overflow. A crossing is worked out exactly, and rounded
+  to the nearest grid point.
+- **Bends.** The test for whether an edge enters a grid point's square says yes only if some place on
+  the edge rounds to that point, and always if a place between its ends does. It also says yes to any
+  box around that square. The tree that's searched with this test, and joining the points that it
+  finds in order, are only tested.
+- **Seams.** Where one shape has material just above an edge, another has it just below, and no third
+  runs along it, the weld step leaves no edge there. Nor does the subtraction step, where a cutter is
+  flush with what it cuts. This is about edges that have been rounded and have the same ends. That
+  rounding splits a shared edge the same way in both shapes is only tested.
+- **Material and hole.** The step that applies a fill keeps an edge just where material meets empty
+  space, and says which side the material is on, at any depth of nesting. Material is defined by
+  counting the edges that a ray crosses. The proof takes it that the rounded outlines are closed and
+  don't collide, and that the sweep found the edge under each one. Those are only tested.
+- **Collisions.** Two edges that pass the run-time check on neighbors, below, have no place in common
+  but an end of both. So they don't cross or overlap, and neither ends partway along the other.
 
-**Checked on every call:** each outline closes, and no two edges of a result cross or overlap. The
-sweep checks each pair of edges that become neighbors. If that check or any other guard ever fails,
-the call throws `std::logic_error` and returns nothing.
+**Checked on every call:** each outline closes, and each pair of a result's edges that become
+neighbors in the sweep passes that check. If one of those or any other guard ever fails, the call
+throws `std::logic_error` and returns nothing.
 
-**Only tested:** that the sweeps find every crossing and every pair of neighbors, what's material
-and what's hole, which piece a hole belongs to, that seams vanish, the offsets' distances, the marks
-and the C++ header. The tests compare results with a slow, plain model, on generated drawings that
-are full of shared edges, near misses and self-crossings. Floating point is used only to choose the
-corners of the offset's circle, and to place marks.
+**Only tested:**
+- that the sweeps find every crossing and every pair of neighbors
+- that the steps add up to the right weld or subtraction, with no seam
+- joining edges into outlines that don't touch themselves, their order, and which piece a hole is in
+- the offsets' distances, and all that's said of marks
+- that an awkward drawing never makes a guard fail, the stack that a call needs, and the C++ header
+
+The tests compare results with a slow, plain model, on generated drawings that are full of shared
+edges, near misses and self-crossings. Floating point is used only to choose the corners of the
+offset's circle, and to choose and place marks.
 
 ## Speed
 `dist/large_test 10` times large drawings. On one core, a million points take about 2 s to weld or
@@ -104,5 +125,6 @@ slower than their size suggests:
 |-|-|
 | outlines.stet | The three calls |
 | src/ | Their steps, in order: grid, crossings, snap, regions and rings, then pen, offsets, marks and necks |
+| src/proofs/ | The lemmas, and the plain definition of material |
 | tests/ | The plain model, and the calls' tests |
 | cpp/ | The C++ header, the demo and the C++ tests, which test/hosts.sh runs |
