@@ -173,6 +173,14 @@ test "a sliver that rounding would flatten is marked" {
   expect sliver.all(corner => model.cover(marks, corner) == 1)
 }
 
+test "a fin or a crevice that's as thin as a hair is marked" (is_cut_out: Bool) {
+  fin = outline([(0, 0), (3_536, -3_536), (1, 1)])
+  body = outline([(-2_828, 0), (-1_414, -1_414), (1_414, 1_414), (0, 2_828)])
+  marks = marks_for([shape(body), shape(fin)], is_cut_out)
+  expect marks.size == 1 and is_marked(marks, Point { x: 3_536, y: -3_536 })
+  expect is_marked(marks, Point { x: 9, y: -9 }) and not is_marked(marks, Point { x: -9, y: 9 })
+}
+
 test "an island that vanishes from a snug hole is marked" (is_cut_out: Bool) {
   island = circle(0, 0, 101, 16)
   drawing = Shape { outlines: [rectangle(-900, -900, 900, 900), circle(0, 0, 102, 16), island] }
