@@ -75,6 +75,39 @@ test "whatever was lost far from all that's left is marked" (
   }
 }
 
+// A panel, and hairs that start on it or near it, taper from a unit or two and cross each other.
+fn hairy_shapes(seed: u64) -> List<Shape> {
+  var rng = random.new(seed)
+  panel = shape(turned(rectangle(-150, -150, 150, 150), u8(rng.below(256))))
+  [panel] + List.filled_by(4, _ => {
+    root = Point { x: rng.below(400) - 200, y: rng.below(400) - 200 }
+    beside = Point { x: root.x + rng.below(3) - 1, y: root.y + 1 }
+    shape([root, beside, model.moved(root, 900.0, tau * rng.float())])
+  })
+}
+
+// This probes the old outlines themselves, since a thin enough loss has no grid point inside it.
+test "an outline that was lost far from all that's left is marked, however thin the loss" (
+  seed: u64,
+  fraction: u8,
+) {
+  hairs = hairy_shapes(seed)
+  stencil = subtract([shape(rectangle(-2_000, -2_000, 2_000, 2_000))], hairs).map(model.as_shape)
+  for (shapes, sign) in [(hairs, -1), (stencil, 1), (awkward_shapes(seed), each(-1, 1))] {
+    sides = model.sides_of(weld(shapes).map(model.as_shape))
+    distance = 1 + (sides.map(side => side.from.x.abs()).max() else 0) / (20 + Int(fraction))
+    result = offset(shapes, sign * distance, 1 + distance / 50)
+    new_sides = model.sides_of(result.pieces.map(model.as_shape))
+    for side in sides {
+      middle = Point { x: (side.from.x + side.to.x) / 2, y: (side.from.y + side.to.y) / 2 }
+      for point in [side.from, middle] {
+        is_far = model.distance_to(new_sides, point) > F64(3 * distance + 9)
+        if is_far { expect is_marked(result.vanished, point) }
+      }
+    }
+  }
+}
+
 test "a bridge that breaks gets one mark, however short it is" (turn: u8, is_cut_out: Bool) {
   (half_length, half_width) = (each(1, 30, 600), each(5, 95))
   parts = [
