@@ -33,7 +33,7 @@
   isn't marked, unless it's a neck or a whole piece or hole. Nor does it count toward a fin's length.
 - Rounding can pinch a speck off the end of a crevice that an offset narrowed, and leave it as a hole
   about a unit across. That isn't a neck, so it may have no mark.
-- The mark for a slanting sliver, which rounding could flatten, is a unit larger all round.
+- A mark with a slanting side is a unit larger all round than the loss, so rounding can't flatten it.
 - Marks that overlap are joined into one, and a neck's round patch may overlap what survived.
 - A quarter circle has at least four sides before rounding, however loose the tolerance is.
 - A call needs about 128 KB of stack. With too little, it throws `std::logic_error`.

@@ -11,50 +11,50 @@ import ./offsets
 import ./pen { Pen, nearest }
 import ./regions
 import ./rings { Ring }
+import ./snap
 
 // Returns a region that covers each place where something thin was lost.
 pub fn vanished(before: [Edge], after: [Edge], pen: Pen) -> List<Edge> {
   // A piece with nothing left on it is gone, however small it was. What's left never touches the
   // old edges, since even the smallest pen reaches a unit in x and y, and rounding takes back half.
   outlines = rings.rings(before)
-  var patches = List<List<Point>>(), slivers = List<Ring>()
-  for ring in take rings.bare_pieces(before, outlines, after) {
-    if is_sliver(ring) { slivers.push(ring) } else { patches.push(take ring.corners) }
-  }
+  gone = rings.bare_pieces(before, outlines, after)
+  var patches = gone.flat_map(ring => patch_over(ring.corners, ring.is_hole))
 
   // Rounding the pen and then the result can break a neck that's up to 3 units wider than the pen.
   broken = necks.narrower_than(outlines, 2 * pen.radius() + 3)
-  for neck in broken { patches.push(round_patch(neck)) }
+  for neck in broken { patches.append(grid.edges_around(round_patch(neck))) }
+
+  // Rounding can flatten the last unit of even an ordinary corner, so a hair has to be longer.
+  loss = out_of_reach(rings.without(before, gone), after, pen)
+  for ends in loss.hairs {
+    if length_of(ends) > 1.0 { patches.append(unit_pen.spread_ring(ends, is_hole: false)) }
+  }
 
   // The pen can't reach into any corner, so those are always lost. But what an ordinary corner
   // loses is shorter than the pen is wide. So a short loss only counts if it's at a sharp tip, or
   // at a neck, as the middle of a bridge is.
   tips = sharp_tips(outlines)
   near_necks = boxes.Tree<Neck>.new(broken, surroundings)
-  for piece in take rings.pieces(out_of_reach(before, after, pen)) {
+  for piece in loss.pieces {
     is_long = length_of(piece.outer) > F64(2 * pen.radius())
     if is_long or piece.outer.any(corner => tips.has(corner) or is_at_neck(corner, near_necks)) {
-      patches.push(take piece.outer)
-      patches.append(take piece.holes)
+      patches.append(patch_over(piece.outer, is_hole: false))
+      for hole in piece.holes { patches.append(patch_over(hole, is_hole: true)) }
     }
   }
 
-  thickened = Pen(1, 1).spread(slivers)
-  offsets.covered_by(patches.flat_map(patch => grid.edges_around(patch)) + thickened)
+  offsets.covered_by(patches)
 }
 
-// Whether rounding could flatten a piece's own outline to nothing, if that were its patch. A level
-// or upright side stays where it is, and any other can sweep up to half of its run and rise.
-fn is_sliver(ring: Ring) -> Bool {
-  var twice_area = i128(0), twice_swept = i128(0)
-  for at, from in ring.corners {
-    to = ring.corners[(at + 1) % ring.corners.size]
-    twice_area += grid.turn(ring.corners[0], from, to)
-    (run, rise) = ((to.x - from.x).abs(), (to.y - from.y).abs())
-    if run > 0 and rise > 0 { twice_swept += run + rise }
-  }
+const unit_pen: Pen = Pen(1, 1)
 
-  not ring.is_hole and twice_area <= twice_swept
+// Joining the patches rounds them again, which could flatten any thin part of one. So a patch is a
+// unit thicker, unless its sides are all level or upright, and stay where they are.
+fn patch_over(corners: [Point], is_hole: Bool) -> List<Edge> {
+  sides = grid.edges_around(corners)
+  is_slanting = sides.any(side => side.start.x != side.end.x and side.start.y != side.end.y)
+  if is_slanting { unit_pen.spread_ring(corners, is_hole) } else { sides }
 }
 
 // A tip of 53 degrees loses a length of twice the radius. But the length that's measured is
@@ -82,11 +82,31 @@ fn sharp_tips(outlines: [Ring]) -> Set<Point> {
 // be lost along every slanting edge.
 const rounding_margin = 2
 
+// A hair is a part so thin that rounding left only a line of it, which is given by its two ends.
+type Loss { pieces: List<rings.Piece>, hairs: List<[Point; 2]> }
+
 // Returns the part of `before` that doesn't come back when `after` is grown again.
-fn out_of_reach(before: [Edge], after: [Edge], pen: Pen) -> List<Edge> {
-  var edges = regions.reversed(pen.widened(rounding_margin).spread(rings.rings(after)))
+fn out_of_reach(before: [Edge], after: [Edge], pen: Pen) -> Loss {
+  // What comes back counts twice, so that the winding number is 0 only outside both. A line that's
+  // stranded there is a hair, and not a crack or something that came back.
+  regrown = pen.widened(rounding_margin).spread(rings.rings(after))
+  var edges = regrown.map(edge => Edge { ..edge, weight: -2 * edge.weight })
   edges.extend(before)
-  offsets.covered_by(edges)
+
+  // The endless piece round reversed regions has no outline, so a frame counts it, as 1 - 2.
+  is_reversed = before.first() is some(edge) and edge.weight < 0
+  if is_reversed { edges.append(clockwise_frame()) }
+
+  rounded = snap.snapped_with_traces(edges)
+  Loss {
+    pieces: rings.pieces(regions.region(rounded, :positive)),
+    hairs: regions.stranded(rounded).map(line => [line.start, line.end]),
+  }
+}
+
+fn clockwise_frame() -> List<Edge> {
+  corners = [(-1, -1), (-1, 1), (1, 1), (1, -1)]
+  grid.edges_around(corners.map(((x, y)) => Point { x: x * grid.reach, y: y * grid.reach }))
 }
 
 // The patch for a neck reaches a little past the neck's circle. So it has some area even if the

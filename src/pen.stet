@@ -60,13 +60,13 @@ fn Pen.from_quarter(take corners: List<Point>) -> Pen {
 // that lie wholly under it. So the holes that are small enough for that have to be left out, which
 // is right because the pen fills them in.
 pub fn Pen.spread(self, rings: [Ring]) -> List<Edge> {
-  var edges = List<Edge>()
-  for ring in rings {
-    if ring.is_hole and @is_wider_than(ring.corners) { continue }
-    edges.append(grid.edges_around(@curve_around(ring.corners)))
-  }
+  rings.flat_map(ring => @spread_ring(ring.corners, ring.is_hole))
+}
 
-  edges
+// Returns one ring's share of `spread`. Two corners stand for a line with no width.
+pub fn Pen.spread_ring(self, corners: [Point], is_hole: Bool) -> List<Edge> {
+  if is_hole and @is_wider_than(corners) { return [] }
+  grid.edges_around(@curve_around(corners))
 }
 
 // Whether an outline is too narrow or too low for the pen to move inside it.
@@ -84,7 +84,7 @@ fn Pen.curve_around(self, ring: [Point]) -> List<Point> {
 
     // The curve follows the pen round an outside corner. At an inside corner it goes straight back
     // across the pen, which only leaves a loop in what's covered anyway.
-    is_outside = grid.turn(before, corner, after) > 0
+    is_outside = grid.turn(before, corner, after) >= 0
     while contact != next_contact {
       curve.push(@corner_at(corner, contact))
       contact = if is_outside { (contact + 1) % @corners.size } else { next_contact }

@@ -78,6 +78,20 @@ pub fn region(edges: [Edge], rule: Rule) -> List<Edge> {
   boundary
 }
 
+// Returns the edges that no outline winds round on either side. The edges have to be snapped.
+pub fn stranded(edges: [Edge]) -> List<Edge> {
+  var found = List<Edge>(), winding_above = List<Int>()
+  if edges.all(edge => edge.weight != 0) { return found }
+
+  for index, lower in edges_below(edges) {
+    winding = if lower is some(other) { winding_above[other] } else { 0 }
+    winding_above.push(winding + edges[index].weight)
+    if winding == 0 and edges[index].weight == 0 { found.push(edges[index]) }
+  }
+
+  found
+}
+
 // Returns what's in any of several regions that were snapped together.
 pub fn union(regions: [List<Edge>]) -> List<Edge> {
   // No seam is left. Where one region has material above an edge and another has it below, their

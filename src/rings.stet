@@ -81,6 +81,20 @@ pub fn bare_pieces(region: [Edge], outlines: [Ring], inner: [Edge]) -> List<Ring
   found
 }
 
+// Returns a region's edges, apart from those of some of its rings.
+pub fn without(region: [Edge], dropped: [Ring]) -> List<Edge> {
+  var is_kept = List.filled(region.size, true), kept = List<Edge>()
+  for ring in dropped {
+    for edge in ring.edges { is_kept[edge] = false }
+  }
+
+  for index, edge in region {
+    if is_kept[index] { kept.push(edge) }
+  }
+
+  kept
+}
+
 // Returns the rings in the order that a sweep meets them.
 pub fn rings(region: [Edge]) -> List<Ring> {
   links = link(region)

@@ -17,7 +17,22 @@ pub fn snapped(take layers: List<List<Edge>>) -> List<List<Edge>> {
   for edit layer in layers { merge(edit layer) }
 
   pixels = hot_pixels(layers)
-  layers.map(layer => bent(layer, pixels))
+  layers.map(layer => {
+    var fragments = bent(layer, pixels)
+    merge(edit fragments)
+    fragments
+  })
+}
+
+// Rounds one layer as `snapped` does, but keeps the edges that cancel out once they're bent, with a
+// weight of 0. Each is what's left of something so thin that rounding flattened it.
+pub fn snapped_with_traces(take edges: List<Edge>) -> List<Edge> {
+  merge(edit edges)
+  var fragments = bent(edges, hot_pixels([edges]))
+  fragments.sort_with((a, b) => a.is_before(b))
+  fragments
+    .chunks_by(edge => (edge.start, edge.end))
+    .map(alike => Edge { ..alike[0], weight: alike.sum(edge => edge.weight) })
 }
 
 // Puts edges in sweep order, and adds up those with the same ends. An edge that's run along equally
@@ -102,7 +117,6 @@ fn bent(edges: [Edge], pixels: boxes.Tree<Point>) -> List<Edge> {
     }
   }
 
-  merge(edit fragments)
   fragments
 }
 

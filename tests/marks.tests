@@ -214,10 +214,16 @@ test "a fin or a crevice that's as thin as a hair is marked" (is_cut_out: Bool) 
   expect is_marked(marks, Point { x: 9, y: -9 }) and not is_marked(marks, Point { x: -9, y: 9 })
 }
 
+test "a hairline crack that the offset widens isn't marked" (turn: u8, is_cut_out: Bool) {
+  crack = [turned_point(-2_000, 0, turn), turned_point(-2_000, 1, turn), turned_point(0, 0, turn)]
+  panel = shape(turned(rectangle(-900, -900, 900, 900), turn))
+  expect marks_for(subtract([panel], [shape(crack)]).map(model.as_shape), is_cut_out).is_empty()
+}
+
 test "an island that vanishes from a snug hole is marked" (is_cut_out: Bool) {
   island = circle(0, 0, 101, 16)
   drawing = Shape { outlines: [rectangle(-900, -900, 900, 900), circle(0, 0, 102, 16), island] }
-  expect marks_for([drawing], is_cut_out).map(mark => Set.of(mark.outer)) == [Set.of(island)]
+  expect marks_for([drawing], is_cut_out) == offset([shape(island)], 1).pieces
 }
 
 // Returns the pieces that have none of the points in them.
@@ -272,6 +278,11 @@ test "a tip that's sharper than 55 degrees is marked, and one of 60 isn't" (turn
       }
     }
   }
+}
+
+test "an ordinary corner isn't marked, even if rounding flattens its last unit" (turn: u8) {
+  bar = shape(turned(pointed_bar(each(60, 70, 80), 3_000), turn))
+  for distance in 1..=9 { expect offset([bar], -distance).vanished.is_empty() }
 }
 
 test "a blunt fin is marked if it loses more than twice the distance" (turn: u8) {
