@@ -93,6 +93,21 @@ static void test_fine_curve(int sides) {
   expect(kerf.pieces.size() == 1 && kerf.pieces[0].holes.size() == 1 && kerf.vanished.empty(), "a ring stays a ring");
 }
 
+// Rounding makes a curve with such short sides slightly jagged. The heap's limit stands in for a
+// limit on time, since it doesn't depend on the machine.
+static void test_jagged_curve(const char *name, int sides, int64_t distance) {
+  timed(name, {{{circle(0, 0, 50'000, sides)}}}, [&](const Shapes &all) {
+    detail::Call call;
+    call.heap.limit = 200'000'000;
+    outlines_OffsetOrProblem result;
+    auto status = outlines_try_offset(&call.heap, detail::Lent(all).slice(), distance, 1, &result);
+    expect(status == outlines_RETURNED, "a jagged disc is offset within 200 MB");
+    expect(result.kind == outlines_OffsetOrProblem_ok && result.ok.pieces.size == 1, "a disc stays whole");
+    expect(result.ok.pieces.data[0].holes.size == 0 && result.ok.vanished.size == 0, "a disc loses nothing");
+    return status;
+  });
+}
+
 // On so small a grid, nearly every pixel is hot. The library's own check is the test here.
 static void test_scribble(int points) {
   std::mt19937 random(1);
@@ -110,5 +125,7 @@ int main(int count, char **arguments) {
   test_lattice(std::llround(160 * std::sqrt(scale)));
   test_nesting(5000 * scale);
   test_fine_curve(50'000 * scale);
+  test_jagged_curve("grow a jagged disc by 20%", 36'000, 10'000);
+  test_jagged_curve("shrink a jagged disc by 99%", 20'000, -49'500);
   test_scribble(std::llround(600 * std::sqrt(scale)));
 }
