@@ -1,3 +1,10 @@
+import math { tau }
+import random
+import ./crossings
+import ./offsets
+import ./regions
+import ./rings
+
 fn radii() -> List<Int> {
   List.filled_by(40, i => i + 1) + [100, 999, 12_345, 100_000_000_000]
 }
@@ -27,5 +34,31 @@ test "no corner is further right than the rightmost one" (run: i8, rise: i8) {
     pen = Pen(radius, 1 + radius / 1_000)
     furthest = grid.turn(origin, heading, pen.corners[pen.rightmost_corner(origin, heading)])
     expect pen.corners.all(corner => grid.turn(origin, heading, corner) >= furthest)
+  }
+}
+
+// A smooth oval, with its corners so close together that rounding makes it jagged.
+fn jagged_oval(width: Int, height: Int, spacing: Int) -> List<Edge> {
+  sides = 3 * (width + height) / spacing
+  corners = List.filled_by(sides, side => {
+    angle = tau * F64(side) / F64(sides)
+    Point { x: nearest(F64(width) * angle.cos()), y: nearest(F64(height) * angle.sin()) }
+  })
+
+  offsets.covered_by(grid.edges_around(corners))
+}
+
+// An offset's time and memory go on these crossings.
+test "crossings stay in proportion to a curve's corners, however large the pen is" (seed: u64) {
+  var rng = random.new(seed)
+  (width, height) = (400 + rng.below(400), 400 + rng.below(400))
+  oval = jagged_oval(width, height, 1 + rng.below(20))
+
+  // It goes round the outside at any distance, and round the inside wherever it fits.
+  inside = (regions.reversed(oval), 1 + rng.below(min(width, height)))
+  for (region, radius) in [(oval, 1 + rng.below(20_000)), inside] {
+    var curves = Pen(radius, 1).spread(rings.rings(region))
+    curves.sort_with((a, b) => a.is_before(b))
+    expect crossings.rounded_crossings(curves).size <= 50 * region.size
   }
 }
