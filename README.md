@@ -114,10 +114,11 @@ offset's circle, and to choose and place marks.
 
 ## Speed
 `dist/large_test 10` times large drawings. On one core, a million points take about 2 s to weld or
-subtract, and 10 s to offset by a kerf. If all of them vanish, it's 30 s and 2 GB. Two things are
-slower than their size suggests:
-- Offsetting a very finely flattened curve by almost exactly its radius. Shrinking a circle of
-  20,000 points by 99% takes 25 s.
+subtract, and 10 s to offset by a kerf. If all of them vanish, it's 30 s and 2 GB. These are known
+to be slower than their size suggests:
+- Offsetting by about half a part's width, when its points are only a few units apart. Shrinking a
+  circle of 100,000 points, 3 units apart, by 99% takes 9 s, and three times as many take minutes.
+- Welding thousands of shapes that all overlap along one line. 3,000 take 9 s and 2 GB.
 - Offsetting thousands of long slanting strips that lie side by side. 5,000 take 4 s.
 
 ## Where things are

@@ -25,6 +25,13 @@ pub fn Bounds.is_within(self, gap: Int, point: Point) -> Bool {
   @low.x - gap <= point.x <= @high.x + gap and @low.y - gap <= point.y <= @high.y + gap
 }
 
+pub fn Bounds.overlaps(self, other: Bounds) -> Bool {
+  @low.x <= other.high.x
+    and other.low.x <= @high.x
+    and @low.y <= other.high.y
+    and other.low.y <= @high.y
+}
+
 fn Bounds.center(self) -> Point {
   Point { x: (@low.x + @high.x) >> 1, y: (@low.y + @high.y) >> 1 }
 }

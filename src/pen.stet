@@ -1,7 +1,8 @@
 // The round spot that an offset is drawn with, as a convex polygon on the grid.
 //
-// Choosing its corners takes floating point. From then on an offset is an exact Minkowski sum with
-// that polygon, and so an error in a float can't put a crack or a speck in the material.
+// Choosing its corners takes floating point. From then on an offset is exact: it fills the tiniest
+// dents, and takes the Minkowski sum with that polygon. So an error in a float can't put a crack or
+// a speck in the material.
 
 import math { pi }
 import ./boxes { Bounds }
@@ -65,8 +66,47 @@ pub fn Pen.spread(self, rings: [Ring]) -> List<Edge> {
 
 // Returns one ring's share of `spread`. Two corners stand for a line with no width.
 pub fn Pen.spread_ring(self, corners: [Point], is_hole: Bool) -> List<Edge> {
-  if is_hole and @is_wider_than(corners) { return [] }
-  grid.edges_around(@curve_around(corners))
+  ring = @bridged(corners)
+  if is_hole and @is_wider_than(ring) { return [] }
+  grid.edges_around(@curve_around(ring))
+}
+
+// Returns a ring without the dents that are too small for the pen to feel. Rounding leaves a fine
+// curve full of those, and each would make a loop that's as long as the pen is large, and that
+// crosses all the others near it.
+//
+// A dent is only filled if no other corner is in it, so the ring still never touches itself.
+fn Pen.bridged(self, ring: [Point]) -> List<Point> {
+  tree = boxes.Tree<Point>.new(ring, corner => Bounds.at(corner))
+  var kept = List<Point>()
+  for corner in ring {
+    while kept is [.., a, b] and @skips(a, b, corner) and is_empty(a, b, corner, tree) {
+      kept.pop()
+    }
+
+    kept.push(corner)
+  }
+
+  kept
+}
+
+// Whether b is an inside corner, and the triangle's sides are all so short that a circle of this
+// radius dips no more than 1/16 of a unit between their ends. Rounding the pen and then the result
+// takes up to 1.42 of the 1.5 units that an offset may be out by, which leaves room for that.
+fn Pen.skips(self, a: Point, b: Point, c: Point) -> Bool {
+  grid.turn(a, b, c) < 0 and [(a, b), (b, c), (a, c)].all(((from, to)) => {
+    2 * grid.along(from, to, to.x - from.x, to.y - from.y) <= @radius()
+  })
+}
+
+// Whether a clockwise triangle has no other corner inside it or on its sides.
+fn is_empty(a: Point, b: Point, c: Point, corners: boxes.Tree<Point>) -> Bool {
+  around = Bounds.around([a, b, c], corner => Bounds.at(corner))
+  not corners.any_near(
+    bounds => bounds.overlaps(around),
+    corner => not [a, b, c].has(corner)
+      and [(a, b), (b, c), (c, a)].all(((from, to)) => grid.turn(from, to, corner) <= 0),
+  )
 }
 
 // Whether an outline is too narrow or too low for the pen to move inside it.

@@ -1,6 +1,7 @@
 import math { tau }
 import random
 import ./crossings
+import ./drawings
 import ./offsets
 import ./regions
 import ./rings
@@ -60,5 +61,19 @@ test "crossings stay in proportion to a curve's corners, however large the pen i
     var curves = Pen(radius, 1).spread(rings.rings(region))
     curves.sort_with((a, b) => a.is_before(b))
     expect crossings.rounded_crossings(curves).size <= 50 * region.size
+  }
+}
+
+test "a ring whose dents are filled still doesn't touch itself" (seed: u64) {
+  region = offsets.covered_by(drawings.awkward_edges(seed))
+  pen = Pen(each(50, 1_000_000), 1_000)
+  for ring in rings.rings(region) + rings.rings(regions.reversed(region)) {
+    corners = pen.bridged(ring.corners)
+    if ring.is_hole and corners.size == 2 { continue }  // It has been filled in.
+
+    sides = grid.edges_around(corners)
+    for at, side in sides {
+      expect not sides[..at].any(other => drawings.collide(side, other))
+    }
   }
 }

@@ -55,6 +55,38 @@ test "curves whose radius is close to the distance leave no specks" (seed: u64, 
   expect_true_offset([Shape { outlines: ring.outlines[1..] }], -200, 1, seed)
 }
 
+test "a jagged curve is offset truly, by a distance that's far larger than its dents" (seed: u64) {
+  var rng = random.new(seed)
+  distance = 200 + rng.below(400)
+  jagged = circle(0, 0, distance + rng.below(40), 200)
+    .map(corner => Point { x: corner.x + rng.below(9), y: corner.y + rng.below(9) })
+
+  expect_true_offset([shape(jagged)], each(distance, -distance), 1, seed)
+}
+
+test "the pen dips into a notch that's wide enough to matter" (width: u8) {
+  // The notch's sides are no longer than its mouth, which is up to 1,000 wide.
+  half = 1 + 2 * Int(width)
+  notched = model.outline([
+    (-900, -900),
+    (900, -900),
+    (900, 0),
+    (half, 0),
+    (0, -half),
+    (-half, 0),
+    (-900, 0),
+  ])
+  expect_true_offset([shape(notched)], 10_000, 1, 1)
+}
+
+test "a hole vanishes if only its dents are wider than twice the distance" {
+  var hole = circle(0, 0, 9_980, 1_200)
+  hole.insert(301, Point { x: -26, y: 10_025 })
+  hole.insert(1, Point { x: 10_025, y: 26 })
+  panel = Shape { outlines: [rectangle(-50_000, -50_000, 50_000, 50_000), hole] }
+  expect offset([panel], 10_000).pieces.map(piece => piece.holes.size) == [0]
+}
+
 test "level and upright edges move by exactly the distance" {
   frame = Shape { outlines: [rectangle(0, 0, 900, 900), rectangle(300, 300, 600, 600)] }
   expect offset([frame], -100).pieces[0].outer == rectangle(100, 100, 800, 800)
