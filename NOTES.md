@@ -1,6 +1,12 @@
 # Notes
 
 ## Open questions
+- Should a weld close a gap of about a unit? It doesn't. If the application turns a panel and a
+  letter that stands on it, and rounds their corners, they may no longer quite share an edge. At
+  about 1 angle in 16 they stay two pieces, and the laser cuts between them. Closing such gaps would
+  also close any that were meant.
+- Should an offset drop the slivers that it pinches off (see below)? It keeps them, so the laser
+  makes an extra, tiny cut. Dropping them would also drop tiny pieces that were meant.
 - The spec doesn't say how thin or how long a "thin feature" is. Here it's anything no wider than
   twice the offset, apart from the tip of an ordinary corner. README.md has the exact rule.
 - The spec gives no size for the grid, and exact arithmetic needs one. Coordinates and distances
@@ -31,8 +37,9 @@
   survived as a hair.
 - A loss that lies within 2 units, in x and in y, of what the offset kept, once that's grown back,
   isn't marked, unless it's a neck or a whole piece or hole. Nor does it count toward a fin's length.
-- Rounding can pinch a speck off the end of a crevice that an offset narrowed, and leave it as a hole
-  about a unit across. That isn't a neck, so it may have no mark.
+- Where an offset narrows a fin or a crevice to nothing, rounding or a loose tolerance can pinch a
+  sliver off its end, and leave that as a piece or a hole. It's about as wide as the tolerance, but
+  may be much longer. That isn't a neck, so the break may have no mark of its own.
 - A mark with a slanting side is a unit larger all round than the loss, so rounding can't flatten it.
 - Marks that overlap are joined into one, and a neck's round patch may overlap what survived.
 - A quarter circle has at least four sides before rounding, however loose the tolerance is.

@@ -57,7 +57,8 @@ island is a piece of its own, and comes after the piece that it's in. So cut the
 
 **Rounding.** A crossing goes to the nearest grid point, and any edge that passes within half a unit
 of a corner or a crossing, in x and in y, is bent through it (snap rounding). That moves an edge by
-less than one unit.
+less than one unit. Shapes that are further apart than that don't weld, so if you turn or scale
+shapes that should touch, overlap them by a few units.
 
 **Offsets.** Corners are round, as the beam is. Level and upright edges move by exactly the distance.
 Others may fall short of it by `tolerance`, and rounding adds up to 1.5 units either way.
@@ -80,8 +81,8 @@ are about a result say nothing of a call that throws `std::logic_error`.
 - **Refusals.** A call is refused exactly when a coordinate, the distance or the tolerance is out of
   range, and the problem that it names is a real one.
 - **Arithmetic.** Working out which side of an edge a point is on, where two edges cross, and whether
-  an edge enters a grid point's square can't overflow. A crossing is worked out exactly, and rounded
-  to the nearest grid point.
+  an edge enters a grid point's square can't overflow. A crossing that's found is worked out
+  exactly, and rounded to the nearest grid point.
 - **Bends.** The test for whether an edge enters a grid point's square says yes only if some place on
   the edge rounds to that point, and always if a place between its ends does. It also says yes to any
   box around that square. The tree that's searched with this test, and joining the points that it
@@ -89,7 +90,8 @@ are about a result say nothing of a call that throws `std::logic_error`.
 - **Seams.** Where one shape has material just above an edge, another has it just below, and no third
   runs along it, the weld step leaves no edge there. Nor does the subtraction step, where a cutter is
   flush with what it cuts. This is about edges that have been rounded and have the same ends. That
-  rounding splits a shared edge the same way in both shapes is only tested.
+  rounding splits a shared edge the same way in both shapes, and that these two steps keep the other
+  edges, are only tested.
 - **Material and hole.** The step that applies a fill keeps an edge just where material meets empty
   space, and says which side the material is on, at any depth of nesting. Material is defined by
   counting the edges that a ray crosses. The proof takes it that the rounded outlines are closed and
@@ -102,7 +104,7 @@ neighbors in the sweep passes that check. If one of those or any other guard eve
 throws `std::logic_error` and returns nothing.
 
 **Only tested:**
-- that the sweeps find every crossing and every pair of neighbors
+- telling whether two edges cross, and that the sweeps find every crossing and pair of neighbors
 - that the steps add up to the right weld or subtraction, with no seam
 - joining edges into outlines that don't touch themselves, their order, and which piece a hole is in
 - the offsets' distances, and all that's said of marks
