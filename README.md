@@ -57,8 +57,8 @@ island is a piece of its own, and comes after the piece that it's in. So cut the
 
 **Rounding.** A crossing goes to the nearest grid point, and any edge that passes within half a unit
 of a corner or a crossing, in x and in y, is bent through it (snap rounding). That moves an edge by
-less than one unit. Shapes that are further apart than that don't weld, so if you turn or scale
-shapes that should touch, overlap them by a few units.
+less than one unit. A gap that's wider than half a unit may stay open, so if you turn or scale shapes
+that should touch, overlap them by a few units.
 
 **Offsets.** Corners are round, as the beam is. Level and upright edges move by exactly the distance.
 Others may fall short of it by `tolerance`, and rounding adds up to 1.5 units either way.
