@@ -43,6 +43,23 @@ test "a thin ring is marked as a ring" (is_cut_out: Bool) {
   expect marks_for([ring], is_cut_out).map(mark => mark.holes.size) == [1]
 }
 
+test "a lost frame's mark leaves out the sturdy island inside it" (is_cut_out: Bool) {
+  // The stalk joins the frame to a block that survives, so the frame isn't a whole piece.
+  (block, stalk) = (rectangle(0, 0, 2_000, 2_000), rectangle(2_000, 950, 3_000, 1_050))
+  island = rectangle(4_000, 0, 6_000, 2_000)
+  frame = Shape {
+    outlines: [rectangle(3_000, -1_000, 7_000, 3_000), rectangle(3_100, -900, 6_900, 2_900)],
+  }
+
+  drawing = [shape(block), shape(stalk), shape(island), frame]
+  expect offset(drawing, -100).pieces.size == 2
+
+  marks = marks_for(drawing, is_cut_out)
+  expect marks.map(mark => mark.holes.size) == [1]
+  expect model.cover(marks, Point { x: 6_950, y: 1_000 }) == 1
+  expect not is_marked(marks, Point { x: 5_000, y: 1_000 })
+}
+
 test "a fin or a spike is marked, and its body isn't" (turn: u8, is_cut_out: Bool) {
   body = turned(rectangle(-1_000, -500, 0, 500), turn)
   fin = each(rectangle(-9, -40, 700, 40), outline([(-9, -150), (700, 0), (-9, 150)]))
@@ -212,6 +229,15 @@ test "a fin or a crevice that's as thin as a hair is marked" (is_cut_out: Bool) 
   marks = marks_for([shape(body), shape(fin)], is_cut_out)
   expect marks.size == 1 and is_marked(marks, Point { x: 3_536, y: -3_536 })
   expect is_marked(marks, Point { x: 9, y: -9 }) and not is_marked(marks, Point { x: -9, y: 9 })
+}
+
+test "a hair is marked even if it's shorter than twice the distance" (is_cut_out: Bool) {
+  body = outline([(-2_828, 0), (-1_414, -1_414), (1_414, 1_414), (0, 2_828)])
+  drawing = [shape(body), shape(outline([(0, 0), (106, -106), (1, 1)]))]
+  expect offset(drawing, -100).pieces.size == 1
+
+  marks = marks_for(drawing, is_cut_out)
+  expect marks.size == 1 and model.cover(marks, Point { x: 106, y: -106 }) == 1
 }
 
 test "a hairline crack that the offset widens isn't marked" (turn: u8, is_cut_out: Bool) {
