@@ -86,6 +86,19 @@ pub fn Edge.rounded_at(self, at: Fraction) -> Point {
   Point { x: round_between(@start.x, @end.x, at), y: round_between(@start.y, @end.y, at) }
 }
 
+// Returns the grid point that's nearest to the place where the edge comes closest to a point.
+pub fn Edge.nearest_to(self, point: Point) -> Point {
+  (run, rise) = (@end.x - @start.x, @end.y - @start.y)
+  (part, whole) = (along(@start, point, run, rise), along(@start, @end, run, rise))
+  if part <= 0 {
+    @start
+  } else if part >= whole {
+    @end
+  } else {
+    @rounded_at(Fraction { part, whole })
+  }
+}
+
 // Returns the first whole x that's at or to the right of a point along the edge.
 pub fn Edge.column_after(self, at: Fraction) -> Int {
   spec exact = @start.x * at.whole + (@end.x - @start.x) * at.part

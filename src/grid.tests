@@ -30,3 +30,11 @@ test "an outline closes itself, and its repeated points are ignored" {
   expect edges_around([a, b, b, c, a]) == [edge(0, 0, 4, 0), edge(4, 0, 0, 4), edge(0, 4, 0, 0)]
   expect edges_around([a]).is_empty() and edges_around([]).is_empty()
 }
+
+test "the nearest point on an edge is square to it, or else one of its ends" {
+  edge = Edge.from_step(Point { x: 0, y: 0 }, Point { x: 30, y: 10 })
+  expect edge.nearest_to(Point { x: 8, y: 6 }) == Point { x: 9, y: 3 }
+  expect edge.nearest_to(Point { x: 5, y: 0 }) == Point { x: 5, y: 2 }  // It's at (4.5, 1.5).
+  expect edge.nearest_to(Point { x: -4, y: 9 }) == edge.start
+  expect edge.nearest_to(Point { x: 34, y: 0 }) == edge.end
+}

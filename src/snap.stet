@@ -11,17 +11,21 @@ import ./boxes { Bounds }
 import ./crossings
 import ./grid { Edge, Point }
 
+// The part of an edge between two pixels that it enters. Its true ends needn't be on the grid.
+pub data Span { edge: Edge, from: Point, to: Point }
+
 // Rounds several layers of edges together, and returns each one merged. An edge that two layers
 // share is bent the same way in both, which is why a weld leaves no sliver.
-pub fn snapped(take layers: List<List<Edge>>) -> List<List<Edge>> {
+//
+// Each list of spans makes one more layer, after the others. A span is bent just as its edge is.
+pub fn snapped(take layers: List<List<Edge>>, spans: [List<Span>] = []) -> List<List<Edge>> {
   for edit layer in layers { merge(edit layer) }
 
-  pixels = hot_pixels(layers)
-  layers.map(layer => {
-    var fragments = bent(layer, pixels)
-    merge(edit fragments)
-    fragments
-  })
+  pixels = hot_pixels(layers, spans)
+  var rounded = layers.map(layer => bent(layer, pixels))
+  for layer in spans { rounded.push(bent_spans(layer, pixels)) }
+  for edit layer in rounded { merge(edit layer) }
+  rounded
 }
 
 // Rounds one layer as `snapped` does, but keeps the edges that cancel out once they're bent, with a
@@ -86,15 +90,23 @@ pub spec fn net_weight(edges: [Edge], line: Edge) -> Int {
   edges.sum(edge => if edge.start == line.start and edge.end == line.end { edge.weight } else { 0 })
 }
 
-fn hot_pixels(layers: [List<Edge>]) -> boxes.Tree<Point> {
+fn hot_pixels(layers: [List<Edge>], spans: [List<Span>] = []) -> boxes.Tree<Point> {
   // Edges of different layers mustn't cancel here, since each of them still has to be bent.
   var edges = List<Edge>()
   for layer in layers { edges.extend(layer) }
-  if layers.size > 1 { edges.sort_with((a, b) => a.is_before(b)) }
+  for layer in spans { edges.extend(layer.map(span => span.edge)) }
+  if layers.size > 1 or not spans.is_empty() { edges.sort_with((a, b) => a.is_before(b)) }
   edges.dedup_by(edge => (edge.start, edge.end))
 
   var points = crossings.rounded_crossings(edges)
   for edge in edges { points.extend([edge.start, edge.end]) }
+  for layer in spans {
+    for span in layer {
+      if span.from != span.edge.start { points.push(span.from) }
+      if span.to != span.edge.end { points.push(span.to) }
+    }
+  }
+
   points.sort_with((a, b) => a.is_before(b))
   points.dedup()
   boxes.Tree<Point>.new(points, point => Bounds.at(point))
@@ -103,21 +115,49 @@ fn hot_pixels(layers: [List<Edge>]) -> boxes.Tree<Point> {
 fn bent(edges: [Edge], pixels: boxes.Tree<Point>) -> List<Edge> {
   var fragments = List<Edge>(), stops = List<Point>()
   for edge in edges {
-    stops.clear()
-    pixels.each_near(
-      bounds => enters(edge, bounds),
-      pixel => if enters(edge, Bounds.at(pixel)) { stops.push(pixel) },
-    )
-
-    // An edge never doubles back in x or in y, so this is the order in which it meets them.
-    stops.sort_by_int(stop => stop.x - edge.start.x + (stop.y - edge.start.y).abs())
-    for at in 1..stops.size {
-      step = Edge.from_step(stops[at - 1], stops[at])
-      fragments.push(Edge { ..step, weight: step.weight * edge.weight })
-    }
+    bend(edge, bounds => enters(edge, bounds), pixels, edit stops, edit fragments)
   }
 
   fragments
+}
+
+fn bent_spans(spans: [Span], pixels: boxes.Tree<Point>) -> List<Edge> {
+  var fragments = List<Edge>(), stops = List<Point>()
+  for span in spans {
+    (edge, around) = (span.edge, Bounds.spanning(span.from, span.to))
+    bend(
+      edge,
+      bounds => bounds.overlaps(around) and enters(edge, bounds),
+      pixels,
+      edit stops,
+      edit fragments,
+    )
+  }
+
+  fragments
+}
+
+// Adds the fragments that join the pixels which `is_on_path` accepts. `stops` is only working
+// space.
+fn bend(
+  edge: Edge,
+  is_on_path: readonly fn(Bounds) -> Bool,
+  pixels: boxes.Tree<Point>,
+  edit stops: List<Point>,
+  edit fragments: List<Edge>,
+) {
+  stops.clear()
+  pixels.each_near(is_on_path, pixel => if is_on_path(Bounds.at(pixel)) { stops.push(pixel) })
+  stops.sort_by_int(stop => progress(edge, stop))
+  for at in 1..stops.size {
+    step = Edge.from_step(stops[at - 1], stops[at])
+    fragments.push(Edge { ..step, weight: step.weight * edge.weight })
+  }
+}
+
+// An edge never doubles back in x or in y, so this grows with each pixel that it enters.
+pub fn progress(edge: Edge, pixel: Point) -> Int {
+  pixel.x - edge.start.x + (pixel.y - edge.start.y).abs()
 }
 
 // Whether some place on the edge rounds to a grid point within the bounds.

@@ -82,3 +82,27 @@ test "an edge is bent through each hot pixel that it enters, in order, and no ot
     expect Set.of(bent([Edge { ..edge, weight: 1 }], pixels)) == Set.of(steps)
   }
 }
+
+test "spans that make up an edge are bent just as it is, and collide with nothing" (seed: u64) {
+  edges = drawings.awkward_edges(seed)
+  for edge in edges {
+    middle = edge.nearest_to(edges[0].end)
+    first = Span { edge, from: edge.start, to: middle }
+    second = Span { edge, from: middle, to: edge.end }
+    layers = snapped([[edge], edges], [[first, second], [first]])
+    expect layers[2] == layers[0]
+
+    // The first span stops at the middle.
+    ends =
+      layers[3].flat_map(fragment => List.filled_by(2, at => [fragment.start, fragment.end][at]))
+    expect (ends.map(end => progress(edge, end)).max() else 0) == progress(edge, middle)
+
+    // An edge that's in no layer still bends those that it crosses.
+    apart = snapped([edges.filter(other => not other.has_same_ends(edge))], [[second]])
+    for fragment in apart[1] {
+      expect apart[0].all(
+        other => fragment.has_same_ends(other) or not drawings.collide(fragment, other)
+      )
+    }
+  }
+}
