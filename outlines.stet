@@ -4,6 +4,8 @@
 
 pub module
 
+import ./src/fillings { Filling }
+import ./src/gaps { Filler, Side }
 import ./src/grid { Edge }
 import ./src/marks
 import ./src/offsets
@@ -12,7 +14,7 @@ import ./src/regions
 import ./src/rings
 import ./src/snap
 
-// No coordinate or distance may be further than this from zero.
+// No coordinate, distance or slack may be further than this from zero.
 export const max_coordinate = 100_000_000_000
 
 pub data Point { x: Int, y: Int }
@@ -47,6 +49,7 @@ pub type Problem =
   | cutter_off_grid(Place)
   | distance_too_large
   | tolerance_too_small
+  | slack_out_of_range
 
 Problem is Shown {
   fn text(self) -> Text {
@@ -55,6 +58,7 @@ Problem is Shown {
       :cutter_off_grid(place) => place.off_grid_message("cutter")
       :distance_too_large => "the distance is beyond {max_coordinate}"
       :tolerance_too_small => "the tolerance has to be at least 1"
+      :slack_out_of_range => "the slack has to be from 0 to {max_coordinate}"
     }
   }
 }
@@ -66,15 +70,21 @@ fn Place.off_grid_message(self, role: Str) -> Text {
   "point {@point} of outline {@outline} of {role} {@shape} has a coordinate beyond {max_coordinate}"
 }
 
-// Returns the material that's in any of the shapes.
-export fn weld(shapes: [Shape]) -> List<Piece> fails Problem {
-  claim succeeds == are_on_grid(shapes)
+// Returns the material that's in any of the shapes. `slack` is how near counts as touching: no gap
+// is left between edges of different shapes that are that close all the while they're side by side.
+export fn weld(shapes: [Shape], slack: Int = 0) -> List<Piece> fails Problem {
+  claim succeeds == (are_on_grid(shapes) and 0 <= slack <= max_coordinate)
   claim if fails problem {
-    problem is :shape_off_grid(place) and is_stray(shapes, place)
+    (problem is :shape_off_grid(place) and is_stray(shapes, place))
+      or (problem is :slack_out_of_range and not 0 <= slack <= max_coordinate)
   }
 
   if find_off_grid(shapes) is some(place) { fail :shape_off_grid(place) }
-  pieces_of(regions.union(regions_of(shapes)))
+  if not 0 <= slack <= max_coordinate { fail :slack_out_of_range }
+
+  sides = if slack > 0 { sides_of(shapes) } else { [] }
+  (layers, filled) = regions_of(shapes, [gaps.filler(sides, gaps.near_pairs(sides, slack), slack)])
+  pieces_of(filled[0].joined_with(layers))
 }
 
 // Returns the material that's in any of the shapes, and in none of the cutters.
@@ -88,7 +98,7 @@ export fn subtract(shapes: [Shape], cutters: [Shape]) -> List<Piece> fails Probl
   if find_off_grid(shapes) is some(place) { fail :shape_off_grid(place) }
   if find_off_grid(cutters) is some(place) { fail :cutter_off_grid(place) }
 
-  layers = regions_of(shapes + cutters)
+  layers = regions_of(shapes + cutters, []).0
   kept = regions.union(layers[..shapes.size])
   pieces_of(regions.difference(kept, regions.union(layers[shapes.size..])))
 }
@@ -104,6 +114,7 @@ export fn offset(shapes: [Shape], distance: Int, tolerance: Int = 1) -> Offset f
       :cutter_off_grid(_) => false
       :distance_too_large => distance.abs() > max_coordinate
       :tolerance_too_small => tolerance < 1
+      :slack_out_of_range => false
     }
   }
 
@@ -111,7 +122,7 @@ export fn offset(shapes: [Shape], distance: Int, tolerance: Int = 1) -> Offset f
   if not -max_coordinate <= distance <= max_coordinate { fail :distance_too_large }
   if tolerance < 1 { fail :tolerance_too_small }
 
-  before = regions.union(regions_of(shapes))
+  before = regions.union(regions_of(shapes, []).0)
   if distance == 0 { return Offset { pieces: pieces_of(before), vanished: [] } }
 
   pen = Pen(distance.abs(), tolerance)
@@ -161,9 +172,15 @@ fn is_off_grid(point: Point) -> Bool {
   min(point.x, point.y) < -max_coordinate or max(point.x, point.y) > max_coordinate
 }
 
-// Returns each shape's region. They're all rounded together, and only once.
-fn regions_of(shapes: [Shape]) -> List<List<Edge>> {
-  var layers = snap.snapped(shapes.map(edges_of))
+// Returns each shape's region, and what each filler fills. They're all rounded together, and only
+// once.
+fn regions_of(shapes: [Shape], fillers: [Filler]) -> (List<List<Edge>>, List<Filling>) {
+  var drawn = shapes.map(edges_of)
+  for filler in fillers { drawn.push(filler.rungs) }
+
+  var layers = snap.snapped(drawn, fillers.map(filler => filler.walls))
+  walls = layers.split_off(shapes.size + fillers.size)
+  rungs = layers.split_off(shapes.size)
   for index, shape in shapes {
     layers[index] = match shape.fill {
       :even_odd => regions.region(layers[index], :odd)
@@ -171,14 +188,33 @@ fn regions_of(shapes: [Shape]) -> List<List<Edge>> {
     }
   }
 
-  layers
+  (layers, List.filled_by(fillers.size, at => Filling(rungs[at], walls[at])))
 }
 
 fn edges_of(shape: Shape) -> List<Edge> {
-  shape.outlines.flat_map(outline => grid.edges_around(outline.map(point => grid.Point {
-    x: point.x,
-    y: point.y,
-  })))
+  shape.outlines.flat_map(outline => edges_around(outline))
+}
+
+fn edges_around(outline: [Point]) -> List<Edge> {
+  grid.edges_around(outline.map(point => grid.Point { x: point.x, y: point.y }))
+}
+
+// Returns the edges that could be shared. An outline that's flat, or only goes back the way it
+// came, has none.
+fn sides_of(shapes: [Shape]) -> List<Side> {
+  var sides = List<Side>()
+  for shape, drawn in shapes {
+    var edges = List<Edge>()
+    for outline in drawn.outlines {
+      around = edges_around(outline)
+      if around.any(edge => edge.turn_to(around[0]) != 0) { edges.extend(around) }
+    }
+
+    snap.merge(edit edges)
+    for edge in edges { sides.push(Side { edge, shape }) }
+  }
+
+  sides
 }
 
 fn pieces_of(region: [Edge]) -> List<Piece> {

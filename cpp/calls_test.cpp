@@ -32,6 +32,11 @@ static void test_pieces() {
   expect(weld({}).empty() && weld({Shape{}, Shape{{Outline{}}}}).empty(), "empty vectors are fine");
 }
 
+static void test_slack() {
+  Shapes apart{box(0, 0, 1000, 1000), box(1002, 0, 2000, 1000)};
+  expect(weld(apart).size() == 2 && weld(apart, 2).size() == 1, "a weld's slack gets across");
+}
+
 static void test_offset() {
   Offset shrunk = offset({box(0, 0, 900, 900), box(2000, 0, 2900, 50)}, -100);
   expect(shrunk.pieces.size() == 1 && shrunk.pieces[0].outer == rectangle(100, 100, 800, 800), "a panel shrinks");
@@ -41,6 +46,7 @@ static void test_offset() {
 static void test_refusals() {
   expect(refusal([] { offset({}, INT64_MIN); }) == "the distance is beyond 100000000000", "a distance is refused");
   expect(refusal([] { offset({}, 1, 0); }) == "the tolerance has to be at least 1", "a tolerance is refused");
+  expect(refusal([] { weld({}, -1); }) == "the slack has to be from 0 to 100000000000", "a slack is refused");
   expect(refusal([] { subtract({}, {box(0, 0, 1, 1), box(0, 0, 1, INT64_MAX)}); }) ==
              "point 2 of outline 0 of cutter 1 has a coordinate beyond 100000000000",
          "a stray point is named");
@@ -92,6 +98,7 @@ static void test_stack() {
 
 int main() {
   test_pieces();
+  test_slack();
   test_offset();
   test_refusals();
   test_threads();

@@ -32,6 +32,8 @@ static auto timed(const char *name, const Shapes &shapes, F call) {
   return result;
 }
 
+static Pieces plain_weld(const Shapes &shapes) { return weld(shapes); }
+
 static void test_sheet_of_letters(size_t count) {
   Shapes letters;
   for (size_t i = 0; i < count; i++) {
@@ -39,7 +41,7 @@ static void test_sheet_of_letters(size_t count) {
     letters.push_back({{circle(x, y, 4000, 60), circle(x, y, 3000, 40)}});
   }
 
-  expect(timed("weld letters", letters, weld).size() == count, "each letter is a piece");
+  expect(timed("weld letters", letters, plain_weld).size() == count, "each letter is a piece");
   Pieces stencil = timed("subtract letters", letters, [](const Shapes &cutters) {
     return subtract({box(-9000, -9000, 1'000'000, 1'000'000'000)}, cutters);
   });
@@ -59,9 +61,9 @@ static void test_tiles(int64_t side) {
     if ((x + y) % 2 == 0) black.push_back(tiles.back());
   }
 
-  Pieces floor = timed("weld tiles", tiles, weld);
+  Pieces floor = timed("weld tiles", tiles, plain_weld);
   expect(floor.size() == 1 && floor[0].outer == rectangle(0, 0, side, side) && floor[0].holes.empty(), "no seams");
-  expect(timed("weld a checkerboard", black, weld).size() == black.size(), "corners don't join squares");
+  expect(timed("weld a checkerboard", black, plain_weld).size() == black.size(), "corners don't join squares");
 }
 
 static void test_lattice(int64_t bars) {
@@ -72,7 +74,7 @@ static void test_lattice(int64_t bars) {
     strips.push_back({{{{at, -100}, {at + 30, -100}, {at + 71, end}, {at + 41, end}}}});
   }
 
-  Pieces lattice = timed("weld a slanting lattice", strips, weld);
+  Pieces lattice = timed("weld a slanting lattice", strips, plain_weld);
   expect(lattice.size() == 1 && int64_t(lattice[0].holes.size()) == (bars - 1) * (bars - 1), "a hole in each cell");
 }
 
@@ -113,7 +115,7 @@ static void test_scribble(int points) {
   std::mt19937 random(1);
   Outline scribble;
   for (int i = 0; i < points; i++) scribble.push_back({int64_t(random() % 500), int64_t(random() % 500)});
-  expect(!timed("weld a scribble", {{{scribble}}}, weld).empty(), "a scribble has some material");
+  expect(!timed("weld a scribble", {{{scribble}}}, plain_weld).empty(), "a scribble has some material");
 }
 
 int main(int count, char **arguments) {

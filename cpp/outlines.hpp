@@ -110,10 +110,10 @@ inline Pieces copy(const outlines_PieceList &list) {
 
 }  // namespace detail
 
-inline Pieces weld(const Shapes &shapes) {
+inline Pieces weld(const Shapes &shapes, int64_t slack = 0) {
   detail::Call call;
   outlines_PieceListOrProblem result;
-  call.check(outlines_try_weld(&call.heap, detail::Lent(shapes).slice(), &result));
+  call.check(outlines_try_weld(&call.heap, detail::Lent(shapes).slice(), slack, &result));
   if (result.kind == outlines_PieceListOrProblem_failed) call.refuse(result.failed);
   return detail::copy(result.ok);
 }

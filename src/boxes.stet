@@ -25,6 +25,13 @@ pub fn Bounds.is_within(self, gap: Int, point: Point) -> Bool {
   @low.x - gap <= point.x <= @high.x + gap and @low.y - gap <= point.y <= @high.y + gap
 }
 
+pub fn Bounds.grown(self, margin: Size) -> Bounds {
+  Bounds {
+    low: Point { x: @low.x - margin, y: @low.y - margin },
+    high: Point { x: @high.x + margin, y: @high.y + margin },
+  }
+}
+
 pub fn Bounds.overlaps(self, other: Bounds) -> Bool {
   @low.x <= other.high.x
     and other.low.x <= @high.x

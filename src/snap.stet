@@ -95,7 +95,7 @@ fn hot_pixels(layers: [List<Edge>], spans: [List<Span>] = []) -> boxes.Tree<Poin
   var edges = List<Edge>()
   for layer in layers { edges.extend(layer) }
   for layer in spans { edges.extend(layer.map(span => span.edge)) }
-  if layers.size > 1 or not spans.is_empty() { edges.sort_with((a, b) => a.is_before(b)) }
+  if edges.size > (layers.first()?.size else 0) { edges.sort_with((a, b) => a.is_before(b)) }
   edges.dedup_by(edge => (edge.start, edge.end))
 
   var points = crossings.rounded_crossings(edges)
@@ -161,7 +161,7 @@ pub fn progress(edge: Edge, pixel: Point) -> Int {
 }
 
 // Whether some place on the edge rounds to a grid point within the bounds.
-fn enters(edge: Edge, bounds: Bounds) -> Bool {
+pub fn enters(edge: Edge, bounds: Bounds) -> Bool {
   claim never panics
 
   (start, end, low, high) = (edge.start, edge.end, bounds.low, bounds.high)

@@ -170,3 +170,78 @@ pub fn probes(sides: [Side], seed: u64, count: Size) -> List<Point> {
 
   points
 }
+
+// Returns the largest slack at which every corner is still either exactly on each side of the other
+// shapes, or more than the slack plus 2 from it. If there's none, it's 0.
+pub fn harmless_slack(shapes: [Shape]) -> Int {
+  var least = F64(outlines.max_coordinate)
+  for index, drawn in shapes {
+    for side in sides_of(shapes[..index] + shapes[index + 1..]) {
+      for corner in drawn.outlines.flat_map(corners => corners) {
+        is_on = corner == side.from or corner == side.to or side.passes_through(corner)
+        if not is_on { least = min(least, distance_to([side], corner)) }
+      }
+    }
+  }
+
+  max((least - 2.01).floor().to_int() else panic("it's no more than the limit"), 0)
+}
+
+// How far a point is along the side, and how far to its left.
+fn Side.locate(self, point: Point) -> (F64, F64) {
+  (run, rise) = (F64(@to.x - @from.x), F64(@to.y - @from.y))
+  (x, y) = (F64(point.x - @from.x), F64(point.y - @from.y))
+  ((x * run + y * rise) / run.hypot(rise), (y * run - x * rise) / run.hypot(rise))
+}
+
+// Returns points in the gap between two sides, if it's within the slack all along the stretch where
+// they run side by side. They keep clear of its edges, which rounding moves, and of its ends.
+fn Side.points_between(self, other: Side, slack: Int) -> List<Point> {
+  ((a, height_a), (b, height_b)) = (@locate(other.from), @locate(other.to))
+  (low, high) = (max(min(a, b), 0.0), min(max(a, b), @locate(@to).0))
+  if high - low < 1.0 { return [] }
+
+  slope = (height_b - height_a) / (b - a)
+  widest = max((height_a + slope * (low - a)).abs(), (height_a + slope * (high - a)).abs())
+  if widest > F64(slack) { return [] }
+
+  // A rung may be square to either side, so an end is uncertain by this much.
+  margin = 2.0 + widest * slope.abs()
+  angle = F64(@to.y - @from.y).atan2(F64(@to.x - @from.x))
+  var points = List<Point>()
+  for eighth in 1..8 {
+    along = low + (high - low) * F64(eighth) / 8.0
+    height = (height_a + slope * (along - a)) * [0.1, 0.5, 0.9][eighth % 3]
+    point = moved(@from, along.hypot(height), angle + height.atan2(along))
+    (x, y) = @locate(point)
+    is_between = y * (height_a + slope * (x - a) - y) > 0.0 and low + margin < x < high - margin
+    if is_between and distance_to([self, other], point) > 0.75 { points.push(point) }
+  }
+
+  points
+}
+
+// The sides of outlines that aren't flat, apart from any that the shape also runs back along.
+fn real_sides(drawn: Shape) -> List<Side> {
+  sides = drawn.outlines
+    .map(corners => sides_around(corners))
+    .filter(around => around.any(side => side.area_with(around[0].from) != 0))
+    .flat_map(around => around)
+
+  sides.filter(side => not sides.has(Side { from: side.to, to: side.from }))
+}
+
+// Returns points that are between an edge of one of `some_shapes` and an edge that it shares. Those
+// have to be the first of `all`.
+pub fn between_shared_edges(some_shapes: [Shape], all: [Shape], slack: Int) -> List<Point> {
+  var points = List<Point>()
+  for index, drawn in some_shapes {
+    for other in all[index + 1..].flat_map(real_sides) {
+      for side in real_sides(drawn) {
+        points.append(side.points_between(other, slack) + other.points_between(side, slack))
+      }
+    }
+  }
+
+  points
+}

@@ -1,0 +1,171 @@
+// Finds the edges that are within the slack of each other, and outlines the gaps between them.
+//
+// No edge is moved. A gap is covered by a filler, whose walls are spans of the two edges
+// themselves. So they're rounded exactly as those edges are, and no sliver can open beside them.
+
+import ./boxes { Bounds }
+import ./grid { Edge, Point }
+import ./snap { Span }
+
+// An edge as it was drawn, and the position of its shape.
+pub data Side { edge: Edge, shape: Size }
+
+// The positions of two sides. The first is the one that a sweep meets first.
+pub data Pair { first: Size, second: Size }
+
+type Corner { point: Point, side: Size, shape: Size }
+
+// Returns the sides of different shapes where a corner of one is square to the other, and is near
+// it but not on it. Two edges with a gap along them have such a corner where they part.
+pub fn near_pairs(sides: [Side], slack: Size) -> List<Pair> {
+  var corners = List<Corner>()
+  for index, side in sides {
+    for point in [side.edge.start, side.edge.end] {
+      corners.push(Corner { point, side: index, shape: side.shape })
+    }
+  }
+
+  tree = boxes.Tree<Corner>.new(corners, corner => Bounds.at(corner.point))
+  var pairs = List<Pair>()
+  for index, side in sides {
+    edge = side.edge
+    tree.each_near(
+      bounds => may_face(edge, bounds, slack),
+      corner => if corner.shape != side.shape and faces(edge, corner.point, slack) {
+        (first, second) = if edge.is_before(sides[corner.side].edge) {
+          (index, corner.side)
+        } else {
+          (corner.side, index)
+        }
+
+        pairs.push(Pair { first, second })
+      },
+    )
+  }
+
+  pairs.sort_with((a, b) => (a.first, a.second) < (b.first, b.second))
+  pairs.dedup()
+  pairs
+}
+
+fn faces(edge: Edge, point: Point, slack: Size) -> Bool {
+  is_square_to(edge, Bounds.at(point))
+    and edge.side(point) != 0
+    and is_near(distance(edge, point), slack)
+}
+
+fn may_face(edge: Edge, bounds: Bounds, slack: Size) -> Bool {
+  snap.enters(edge, bounds.grown(slack + 1)) and is_square_to(edge, bounds)
+}
+
+// Whether some of the box is beside the edge, and not beyond either of its ends.
+fn is_square_to(edge: Edge, bounds: Bounds) -> Bool {
+  (run, rise) = (edge.end.x - edge.start.x, edge.end.y - edge.start.y)
+  (low, high) = (bounds.low, bounds.high)
+  earliest = Point { x: low.x, y: if rise > 0 { low.y } else { high.y } }
+  latest = Point { x: high.x, y: if rise > 0 { high.y } else { low.y } }
+  grid.along(edge.start, latest, run, rise) >= 0 and grid.along(edge.end, earliest, run, rise) <= 0
+}
+
+// A distance is taken to the nearest unit, so an error in a float can't matter at exactly the
+// slack.
+fn is_near(distance: F64, slack: Size) -> Bool { distance < F64(slack) + 0.5 }
+
+fn distance(edge: Edge, point: Point) -> F64 {
+  (run, rise) = (edge.end.x - edge.start.x, edge.end.y - edge.start.y)
+  if grid.along(edge.start, point, run, rise) <= 0 {
+    length(point.x - edge.start.x, point.y - edge.start.y)
+  } else if grid.along(edge.end, point, run, rise) >= 0 {
+    length(point.x - edge.end.x, point.y - edge.end.y)
+  } else {
+    F64(edge.side(point).abs()) / length(run, rise)
+  }
+}
+
+fn length(run: Int, rise: Int) -> F64 { (F64(run) * F64(run) + F64(rise) * F64(rise)).sqrt() }
+
+// The way across a gap at one of its ends, from a corner of either edge to the nearest place on the
+// other. `side` is 1 if the second edge is to the left of the first there, and -1 if it's to the
+// right.
+type Rung { on_first: Point, on_second: Point, length: F64, side: Int }
+
+// Takes a corner of each edge, at the same end of both. The one that's nearer to the other edge is
+// where they start or stop running side by side. `way` is -1 if the edges run opposite ways.
+fn Rung.new(first: Edge, a: Point, second: Edge, b: Point, way: Int) -> Rung {
+  (from_a, from_b) = (distance(second, a), distance(first, b))
+  if from_a <= from_b {
+    side = -way * Int(second.side(a).sign())
+    Rung { on_first: a, on_second: second.nearest_to(a), length: from_a, side }
+  } else {
+    side = Int(first.side(b).sign())
+    Rung { on_first: first.nearest_to(b), on_second: b, length: from_b, side }
+  }
+}
+
+// Closed curves that wind counterclockwise round some gaps.
+pub data Filler { rungs: List<Edge>, walls: List<Span> }
+
+// From this point of a side onward, the curves run along it `weight` more times.
+type Step { side: Size, point: Point, weight: Int }
+
+// Returns a filler for the pairs that are within the slack all along. Where one gap continues
+// another, their rungs cancel, so a seam along a fine curve costs no more than its two walls.
+pub fn filler(sides: [Side], pairs: [Pair], slack: Size) -> Filler {
+  var rungs = List<Edge>(), steps = List<Step>()
+  for pair in pairs {
+    for (rung, weight) in rungs_between(sides[pair.first].edge, sides[pair.second].edge, slack) {
+      steps.push(Step { side: pair.first, point: rung.on_first, weight })
+      steps.push(Step { side: pair.second, point: rung.on_second, weight: -weight })
+      if rung.on_first != rung.on_second {
+        across = Edge.from_step(rung.on_second, rung.on_first)
+        rungs.push(Edge { ..across, weight: across.weight * weight })
+      }
+    }
+  }
+
+  snap.merge(edit rungs)
+  Filler { rungs, walls: walls(sides, steps) }
+}
+
+// Returns each rung, with the number of times that the curve crosses it to reach the first edge.
+fn rungs_between(first: Edge, second: Edge, slack: Size) -> List<(Rung, Int)> {
+  (run, rise) = (first.end.x - first.start.x, first.end.y - first.start.y)
+  way = Int(grid.along(second.start, second.end, run, rise).sign())
+  if way == 0 { return [] }
+
+  (from, to) = if way > 0 { (second.start, second.end) } else { (second.end, second.start) }
+  (near, far) =
+    (Rung(first, first.start, second, from, way), Rung(first, first.end, second, to, way))
+  if not is_near(max(near.length, far.length), slack) { return [] }
+
+  // Edges that cross have two gaps, which meet at a rung of no length.
+  if first.crossing(second) is some(at) {
+    point = first.rounded_at(at)
+    middle = Rung { on_first: point, on_second: point, length: 0.0, side: 0 }
+    return [(near, near.side), (middle, far.side - near.side), (far, -far.side)]
+  }
+
+  side = (near.side + far.side).sign()
+  if side == 0 { [] } else { [(near, side), (far, -side)] }
+}
+
+fn walls(sides: [Side], take steps: List<Step>) -> List<Span> {
+  steps.sort_by_int(step => step.side)
+
+  var spans = List<Span>()
+  for alike in steps.chunks_by(step => step.side) {
+    edge = sides[alike[0].side].edge
+    var stops = copy alike, weight = 0, from = edge.start
+    stops.sort_by_int(step => snap.progress(edge, step.point))
+    for here in stops.chunks_by(step => step.point) {
+      change = here.sum(step => step.weight)
+      if change == 0 { continue }
+
+      to = here[0].point
+      if weight != 0 { spans.push(Span { edge: Edge { ..edge, weight }, from, to }) }
+      (weight, from) = (weight + change, to)
+    }
+  }
+
+  spans
+}

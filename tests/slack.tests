@@ -1,0 +1,153 @@
+// Welds and subtractions whose edges all but touch.
+
+import math { tau }
+import outlines { Piece, Point, Shape, max_coordinate, weld }
+import ./model { awkward_shapes, outline, rectangle, rectangular_hole, shape, solid }
+
+fn is_one_solid(pieces: [Piece]) -> Bool { pieces.map(piece => piece.holes.size) == [0] }
+
+fn cut_length(pieces: [Piece]) -> F64 {
+  var total = 0.0
+  for side in model.sides_of(pieces.map(model.as_shape)) {
+    total += F64(side.to.x - side.from.x).hypot(F64(side.to.y - side.from.y))
+  }
+
+  total
+}
+
+// Turns an outline about the origin by some 65,536ths of a circle, and rounds its corners.
+fn turned(corners: [Point], turn: u16) -> Shape {
+  shape(corners.map(corner => {
+    (x, y) = (F64(corner.x), F64(corner.y))
+    model.moved(Point { x: 0, y: 0 }, x.hypot(y), y.atan2(x) + tau * F64(turn) / 65_536.0)
+  }))
+}
+
+fn five_joints(left: Int, turn: u16) -> List<Shape> {
+  bottoms = [10_000, 40_000, 70_000, 100_000, 130_000]
+  bottoms.map(y => turned(rectangle(left, y, left + 3_000, y + 15_000), turn))
+}
+
+test "a tab that misses a slanting panel is welded on" {
+  panel = shape(outline([(0, 0), (98_163, 19_081), (88_622, 68_162), (-9_540, 49_081)]))
+  tab = shape(outline([(19_908, 54_806), (39_541, 58_622), (37_633, 68_438), (18_000, 64_622)]))
+  expect weld([panel, tab]).size == 2
+
+  pieces = weld([panel, tab], 2)
+  expect is_one_solid(pieces) and (cut_length(pieces) - 320_000.0).abs() <= 20.0
+}
+
+test "five tabs are welded on at any angle" (turn: u16) {
+  pieces = weld([turned(rectangle(0, 0, 100_000, 150_000), turn)] + five_joints(100_000, turn), 2)
+  expect is_one_solid(pieces) and (cut_length(pieces) - 530_000.0).abs() <= 100.0
+}
+
+test "a gap is closed if it's no wider than the slack" {
+  (slack, extra) = (each(1, 2, 500), each(0, 1, 3))
+  (left, right) = (rectangle(0, 0, 1_000, 1_000), rectangle(1_000 + slack + extra, 0, 2_000, 1_000))
+  expect weld([shape(left), shape(right)], slack)
+    == if extra == 0 { [solid(rectangle(0, 0, 2_000, 1_000))] } else { [solid(left), solid(right)] }
+}
+
+test "a gap is closed whether its edges are parallel, meet or cross" {
+  (left, right) = (each(-9..=9), each(-9, -1, 0, 4, 9))
+  tab = shape(outline([(100, left), (900, right), (900, 500), (100, 500)]))
+  pieces = weld([shape(rectangle(0, -500, 1_000, 0)), tab], 9)
+  corners = [
+    (0, -500),
+    (1_000, -500),
+    (1_000, 0),
+    (900, 0),
+    (900, 500),
+    (100, 500),
+    (100, 0),
+    (0, 0),
+  ]
+  expect pieces == [solid(outline(corners))]
+}
+
+test "edges that part by more than the slack aren't shared" {
+  tab = shape(outline([(100, 1), (900, 20), (900, 500), (100, 500)]))
+  drawing = [shape(rectangle(0, -500, 1_000, 0)), tab]
+  expect weld(drawing, 9) == weld(drawing)
+}
+
+test "a slit within one shape stays as drawn" {
+  letter = Shape { outlines: [rectangle(0, 0, 1_000, 200), rectangle(400, 50, 401, 150)] }
+  outer = outline([(0, 0), (1_000, 0), (1_000, 200), (200, 200), (200, 1_000), (0, 1_000)])
+  expect weld([letter, shape(rectangle(0, 200, 200, 1_000))], 10)
+    == [Piece { outer, holes: [rectangular_hole(400, 50, 401, 150)] }]
+}
+
+test "an outline with no area still adds nothing" {
+  panel = rectangle(0, 0, 100, 100)
+  line = each(
+    outline([(0, 101), (30, 101), (90, 101)]),
+    outline([(0, 101), (90, 101), (90, 200), (90, 101)]),
+  )
+
+  expect weld([shape(panel), shape(line)], 2) == [solid(panel)]
+}
+
+test "the largest slack spans the largest gaps" {
+  (far, half) = (max_coordinate, max_coordinate / 2)
+  strips = [shape(rectangle(-far, -far, -half, far)), shape(rectangle(half, -far, far, far))]
+  expect weld(strips, far) == [solid(rectangle(-far, -far, far, far))]
+}
+
+test "a slack that's out of range is refused, and named" {
+  slack = each(-1, max_coordinate + 1, Int.min_value(), Int.max_value())
+  expect weld([], slack) fails :slack_out_of_range
+  expect outlines.describe(:slack_out_of_range) == "the slack has to be from 0 to 100000000000"
+}
+
+// Mostly a few units, and sometimes a good part of the drawing or more than all of it.
+fn slack_for(shapes: [Shape], choice: u8) -> Int {
+  size = model.sides_of(shapes).map(side => side.from.x.abs()).max() else 0
+  [1, 2, 3, 7, size / 20, size / 4, size, max_coordinate][choice % 8]
+}
+
+test "a weld with slack is clean, and only adds material, between or near edges" (
+  seed: u64,
+  choice: u8,
+) {
+  shapes = awkward_shapes(seed)
+  slack = slack_for(shapes, choice)
+  pieces = weld(shapes, slack)
+  model.expect_clean(pieces)
+
+  sides = model.sides_of(shapes)
+  for point in model.probes(sides + model.sides_of(pieces.map(model.as_shape)), seed, 200) {
+    (depth, is_drawn) = (model.distance_to(sides, point), model.is_material(shapes, point))
+    if depth > if is_drawn { 0.75 } else { F64(slack + 2) } {
+      expect model.cover(pieces, point) == Int(is_drawn)
+    }
+  }
+}
+
+test "a weld leaves no gap between shared edges" (seed: u64, choice: u8) {
+  shapes = awkward_shapes(seed)
+  slack = slack_for(shapes, choice)
+  pieces = weld(shapes, slack)
+  for point in model.between_shared_edges(shapes, shapes, slack) {
+    expect model.cover(pieces, point) == 1
+  }
+}
+
+test "a slack changes nothing if each corner is on the other edges or well clear" (seed: u64) {
+  shapes = awkward_shapes(seed)
+  slack = model.harmless_slack(shapes)
+  expect weld(shapes, slack) == weld(shapes)
+}
+
+test "with slack too, the order and direction of the shapes make no difference" (
+  seed: u64,
+  choice: u8,
+) {
+  shapes = awkward_shapes(seed)
+  backward = shapes.reversed()
+    .map(drawn => Shape { ..drawn, outlines: drawn.outlines.map(corners => corners.reversed()) })
+
+  slack = slack_for(shapes, choice)
+  expect weld(backward, slack) == weld(shapes, slack)
+}
