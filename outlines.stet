@@ -188,7 +188,7 @@ fn regions_of(shapes: [Shape], fillers: [Filler]) -> (List<List<Edge>>, List<Fil
     }
   }
 
-  (layers, List.filled_by(fillers.size, at => Filling(rungs[at], walls[at])))
+  (layers, List.filled_by(fillers.size, at => Filling(fillers[at], rungs[at], walls[at])))
 }
 
 fn edges_of(shape: Shape) -> List<Edge> {

@@ -1,20 +1,70 @@
 // Welds regions together with what fills the gaps between them.
+//
+// Where gaps meet, as at the corner of an inlay or between four tiles, there's a pocket that isn't
+// between any two edges that run side by side. Filling the gaps would leave it as a pinhole, so
+// it's filled too.
 
-import ./grid { Edge }
+import ./boxes { Bounds }
+import ./gaps { Filler }
+import ./grid { Edge, Point }
 import ./regions
+import ./rings { Ring }
 import ./snap
 
 // A filler, once it has been snapped with the shapes.
-pub type Filling { region: List<Edge> }
-
-pub fn Filling.new(rungs: [Edge], walls: [Edge]) -> Filling {
-  var edges = rungs + walls
-  snap.merge(edit edges)
-  Filling { region: regions.region(edges, :positive) }
+pub type Filling {
+  region: List<Edge>,
+  rung_fragments: Set<(Point, Point)>,
+  rung_ends: boxes.Tree<Point>,
+  slack: Size,
 }
 
-// Returns what's in the filling or in any of the regions.
+// Takes a filler, and what snapping made of its rungs and walls.
+pub fn Filling.new(filler: Filler, rungs: [Edge], walls: [Edge]) -> Filling {
+  var edges = rungs + walls
+  snap.merge(edit edges)
+
+  var ends = List<Point>()
+  for rung in filler.rungs { ends.extend([rung.start, rung.end]) }
+
+  Filling {
+    region: regions.region(edges, :positive),
+    rung_fragments: Set.of(rungs.map(edge => (edge.start, edge.end))),
+    rung_ends: boxes.Tree<Point>.new(ends, end => Bounds.at(end)),
+    slack: filler.slack,
+  }
+}
+
+// Returns what's in the filling, in any of the regions, or in a pocket that they close off.
 pub fn Filling.joined_with(self, take layers: List<List<Edge>>) -> List<Edge> {
-  if not @region.is_empty() { layers.push(@region) }
-  regions.union(layers)
+  if @region.is_empty() { return regions.union(layers) }
+
+  layers.push(@region)
+  joined = regions.union(layers)
+  pockets = @pockets(regions.reversed(joined))
+  if pockets.is_empty() {
+    joined
+  } else {
+    regions.region(rings.without(joined, pockets), :positive)
+  }
+}
+
+// Returns the outer rings of the region's pieces that are only pockets.
+fn Filling.pockets(self, region: [Edge]) -> List<Ring> {
+  if not region.any(edge => @is_rung(edge)) { return [] }
+  rings.rings(region).filter(ring => not ring.is_hole and @is_pocket(ring, region))
+}
+
+fn Filling.is_rung(self, edge: Edge) -> Bool { @rung_fragments.has((edge.start, edge.end)) }
+
+// Whether a rung closes the ring off, and all of its edges come near to one end of a rung. That
+// keeps every place in it near a drawn edge, and leaves alone a slit that leads away. The extra
+// unit is for rounding.
+fn Filling.is_pocket(self, ring: Ring, region: [Edge]) -> Bool {
+  mouth = region[ring.edges.first_where(edge => @is_rung(region[edge])) else return false]
+  reach = @slack + 1
+  @rung_ends.any_near(
+    bounds => bounds.grown(reach).overlaps(Bounds.spanning(mouth.start, mouth.end)),
+    end => ring.edges.all(edge => gaps.distance(region[edge], end) <= F64(reach)),
+  )
 }

@@ -71,7 +71,7 @@ fn is_square_to(edge: Edge, bounds: Bounds) -> Bool {
 // slack.
 fn is_near(distance: F64, slack: Size) -> Bool { distance < F64(slack) + 0.5 }
 
-fn distance(edge: Edge, point: Point) -> F64 {
+pub fn distance(edge: Edge, point: Point) -> F64 {
   (run, rise) = (edge.end.x - edge.start.x, edge.end.y - edge.start.y)
   if grid.along(edge.start, point, run, rise) <= 0 {
     length(point.x - edge.start.x, point.y - edge.start.y)
@@ -103,7 +103,7 @@ fn Rung.new(first: Edge, a: Point, second: Edge, b: Point, way: Int) -> Rung {
 }
 
 // Closed curves that wind counterclockwise round some gaps.
-pub data Filler { rungs: List<Edge>, walls: List<Span> }
+pub data Filler { rungs: List<Edge>, walls: List<Span>, slack: Size }
 
 // From this point of a side onward, the curves run along it `weight` more times.
 type Step { side: Size, point: Point, weight: Int }
@@ -124,7 +124,7 @@ pub fn filler(sides: [Side], pairs: [Pair], slack: Size) -> Filler {
   }
 
   snap.merge(edit rungs)
-  Filler { rungs, walls: walls(sides, steps) }
+  Filler { rungs, walls: walls(sides, steps), slack }
 }
 
 // Returns each rung, with the number of times that the curve crosses it to reach the first edge.

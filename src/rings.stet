@@ -10,7 +10,7 @@ pub type Ring {
   pub corners: List<Point>,
   pub is_hole: Bool,
   // Positions in the region, with the least one first.
-  edges: List<Size>,
+  pub readonly edges: List<Size>,
 }
 
 pub data Piece { outer: List<Point>, holes: List<List<Point>> }

@@ -2,7 +2,8 @@
 
 import math { tau }
 import outlines { Piece, Point, Shape, max_coordinate, weld }
-import ./model { awkward_shapes, outline, rectangle, rectangular_hole, shape, solid }
+import random
+import ./model { awkward_shapes, circle, outline, rectangle, rectangular_hole, shape, solid }
 
 fn is_one_solid(pieces: [Piece]) -> Bool { pieces.map(piece => piece.holes.size) == [0] }
 
@@ -77,6 +78,71 @@ test "a slit within one shape stays as drawn" {
   outer = outline([(0, 0), (1_000, 0), (1_000, 200), (200, 200), (200, 1_000), (0, 1_000)])
   expect weld([letter, shape(rectangle(0, 200, 200, 1_000))], 10)
     == [Piece { outer, holes: [rectangular_hole(400, 50, 401, 150)] }]
+}
+
+// Three rows of bricks. Four meet at each joint, or three if the middle row is shifted.
+fn bricks(gap: Int, shift: Int, turn: u16) -> List<Shape> {
+  List.filled_by(9, at => {
+    (x, y) = (at % 3 * 9_000 + at / 3 % 2 * shift, at / 3 * 4_000)
+    turned(rectangle(x, y, x + 9_000 - gap, y + 4_000 - gap), turn)
+  })
+}
+
+test "no pinhole is left where gaps meet" (turn: u16) {
+  for shift in [0, 1, 4_500] {
+    for gap in [1, 2, 300] { expect is_one_solid(weld(bricks(gap, shift, 0), gap)) }
+    for gap in [0, 1, 300] { expect is_one_solid(weld(bricks(gap, shift, turn), gap + 2)) }
+  }
+}
+
+// A panel with a hole, and an inlay for it.
+fn inlaid(hole: [Point], inlay: [Point], turn: u16) -> List<Shape> {
+  panel = turned(rectangle(-90_000, -90_000, 90_000, 90_000), turn)
+  [Shape { outlines: panel.outlines + turned(hole, turn).outlines }, turned(inlay, turn)]
+}
+
+test "an inlay leaves no hole at its corners, however sharp" (turn: u16) {
+  // Half the base, the height, and how far each side is from the center.
+  for (half, height, radius) in [(6, 8, 3), (28, 96, 21), (120, 896, 105)] {
+    for gap in [1, 5] {
+      (hole, inlay) = (triangle(half, height, radius, 60 + gap), triangle(half, height, radius, 60))
+      expect is_one_solid(weld(inlaid(hole, inlay, turn), gap * radius + 2))
+    }
+  }
+}
+
+fn triangle(half: Int, height: Int, radius: Int, scale: Int) -> List<Point> {
+  corners = [(-half, -radius), (half, -radius), (0, height - radius)]
+  outline(corners.map(((x, y)) => (x * scale, y * scale)))
+}
+
+// Returns a round hole and a disc that are flattened in different ways, and a slack that covers the
+// gap between them. The sides may be as short as a unit.
+fn round_inlay(seed: u64) -> (List<Point>, List<Point>, Int) {
+  var rng = random.new(seed)
+  (radius, gap) = ([40, 300, 5_000][rng.below(3)], [0, 0, 1, 6][rng.below(4)])
+  (outer, inner) = (12 + rng.below(240), 12 + rng.below(240))
+  sag = F64(radius + gap) * (1.0 - (tau / F64(2 * min(outer, inner))).cos())
+  slack = gap + 2 + (sag.round().to_int() else panic("it's less than the radius"))
+  (circle(0, 0, radius + gap, outer), circle(0, 0, radius, inner), slack)
+}
+
+test "a disc is welded into a round hole, however each was flattened" (seed: u64) {
+  (hole, disc, slack) = round_inlay(seed)
+  expect is_one_solid(weld(inlaid(hole, disc, 0), slack))
+}
+
+test "a slit or a window that a filled gap closes off stays as drawn" {
+  // The letter stands a unit above the panel, on two legs.
+  width = each(1, 10, 15)
+  legs = [(0, 1), (100, 1), (100, 60), (100 + width, 60), (100 + width, 1), (300, 1)]
+  letter = shape(outline(legs + [(300, 200), (0, 200)]))
+  expect weld([shape(rectangle(0, -100, 300, 0)), letter], 10) == [
+    Piece {
+      outer: rectangle(0, -100, 300, 200),
+      holes: [rectangular_hole(100, 0, 100 + width, 60)],
+    },
+  ]
 }
 
 test "an outline with no area still adds nothing" {
