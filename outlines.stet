@@ -5,7 +5,7 @@
 pub module
 
 import ./src/fillings { Filling }
-import ./src/gaps { Filler, Side }
+import ./src/gaps { Filler, Pair, Side }
 import ./src/grid { Edge }
 import ./src/marks
 import ./src/offsets
@@ -87,20 +87,35 @@ export fn weld(shapes: [Shape], slack: Int = 0) -> List<Piece> fails Problem {
   pieces_of(filled[0].joined_with(layers))
 }
 
-// Returns the material that's in any of the shapes, and in none of the cutters.
-export fn subtract(shapes: [Shape], cutters: [Shape]) -> List<Piece> fails Problem {
-  claim succeeds == (are_on_grid(shapes) and are_on_grid(cutters))
+// Returns the material that's in any of the shapes, and in none of the cutters. The shapes are
+// welded with the slack, and so are the cutters. No material is left between a cutter's edge and
+// one that's within the slack of it.
+export fn subtract(shapes: [Shape], cutters: [Shape], slack: Int = 0) -> List<Piece> fails Problem {
+  claim succeeds == (are_on_grid(shapes) and are_on_grid(cutters) and 0 <= slack <= max_coordinate)
   claim if fails problem {
     (problem is :shape_off_grid(place) and is_stray(shapes, place))
       or (problem is :cutter_off_grid(spot) and is_stray(cutters, spot))
+      or (problem is :slack_out_of_range and not 0 <= slack <= max_coordinate)
   }
 
   if find_off_grid(shapes) is some(place) { fail :shape_off_grid(place) }
   if find_off_grid(cutters) is some(place) { fail :cutter_off_grid(place) }
+  if not 0 <= slack <= max_coordinate { fail :slack_out_of_range }
 
-  layers = regions_of(shapes + cutters, []).0
-  kept = regions.union(layers[..shapes.size])
-  pieces_of(regions.difference(kept, regions.union(layers[shapes.size..])))
+  // A gap between two shapes is filled, and one beside a cutter is cut away with it.
+  all = shapes + cutters
+  sides = if slack > 0 { sides_of(all) } else { [] }
+  var seams = List<Pair>(), hairs = List<Pair>()
+  for pair in gaps.near_pairs(sides, slack) {
+    has_cutter = max(sides[pair.first].shape, sides[pair.second].shape) >= shapes.size
+    if has_cutter { hairs.push(pair) } else { seams.push(pair) }
+  }
+
+  fillers = [gaps.filler(sides, seams, slack), gaps.filler(sides, hairs, slack)]
+  (layers, filled) = regions_of(all, fillers)
+  kept = filled[0].joined_with(layers[..shapes.size])
+  removed = filled[1].joined_with(layers[shapes.size..])
+  pieces_of(filled[1].without_crumbs(regions.difference(kept, removed)))
 }
 
 // Welds the shapes, and then moves every edge outward by `distance`, or inward if that's negative.

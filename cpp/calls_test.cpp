@@ -35,6 +35,10 @@ static void test_pieces() {
 static void test_slack() {
   Shapes apart{box(0, 0, 1000, 1000), box(1002, 0, 2000, 1000)};
   expect(weld(apart).size() == 2 && weld(apart, 2).size() == 1, "a weld's slack gets across");
+
+  Shapes panel{box(0, 0, 1000, 1000)}, slots{box(100, 100, 500, 900), box(502, 100, 900, 900)};
+  expect(subtract(panel, slots)[0].holes.size() == 2 && subtract(panel, slots, 2)[0].holes.size() == 1,
+         "a subtraction's slack gets across");
 }
 
 static void test_offset() {

@@ -118,10 +118,11 @@ inline Pieces weld(const Shapes &shapes, int64_t slack = 0) {
   return detail::copy(result.ok);
 }
 
-inline Pieces subtract(const Shapes &shapes, const Shapes &cutters) {
+inline Pieces subtract(const Shapes &shapes, const Shapes &cutters, int64_t slack = 0) {
   detail::Call call;
   outlines_PieceListOrProblem result;
-  call.check(outlines_try_subtract(&call.heap, detail::Lent(shapes).slice(), detail::Lent(cutters).slice(), &result));
+  call.check(outlines_try_subtract(&call.heap, detail::Lent(shapes).slice(), detail::Lent(cutters).slice(), slack,
+                                   &result));
   if (result.kind == outlines_PieceListOrProblem_failed) call.refuse(result.failed);
   return detail::copy(result.ok);
 }

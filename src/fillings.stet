@@ -2,7 +2,7 @@
 //
 // Where gaps meet, as at the corner of an inlay or between four tiles, there's a pocket that isn't
 // between any two edges that run side by side. Filling the gaps would leave it as a pinhole, so
-// it's filled too.
+// it's filled too. In a subtraction, it would be left as a crumb of material.
 
 import ./boxes { Bounds }
 import ./gaps { Filler }
@@ -47,6 +47,12 @@ pub fn Filling.joined_with(self, take layers: List<List<Edge>>) -> List<Edge> {
   } else {
     regions.region(rings.without(joined, pockets), :positive)
   }
+}
+
+// Returns the region without the crumbs of material that cutting this filling away has left.
+pub fn Filling.without_crumbs(self, take region: List<Edge>) -> List<Edge> {
+  crumbs = @pockets(region)
+  if crumbs.is_empty() { region } else { regions.region(rings.without(region, crumbs), :positive) }
 }
 
 // Returns the outer rings of the region's pieces that are only pockets.

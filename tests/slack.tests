@@ -1,7 +1,7 @@
 // Welds and subtractions whose edges all but touch.
 
 import math { tau }
-import outlines { Piece, Point, Shape, max_coordinate, weld }
+import outlines { Piece, Point, Shape, max_coordinate, offset, subtract, weld }
 import random
 import ./model { awkward_shapes, circle, outline, rectangle, rectangular_hole, shape, solid }
 
@@ -41,6 +41,51 @@ test "a tab that misses a slanting panel is welded on" {
 test "five tabs are welded on at any angle" (turn: u16) {
   pieces = weld([turned(rectangle(0, 0, 100_000, 150_000), turn)] + five_joints(100_000, turn), 2)
   expect is_one_solid(pieces) and (cut_length(pieces) - 530_000.0).abs() <= 100.0
+}
+
+test "a notch that misses a slanting edge is opened" {
+  panel = shape(outline([(0, 0), (97_437, 22_495), (86_189, 71_214), (-11_248, 48_719)]))
+  notch = shape(outline([(20_233, 45_723), (39_720, 50_222), (37_471, 59_966), (17_984, 55_467)]))
+  expect subtract([panel], [notch]).map(piece => piece.holes.size) == [1]
+
+  pieces = subtract([panel], [notch], 2)
+  expect is_one_solid(pieces) and (cut_length(pieces) - 320_000.0).abs() <= 20.0
+
+  beam = offset(pieces.map(model.as_shape), 100)
+  expect is_one_solid(beam.pieces) and beam.vanished.is_empty()
+}
+
+test "five notches are opened at any angle" (turn: u16) {
+  pieces = subtract([turned(rectangle(0, 0, 100_000, 150_000), turn)], five_joints(97_000, turn), 2)
+  expect is_one_solid(pieces) and (cut_length(pieces) - 530_000.0).abs() <= 100.0
+}
+
+test "two cutters leave no wall between them" {
+  panel = rectangle(0, 0, 1_000, 1_000)
+  slots = [shape(rectangle(100, 100, 500, 900)), shape(rectangle(502, 100, 900, 900))]
+  expect subtract([shape(panel)], slots).map(piece => piece.holes.size) == [2]
+  expect subtract([shape(panel)], slots, 2)
+    == [Piece { outer: panel, holes: [rectangular_hole(100, 100, 900, 900)] }]
+}
+
+test "a subtraction welds its shapes, except where a cutter shares the seam" {
+  halves = [shape(rectangle(0, 0, 500, 900)), shape(rectangle(502, 0, 900, 900))]
+  expect subtract(halves, [shape(rectangle(100, 100, 499, 800))], 3)
+    == [Piece { outer: rectangle(0, 0, 900, 900), holes: [rectangular_hole(100, 100, 502, 800)] }]
+}
+
+test "a notch leaves no crumb at a corner, or over a seam" {
+  halves = [shape(rectangle(0, 0, 500, 900)), shape(rectangle(502, 0, 900, 900))]
+  notches = [shape(rectangle(2, 2, 100, 100)), shape(rectangle(400, 800, 600, 898))]
+  bottom = [(0, 100), (100, 100), (100, 0), (900, 0)]
+  top = [(900, 900), (600, 900), (600, 800), (400, 800), (400, 900), (0, 900)]
+  expect subtract(halves, notches, 2) == [solid(outline(bottom[..] + top))]
+}
+
+test "a cutter that's just outside takes nothing" {
+  panel = rectangle(0, 0, 900, 900)
+  cutter = rectangle(each(900..=903), 100, 1_000, 200)
+  expect subtract([shape(panel)], [shape(cutter)], 2) == [solid(panel)]
 }
 
 test "a gap is closed if it's no wider than the slack" {
@@ -95,18 +140,30 @@ test "no pinhole is left where gaps meet" (turn: u16) {
   }
 }
 
+test "no crumb is left where the gaps between cutters meet" (turn: u16) {
+  panel = shape(rectangle(-90_000, -90_000, 90_000, 90_000))
+  for shift in [0, 1, 4_500] {
+    for gap in [0, 1, 300] {
+      wall = bricks(gap, shift, turn)
+      expect subtract([panel], wall, gap + 2).map(piece => piece.holes.size) == [1]
+      expect subtract(wall, wall, gap + 2).is_empty()
+    }
+  }
+}
+
 // A panel with a hole, and an inlay for it.
 fn inlaid(hole: [Point], inlay: [Point], turn: u16) -> List<Shape> {
   panel = turned(rectangle(-90_000, -90_000, 90_000, 90_000), turn)
   [Shape { outlines: panel.outlines + turned(hole, turn).outlines }, turned(inlay, turn)]
 }
 
-test "an inlay leaves no hole at its corners, however sharp" (turn: u16) {
+test "an inlay leaves no hole or crumb at its corners, however sharp" (turn: u16) {
   // Half the base, the height, and how far each side is from the center.
   for (half, height, radius) in [(6, 8, 3), (28, 96, 21), (120, 896, 105)] {
     for gap in [1, 5] {
       (hole, inlay) = (triangle(half, height, radius, 60 + gap), triangle(half, height, radius, 60))
       expect is_one_solid(weld(inlaid(hole, inlay, turn), gap * radius + 2))
+      expect subtract([turned(hole, turn)], [turned(inlay, turn)], gap * radius + 2).is_empty()
     }
   }
 }
@@ -132,6 +189,11 @@ test "a disc is welded into a round hole, however each was flattened" (seed: u64
   expect is_one_solid(weld(inlaid(hole, disc, 0), slack))
 }
 
+test "a disc is cut away whole by another, however each was flattened" (seed: u64) {
+  (larger, smaller, slack) = round_inlay(seed)
+  expect subtract([shape(larger)], [shape(smaller)], slack).is_empty()
+}
+
 test "a slit or a window that a filled gap closes off stays as drawn" {
   // The letter stands a unit above the panel, on two legs.
   width = each(1, 10, 15)
@@ -153,6 +215,9 @@ test "an outline with no area still adds nothing" {
   )
 
   expect weld([shape(panel), shape(line)], 2) == [solid(panel)]
+
+  taller = rectangle(0, 0, 100, 102)
+  expect subtract([shape(taller)], [shape(line)], 2) == [solid(taller)]
 }
 
 test "the largest slack spans the largest gaps" {
@@ -164,6 +229,7 @@ test "the largest slack spans the largest gaps" {
 test "a slack that's out of range is refused, and named" {
   slack = each(-1, max_coordinate + 1, Int.min_value(), Int.max_value())
   expect weld([], slack) fails :slack_out_of_range
+  expect subtract([], [], slack) fails :slack_out_of_range
   expect outlines.describe(:slack_out_of_range) == "the slack has to be from 0 to 100000000000"
 }
 
@@ -200,10 +266,45 @@ test "a weld leaves no gap between shared edges" (seed: u64, choice: u8) {
   }
 }
 
+test "a subtraction with slack is clean, and only differs near edges" (
+  seed: u64,
+  choice: u8,
+  kept: u8,
+) {
+  all = awkward_shapes(seed)
+  (count, slack) = (1 + kept % all.size, slack_for(all, choice))
+  (shapes, cutters) = (all[..count], all[count..])
+  pieces = subtract(shapes, cutters, slack)
+  model.expect_clean(pieces)
+  expect subtract(all, [], slack) == weld(all, slack)
+
+  sides = model.sides_of(all)
+  for point in model.probes(sides + model.sides_of(pieces.map(model.as_shape)), seed, 200) {
+    (depth, is_cut) = (model.distance_to(sides, point), model.is_material(cutters, point))
+    if depth > if is_cut { 0.75 } else { F64(slack + 2) } {
+      expect model.cover(pieces, point) == Int(model.is_material(shapes, point) and not is_cut)
+    }
+  }
+}
+
+test "no material is left between a cutter's edge and one that it shares" (
+  seed: u64,
+  choice: u8,
+  cut: u8,
+) {
+  all = awkward_shapes(seed)
+  (count, slack) = (1 + cut % all.size, slack_for(all, choice))
+  pieces = subtract(all[count..], all[..count], slack)
+  for point in model.between_shared_edges(all[..count], all, slack) {
+    expect model.cover(pieces, point) == 0
+  }
+}
+
 test "a slack changes nothing if each corner is on the other edges or well clear" (seed: u64) {
   shapes = awkward_shapes(seed)
   slack = model.harmless_slack(shapes)
   expect weld(shapes, slack) == weld(shapes)
+  expect subtract(shapes[..1], shapes[1..], slack) == subtract(shapes[..1], shapes[1..])
 }
 
 test "with slack too, the order and direction of the shapes make no difference" (
