@@ -82,7 +82,7 @@ export fn weld(shapes: [Shape], slack: Int = 0) -> List<Piece> fails Problem {
   if find_off_grid(shapes) is some(place) { fail :shape_off_grid(place) }
   if not 0 <= slack <= max_coordinate { fail :slack_out_of_range }
 
-  sides = if slack > 0 { sides_of(shapes) } else { [] }
+  sides = if slack > 0 { sides_of(shapes, []) } else { [] }
   (layers, filled) = regions_of(shapes, [gaps.filler(sides, gaps.near_pairs(sides, slack), slack)])
   pieces_of(filled[0].joined_with(layers))
 }
@@ -104,10 +104,10 @@ export fn subtract(shapes: [Shape], cutters: [Shape], slack: Int = 0) -> List<Pi
 
   // A gap between two shapes is filled, and one beside a cutter is cut away with it.
   all = shapes + cutters
-  sides = if slack > 0 { sides_of(all) } else { [] }
+  sides = if slack > 0 { sides_of(shapes, cutters) } else { [] }
   var seams = List<Pair>(), hairs = List<Pair>()
   for pair in gaps.near_pairs(sides, slack) {
-    has_cutter = max(sides[pair.first].shape, sides[pair.second].shape) >= shapes.size
+    has_cutter = sides[pair.first].is_cutter or sides[pair.second].is_cutter
     if has_cutter { hairs.push(pair) } else { seams.push(pair) }
   }
 
@@ -216,9 +216,9 @@ fn edges_around(outline: [Point]) -> List<Edge> {
 
 // Returns the edges that could be shared. An outline that's flat, or only goes back the way it
 // came, has none.
-fn sides_of(shapes: [Shape]) -> List<Side> {
+fn sides_of(shapes: [Shape], cutters: [Shape]) -> List<Side> {
   var sides = List<Side>()
-  for shape, drawn in shapes {
+  for shape, drawn in shapes + cutters {
     var edges = List<Edge>()
     for outline in drawn.outlines {
       around = edges_around(outline)
@@ -226,10 +226,12 @@ fn sides_of(shapes: [Shape]) -> List<Side> {
     }
 
     snap.merge(edit edges)
-    for edge in edges { sides.push(Side { edge, shape }) }
+    for edge in edges {
+      sides.push(Side { edge, shape, is_cutter: shape >= shapes.size })
+    }
   }
 
-  sides
+  gaps.distinct(sides)
 }
 
 fn pieces_of(region: [Edge]) -> List<Piece> {

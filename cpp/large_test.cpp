@@ -33,6 +33,9 @@ static auto timed(const char *name, const Shapes &shapes, F call) {
 }
 
 static Pieces plain_weld(const Shapes &shapes) { return weld(shapes); }
+static Pieces slack_weld(const Shapes &shapes) { return weld(shapes, 2); }
+
+static bool is_one_solid(const Pieces &pieces) { return pieces.size() == 1 && pieces[0].holes.empty(); }
 
 static void test_sheet_of_letters(size_t count) {
   Shapes letters;
@@ -42,6 +45,7 @@ static void test_sheet_of_letters(size_t count) {
   }
 
   expect(timed("weld letters", letters, plain_weld).size() == count, "each letter is a piece");
+  expect(timed("  with a slack of 2", letters, slack_weld).size() == count, "a slack leaves letters apart");
   Pieces stencil = timed("subtract letters", letters, [](const Shapes &cutters) {
     return subtract({box(-9000, -9000, 1'000'000, 1'000'000'000)}, cutters);
   });
@@ -63,7 +67,30 @@ static void test_tiles(int64_t side) {
 
   Pieces floor = timed("weld tiles", tiles, plain_weld);
   expect(floor.size() == 1 && floor[0].outer == rectangle(0, 0, side, side) && floor[0].holes.empty(), "no seams");
+  expect(is_one_solid(timed("  with a slack of 2", tiles, slack_weld)), "no seams with a slack");
   expect(timed("weld a checkerboard", black, plain_weld).size() == black.size(), "corners don't join squares");
+}
+
+// Every edge is a near miss, and there's a pocket at every corner.
+static void test_loose_tiles(int64_t side) {
+  Shapes tiles;
+  for (int64_t i = 0; i < side * side; i++) {
+    int64_t x = i % side * 100, y = i / side * 100;
+    tiles.push_back(box(x, y, x + 98, y + 98));
+  }
+
+  expect(timed("weld loose tiles", tiles, plain_weld).size() == tiles.size(), "loose tiles stay apart");
+  expect(is_one_solid(timed("  with a slack of 2", tiles, slack_weld)), "a slack makes them one floor");
+}
+
+// Two flattenings of one circle, with sides about 3 units long.
+static void test_fine_seam(int sides) {
+  Shapes disc{{{circle(0, 0, sides / 2.0, sides)}}}, cutter{{{circle(0, 0, sides / 2.0, sides - 7)}}};
+  Shapes both{disc[0], cutter[0]};
+  Pieces hairs = timed("subtract along a fine seam", both, [&](const Shapes &) { return subtract(disc, cutter); });
+  expect(!hairs.empty(), "rounding leaves hairs");
+  hairs = timed("  with a slack of 2", both, [&](const Shapes &) { return subtract(disc, cutter, 2); });
+  expect(hairs.empty(), "a slack leaves no hair");
 }
 
 static void test_lattice(int64_t bars) {
@@ -124,6 +151,8 @@ int main(int count, char **arguments) {
 
   test_sheet_of_letters(1000 * scale);
   test_tiles(std::llround(160 * std::sqrt(scale)));
+  test_loose_tiles(std::llround(160 * std::sqrt(scale)));
+  test_fine_seam(50'000 * scale);
   test_lattice(std::llround(160 * std::sqrt(scale)));
   test_nesting(5000 * scale);
   test_fine_curve(50'000 * scale);

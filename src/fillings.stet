@@ -6,7 +6,7 @@
 
 import ./boxes { Bounds }
 import ./gaps { Filler }
-import ./grid { Edge, Point }
+import ./grid { Edge }
 import ./regions
 import ./rings { Ring }
 import ./snap
@@ -14,23 +14,19 @@ import ./snap
 // A filler, once it has been snapped with the shapes.
 pub type Filling {
   region: List<Edge>,
-  rung_fragments: Set<(Point, Point)>,
-  rung_ends: boxes.Tree<Point>,
+  rung_fragments: List<Edge>,
+  rungs: boxes.Tree<Edge>,
   slack: Size,
 }
 
 // Takes a filler, and what snapping made of its rungs and walls.
-pub fn Filling.new(filler: Filler, rungs: [Edge], walls: [Edge]) -> Filling {
-  var edges = rungs + walls
+pub fn Filling.new(filler: Filler, take rung_fragments: List<Edge>, walls: [Edge]) -> Filling {
+  var edges = walls + rung_fragments
   snap.merge(edit edges)
-
-  var ends = List<Point>()
-  for rung in filler.rungs { ends.extend([rung.start, rung.end]) }
-
   Filling {
     region: regions.region(edges, :positive),
-    rung_fragments: Set.of(rungs.map(edge => (edge.start, edge.end))),
-    rung_ends: boxes.Tree<Point>.new(ends, end => Bounds.at(end)),
+    rung_fragments,
+    rungs: boxes.Tree<Edge>.new(filler.rungs, rung => Bounds.spanning(rung.start, rung.end)),
     slack: filler.slack,
   }
 }
@@ -61,7 +57,10 @@ fn Filling.pockets(self, region: [Edge]) -> List<Ring> {
   rings.rings(region).filter(ring => not ring.is_hole and @is_pocket(ring, region))
 }
 
-fn Filling.is_rung(self, edge: Edge) -> Bool { @rung_fragments.has((edge.start, edge.end)) }
+fn Filling.is_rung(self, edge: Edge) -> Bool {
+  at = @rung_fragments.partition_point(fragment => fragment.is_before(edge))
+  @rung_fragments.get(at) is some(fragment) and fragment.has_same_ends(edge)
+}
 
 // Whether a rung closes the ring off, and all of its edges come near to one end of a rung. That
 // keeps every place in it near a drawn edge, and leaves alone a slit that leads away. The extra
@@ -69,8 +68,11 @@ fn Filling.is_rung(self, edge: Edge) -> Bool { @rung_fragments.has((edge.start, 
 fn Filling.is_pocket(self, ring: Ring, region: [Edge]) -> Bool {
   mouth = region[ring.edges.first_where(edge => @is_rung(region[edge])) else return false]
   reach = @slack + 1
-  @rung_ends.any_near(
-    bounds => bounds.grown(reach).overlaps(Bounds.spanning(mouth.start, mouth.end)),
-    end => ring.edges.all(edge => gaps.distance(region[edge], end) <= F64(reach)),
+  around = Bounds.spanning(mouth.start, mouth.end).grown(reach)
+  @rungs.any_near(
+    bounds => bounds.overlaps(around),
+    rung => [rung.start, rung.end].any(end => {
+      ring.edges.all(edge => gaps.distance(region[edge], end) <= F64(reach))
+    }),
   )
 }

@@ -7,45 +7,96 @@ import ./boxes { Bounds }
 import ./grid { Edge, Point }
 import ./snap { Span }
 
-// An edge as it was drawn, and the position of its shape.
-pub data Side { edge: Edge, shape: Size }
+// An edge as it was drawn, and the position of its shape, which is none if several shapes have it.
+pub data Side { edge: Edge, shape: Size?, is_cutter: Bool }
 
-// The positions of two sides. The first is the one that a sweep meets first.
-pub data Pair { first: Size, second: Size }
+// Puts sides in sweep order, and keeps one of each. Otherwise a floor of tiles would have every gap
+// four times.
+pub fn distinct(take sides: List<Side>) -> List<Side> {
+  sides.sort_with((a, b) => a.edge.is_before(b.edge))
 
-type Corner { point: Point, side: Size, shape: Size }
+  var kept = List<Side>()
+  for side in sides {
+    if edit kept.last() is some(last)
+        and last.edge.has_same_ends(side.edge)
+        and last.is_cutter == side.is_cutter {
+      last.shape = none
+    } else {
+      kept.push(side)
+    }
+  }
+
+  kept
+}
+
+// The positions of two sides.
+pub data Pair { first: Size, second: Size } where first < second
+
+type End { point: Point, side: Size }
+
+// A point where sides end, and which stretch of a sorted list of ends is theirs.
+type Corner { point: Point, from: Size, to: Size }
+
+fn corners_of(ends: [End]) -> boxes.Tree<Corner> {
+  var corners = List<Corner>(), from = 0
+  for at, end in ends {
+    if ends.get(at + 1)?.point == end.point { continue }
+    corners.push(Corner { point: end.point, from, to: at + 1 })
+    from = at + 1
+  }
+
+  boxes.Tree<Corner>.new(corners, corner => Bounds.at(corner.point))
+}
 
 // Returns the sides of different shapes where a corner of one is square to the other, and is near
 // it but not on it. Two edges with a gap along them have such a corner where they part.
 pub fn near_pairs(sides: [Side], slack: Size) -> List<Pair> {
-  var corners = List<Corner>()
+  var ends = List<End>()
   for index, side in sides {
-    for point in [side.edge.start, side.edge.end] {
-      corners.push(Corner { point, side: index, shape: side.shape })
+    for point in [side.edge.start, side.edge.end] { ends.push(End { point, side: index }) }
+  }
+
+  ends.sort_with((a, b) => a.point.is_before(b.point))
+  corners = corners_of(ends)
+
+  var pairs = List<Pair>(), found = List<Size>()
+  for index, side in sides {
+    edge = side.edge
+    around = Bounds.spanning(edge.start, edge.end).grown(slack + 1)
+    found.clear()
+    corners.each_near(
+      bounds => bounds.overlaps(around) and may_face(edge, bounds, slack),
+      corner => if around.is_within(0, corner.point) and faces(edge, corner.point, slack) {
+        for end in ends[corner.from..corner.to] {
+          if side.may_share(sides[end.side]) { found.push(end.side) }
+        }
+      },
+    )
+
+    // If each side finds the other, the pair is left to the first.
+    found.sort()
+    found.dedup()
+    for other in found {
+      if index < other {
+        pairs.push(Pair { first: index, second: other })
+      } else if not [edge.start, edge.end].any(end => faces(sides[other].edge, end, slack)) {
+        pairs.push(Pair { first: other, second: index })
+      }
     }
   }
 
-  tree = boxes.Tree<Corner>.new(corners, corner => Bounds.at(corner.point))
-  var pairs = List<Pair>()
-  for index, side in sides {
-    edge = side.edge
-    tree.each_near(
-      bounds => may_face(edge, bounds, slack),
-      corner => if corner.shape != side.shape and faces(edge, corner.point, slack) {
-        (first, second) = if edge.is_before(sides[corner.side].edge) {
-          (index, corner.side)
-        } else {
-          (corner.side, index)
-        }
-
-        pairs.push(Pair { first, second })
-      },
-    )
-  }
-
-  pairs.sort_with((a, b) => (a.first, a.second) < (b.first, b.second))
-  pairs.dedup()
   pairs
+}
+
+fn Side.may_share(self, other: Side) -> Bool {
+  (@shape is none or @shape != other.shape) and way(@edge, other.edge) != 0
+}
+
+// It's 1 if the edges run roughly the same way, -1 if they run opposite ways, and 0 if they're
+// square.
+fn way(first: Edge, second: Edge) -> Int {
+  (run, rise) = (first.end.x - first.start.x, first.end.y - first.start.y)
+  Int(grid.along(second.start, second.end, run, rise).sign())
 }
 
 fn faces(edge: Edge, point: Point, slack: Size) -> Bool {
@@ -90,11 +141,11 @@ fn length(run: Int, rise: Int) -> F64 { (F64(run) * F64(run) + F64(rise) * F64(r
 type Rung { on_first: Point, on_second: Point, length: F64, side: Int }
 
 // Takes a corner of each edge, at the same end of both. The one that's nearer to the other edge is
-// where they start or stop running side by side. `way` is -1 if the edges run opposite ways.
-fn Rung.new(first: Edge, a: Point, second: Edge, b: Point, way: Int) -> Rung {
+// where they start or stop running side by side.
+fn Rung.new(first: Edge, a: Point, second: Edge, b: Point) -> Rung {
   (from_a, from_b) = (distance(second, a), distance(first, b))
   if from_a <= from_b {
-    side = -way * Int(second.side(a).sign())
+    side = -way(first, second) * Int(second.side(a).sign())
     Rung { on_first: a, on_second: second.nearest_to(a), length: from_a, side }
   } else {
     side = Int(first.side(b).sign())
@@ -129,13 +180,14 @@ pub fn filler(sides: [Side], pairs: [Pair], slack: Size) -> Filler {
 
 // Returns each rung, with the number of times that the curve crosses it to reach the first edge.
 fn rungs_between(first: Edge, second: Edge, slack: Size) -> List<(Rung, Int)> {
-  (run, rise) = (first.end.x - first.start.x, first.end.y - first.start.y)
-  way = Int(grid.along(second.start, second.end, run, rise).sign())
-  if way == 0 { return [] }
+  (from, to) = if way(first, second) > 0 {
+    (second.start, second.end)
+  } else {
+    (second.end, second.start)
+  }
 
-  (from, to) = if way > 0 { (second.start, second.end) } else { (second.end, second.start) }
-  (near, far) =
-    (Rung(first, first.start, second, from, way), Rung(first, first.end, second, to, way))
+  (near, far) = (Rung(first, first.start, second, from), Rung(first, first.end, second, to))
+  if near.on_first == far.on_first and near.on_second == far.on_second { return [] }
   if not is_near(max(near.length, far.length), slack) { return [] }
 
   // Edges that cross have two gaps, which meet at a rung of no length.
@@ -152,20 +204,30 @@ fn rungs_between(first: Edge, second: Edge, slack: Size) -> List<(Rung, Int)> {
 fn walls(sides: [Side], take steps: List<Step>) -> List<Span> {
   steps.sort_by_int(step => step.side)
 
-  var spans = List<Span>()
-  for alike in steps.chunks_by(step => step.side) {
-    edge = sides[alike[0].side].edge
-    var stops = copy alike, weight = 0, from = edge.start
-    stops.sort_by_int(step => snap.progress(edge, step.point))
-    for here in stops.chunks_by(step => step.point) {
-      change = here.sum(step => step.weight)
-      if change == 0 { continue }
-
-      to = here[0].point
-      if weight != 0 { spans.push(Span { edge: Edge { ..edge, weight }, from, to }) }
-      (weight, from) = (weight + change, to)
-    }
+  var spans = List<Span>(), start = 0
+  while start < steps.size {
+    side = steps[start].side
+    count = steps[start..].find_where(step => step.side != side) else (steps.size - start)
+    add_walls(sides[side].edge, edit steps[start..start + count], edit spans)
+    start += count
   }
 
   spans
+}
+
+// Adds a span for each stretch of the edge that the curves run along, and don't run back along.
+fn add_walls(edge: Edge, edit steps: [Step], edit spans: List<Span>) {
+  steps.sort_with((a, b) => snap.progress(edge, a.point) < snap.progress(edge, b.point))
+
+  var from = edge.start, weight = 0, change = 0
+  for at, step in steps {
+    change += step.weight
+    if change == 0 or steps.get(at + 1)?.point == step.point { continue }
+
+    if weight != 0 {
+      spans.push(Span { edge: Edge { ..edge, weight }, from, to: step.point })
+    }
+
+    (from, weight, change) = (step.point, weight + change, 0)
+  }
 }
