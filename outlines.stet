@@ -84,7 +84,7 @@ export fn weld(shapes: [Shape], slack: Int = 0) -> List<Piece> fails Problem {
 
   sides = if slack > 0 { sides_of(shapes, []) } else { [] }
   (layers, filled) = regions_of(shapes, [gaps.filler(sides, gaps.near_pairs(sides, slack), slack)])
-  pieces_of(filled[0].joined_with(layers))
+  pieces_of(fillings.without_specks(filled[0].joined_with(layers), filled))
 }
 
 // Returns the material that's in any of the shapes, and in none of the cutters. The shapes are
@@ -115,7 +115,8 @@ export fn subtract(shapes: [Shape], cutters: [Shape], slack: Int = 0) -> List<Pi
   (layers, filled) = regions_of(all, fillers)
   kept = filled[0].joined_with(layers[..shapes.size])
   removed = filled[1].joined_with(layers[shapes.size..])
-  pieces_of(filled[1].without_crumbs(regions.difference(kept, removed)))
+  left = filled[1].without_crumbs(regions.difference(kept, removed))
+  pieces_of(fillings.without_specks(left, filled))
 }
 
 // Welds the shapes, and then moves every edge outward by `distance`, or inward if that's negative.

@@ -1,78 +1,97 @@
-// Welds regions together with what fills the gaps between them.
+// Welds regions together with what fills the gaps between them, and tidies up where those gaps end.
 //
 // Where gaps meet, as at the corner of an inlay or between four tiles, there's a pocket that isn't
 // between any two edges that run side by side. Filling the gaps would leave it as a pinhole, so
 // it's filled too. In a subtraction, it would be left as a crumb of material.
 
-import ./boxes { Bounds }
 import ./gaps { Filler }
-import ./grid { Edge }
+import ./grid { Edge, Point }
 import ./regions
 import ./rings { Ring }
 import ./snap
 
-// A filler, once it has been snapped with the shapes.
-pub type Filling {
-  region: List<Edge>,
-  rung_fragments: List<Edge>,
-  rungs: boxes.Tree<Edge>,
-  slack: Size,
-}
+// A filler, once it has been snapped with the shapes. Its corners are in sweep order.
+pub type Filling { region: List<Edge>, corners: List<Point>, slack: Size }
 
 // Takes a filler, and what snapping made of its rungs and walls.
-pub fn Filling.new(filler: Filler, take rung_fragments: List<Edge>, walls: [Edge]) -> Filling {
-  var edges = walls + rung_fragments
+pub fn Filling.new(filler: Filler, rungs: [Edge], walls: [Edge]) -> Filling {
+  var edges = rungs + walls
   snap.merge(edit edges)
-  Filling {
-    region: regions.region(edges, :positive),
-    rung_fragments,
-    rungs: boxes.Tree<Edge>.new(filler.rungs, rung => Bounds.spanning(rung.start, rung.end)),
-    slack: filler.slack,
-  }
+
+  // Rounding may have flattened a gap, so its walls' ends are taken from before that.
+  var corners = List<Point>()
+  for wall in filler.walls { corners.extend([wall.from, wall.to]) }
+  for rung in rungs { corners.extend([rung.start, rung.end]) }
+  corners.sort_with((a, b) => a.is_before(b))
+  corners.dedup()
+
+  Filling { region: regions.region(edges, :positive), corners, slack: filler.slack }
 }
 
 // Returns what's in the filling, in any of the regions, or in a pocket that they close off.
 pub fn Filling.joined_with(self, take layers: List<List<Edge>>) -> List<Edge> {
-  if @region.is_empty() { return regions.union(layers) }
+  if @corners.is_empty() { return regions.union(layers) }
 
   layers.push(@region)
   joined = regions.union(layers)
-  pockets = @pockets(regions.reversed(joined))
-  if pockets.is_empty() {
-    joined
-  } else {
-    regions.region(rings.without(joined, pockets), :positive)
-  }
+  without(joined, @pockets(regions.reversed(joined)))
 }
 
 // Returns the region without the crumbs of material that cutting this filling away has left.
 pub fn Filling.without_crumbs(self, take region: List<Edge>) -> List<Edge> {
+  if @corners.is_empty() { return region }
+
   crumbs = @pockets(region)
-  if crumbs.is_empty() { region } else { regions.region(rings.without(region, crumbs), :positive) }
+  without(region, crumbs)
+}
+
+// Whatever was inside a ring goes with it.
+fn without(take region: List<Edge>, dropped: [Ring]) -> List<Edge> {
+  if dropped.is_empty() {
+    region
+  } else {
+    regions.region(rings.without(region, dropped), :positive)
+  }
 }
 
 // Returns the outer rings of the region's pieces that are only pockets.
 fn Filling.pockets(self, region: [Edge]) -> List<Ring> {
-  if not region.any(edge => @is_rung(edge)) { return [] }
   rings.rings(region).filter(ring => not ring.is_hole and @is_pocket(ring, region))
 }
 
-fn Filling.is_rung(self, edge: Edge) -> Bool {
-  at = @rung_fragments.partition_point(fragment => fragment.is_before(edge))
-  @rung_fragments.get(at) is some(fragment) and fragment.has_same_ends(edge)
+// Whether all of the ring's edges come near to one place where it meets the filling. That keeps
+// every place in it near a drawn edge, and leaves alone a slit that leads away. The extra unit is
+// for rounding.
+fn Filling.is_pocket(self, ring: Ring, region: [Edge]) -> Bool {
+  ring.edges.any(edge => {
+    corner = rings.tail(region[edge])
+    @has_corner(corner)
+      and ring.edges.all(other => gaps.distance(region[other], corner) <= F64(@slack + 1))
+  })
 }
 
-// Whether a rung closes the ring off, and all of its edges come near to one end of a rung. That
-// keeps every place in it near a drawn edge, and leaves alone a slit that leads away. The extra
-// unit is for rounding.
-fn Filling.is_pocket(self, ring: Ring, region: [Edge]) -> Bool {
-  mouth = region[ring.edges.first_where(edge => @is_rung(region[edge])) else return false]
-  reach = @slack + 1
-  around = Bounds.spanning(mouth.start, mouth.end).grown(reach)
-  @rungs.any_near(
-    bounds => bounds.overlaps(around),
-    rung => [rung.start, rung.end].any(end => {
-      ring.edges.all(edge => gaps.distance(region[edge], end) <= F64(reach))
-    }),
-  )
+// The end of a rung can bend a sharp tip that passes close by, and pinch a speck off it. Returns
+// the region without the pieces and holes that are such specks.
+pub fn without_specks(take region: List<Edge>, fillings: [Filling]) -> List<Edge> {
+  if fillings.all(filling => filling.corners.is_empty()) { return region }
+
+  specks =
+    rings.rings(region).filter(ring => fillings.any(filling => filling.is_speck(ring.corners)))
+  without(region, specks)
+}
+
+// In square units. The least that a filled gap and the shapes beside it can cover is about 3.
+const largest_speck = 2
+
+fn Filling.is_speck(self, outline: [Point]) -> Bool {
+  var twice_area = i128(0)
+  for at in 2..outline.size {
+    twice_area += grid.turn(outline[0], outline[at - 1], outline[at])
+  }
+
+  twice_area.abs() <= 2 * largest_speck and outline.any(corner => @has_corner(corner))
+}
+
+fn Filling.has_corner(self, point: Point) -> Bool {
+  @corners.get(@corners.partition_point(corner => corner.is_before(point))) == point
 }

@@ -125,7 +125,8 @@ pub fn rings(region: [Edge]) -> List<Ring> {
   found
 }
 
-fn tail(edge: Edge) -> Point {
+// Returns the end that a ring reaches first.
+pub fn tail(edge: Edge) -> Point {
   if edge.weight > 0 { edge.start } else { edge.end }
 }
 

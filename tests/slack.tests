@@ -151,6 +151,27 @@ test "no crumb is left where the gaps between cutters meet" (turn: u16) {
   }
 }
 
+test "no speck is pinched off a sharp tip at the end of a gap" {
+  tips = [
+    shape(outline([(-1_678, -3_896), (-2_607, -4_265), (-2_237, -5_194)])),
+    shape(outline([(-1_677, -3_896), (-2_238, -5_194), (-1_309, -4_825)])),
+  ]
+
+  expect is_one_solid(weld(tips, 2))
+
+  panel = shape(rectangle(-9_000, -9_000, 0, 0))
+  expect subtract([panel], tips, 2).map(piece => piece.holes.size) == [1]
+}
+
+test "the smallest shapes are welded, and aren't taken for specks" {
+  dots = [
+    shape(rectangle(0, 0, 1, 1)),
+    shape(rectangle(2, 0, 3, 1)),
+    shape(rectangle(9, 9, 10, 10)),
+  ]
+  expect weld(dots, 1) == [solid(rectangle(0, 0, 3, 1)), solid(rectangle(9, 9, 10, 10))]
+}
+
 // A panel with a hole, and an inlay for it.
 fn inlaid(hole: [Point], inlay: [Point], turn: u16) -> List<Shape> {
   panel = turned(rectangle(-90_000, -90_000, 90_000, 90_000), turn)
