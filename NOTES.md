@@ -1,7 +1,9 @@
 # Notes
 
 ## Open questions
-None.
+- Should a slack that spans whole letters be quick? Any slack up to the limit is accepted, but on a
+  few hundred points of curves, one that large takes seconds, and on a thousand it can run out of
+  memory. README.md has the figures.
 
 ## Rules that must always hold
 1. **Material is material, and a hole is a hole,** however deeply they nest and whichever way I
@@ -24,13 +26,14 @@ None.
 - An outline with no area, such as one with fewer than three points, adds nothing and isn't an error.
 - Pieces that touch only at a point stay separate pieces.
 - With no slack, a gap of a unit or two between shapes is a real gap, and a weld doesn't close it.
-- Two edges of different shapes or cutters are shared if they're no more than the slack apart all
-  along the stretch where they run side by side. A weld leaves no gap between them.
-- A subtraction welds its shapes, and its cutters too. It leaves no material between a cutter's edge
-  and an edge that it shares. Where these clash, the cutter wins.
-- Shapes that come near only at a point may be joined or not.
-- If every corner is either exactly on, or more than the slack plus 2 units from, each edge of the
-  other shapes and cutters, the answer is exactly that for a slack of 0.
+- A gap is measured to the nearest unit, so a slack of 2 closes one of 2.4, and not one of 3.
+- A filled gap ends along a line from a corner of one edge to the nearest place on the other. No
+  edge is tilted to close it.
+- A pocket beside a filled gap is filled too, if all of its sides come within the slack plus 1 of one
+  of the corners where it meets that gap. A crumb of material beside a cutter goes in the same way. A
+  larger one stays, as it may where six wide gaps meet.
+- A piece or a hole of up to 2 square units that touches a corner of a filled gap is dropped, as a
+  speck that rounding pinched off. A larger speck is very rare, and stays.
 - On a million points, a slack of 2 takes at most about three times as long as none.
 - Results have no points along a straight side. Each outline starts at its leftmost corner, the
   lowest of those if there are several, and pieces and holes come in that order too.

@@ -40,12 +40,12 @@ Save that as example.cpp, and after `make`:
 
 | Call | Returns |
 |-|-|
-| `weld(shapes)` | What's in any of the shapes. |
-| `subtract(shapes, cutters)` | What's in any of the shapes and none of the cutters. |
+| `weld(shapes, slack = 0)` | What's in any of the shapes. |
+| `subtract(shapes, cutters, slack = 0)` | What's in any of the shapes and none of the cutters. |
 | `offset(shapes, distance, tolerance = 1)` | The weld, grown by the distance or shrunk if that's negative, and the marks. |
 
-Coordinates and distances may be up to 100,000,000,000 either way. Anything beyond that throws
-`std::invalid_argument`, with a message that says which point it was.
+Coordinates and distances may be up to 100,000,000,000 either way, and a slack from 0 to that.
+Anything else throws `std::invalid_argument`, with a message that says which number it was.
 
 **Shapes.** A shape is a list of outlines, which may touch, overlap or cross themselves. Its `fill`
 says what's material. With `even_odd`, the default, each outline swaps material and hole, whichever
@@ -58,7 +58,28 @@ island is a piece of its own, and comes after the piece that it's in. So cut the
 **Rounding.** A crossing goes to the nearest grid point, and any edge that passes within half a unit
 of a corner or a crossing, in x and in y, is bent through it (snap rounding). That moves an edge by
 less than one unit. A gap that's wider than half a unit may stay open, so if you turn or scale shapes
-that should touch, overlap them by a few units.
+that should touch, give a slack.
+
+**Slack** is how near counts as touching. **A slack of 2 covers turning and rounding.** For curves
+that were flattened in different ways, add how far apart the flattenings may be, and a little spare.
+- Two edges of different shapes or cutters are shared if they're no more than the slack apart all
+  along the stretch where they run side by side. They may be parallel, meet or cross.
+- A weld fills the gap between shared edges, and the pocket where such gaps meet.
+- A subtraction welds its shapes like that, and its cutters too. It leaves no material between a
+  cutter's edge and one that it shares. Where these clash, the cutter wins.
+- Shapes that come near only at a point may be joined or not.
+- Nothing changes further than the slack plus 2 units from an edge that you drew. If every corner is
+  either exactly on, or further than that from, each edge of the other shapes and cutters, the answer
+  is exactly that for no slack. So a slit within one letter stays as drawn.
+- `offset` takes no slack, so weld first.
+
+**What a large slack may cost you.** It can't tell a near miss from something that you meant, so keep
+it well under your smallest feature.
+- A weld closes any gap that narrow between shapes. A slit, a small hole or the underside of a serif
+  may fill in too, if another shape's edge is within the slack of it.
+- A subtraction removes any wall that thin beside a cutter, and perhaps a whole part that small. An
+  edge counts even if it's buried in another shape, so a slot may widen to reach it.
+- A slack that reaches across whole letters takes a great deal of time and memory. See Speed.
 
 **Offsets.** Corners are round, as the beam is. Level and upright edges move by exactly the distance.
 Others may fall short of it by `tolerance`, and rounding adds up to 1.5 units either way.
@@ -78,8 +99,8 @@ The proofs are about single steps, and no proof joins them into a whole weld or 
 are about a result say nothing of a call that throws `std::logic_error`.
 
 **Proved,** for every input:
-- **Refusals.** A call is refused exactly when a coordinate, the distance or the tolerance is out of
-  range, and the problem that it names is a real one.
+- **Refusals.** A call is refused exactly when a coordinate, the distance, the tolerance or the
+  slack is out of range, and the problem that it names is a real one.
 - **Arithmetic.** Working out which side of an edge a point is on, where two edges cross, and whether
   an edge enters a grid point's square can't overflow. A crossing that's found is worked out
   exactly, and rounded to the nearest grid point.
@@ -107,17 +128,22 @@ throws `std::logic_error` and returns nothing.
 - telling whether two edges cross, and that the sweeps find every crossing and pair of neighbors
 - that the steps add up to the right weld or subtraction, with no seam
 - joining edges into outlines that don't touch themselves, their order, and which piece a hole is in
+- all that a slack does, apart from being refused
 - the offsets' distances, and all that's said of marks
 - that an awkward drawing never makes a guard fail, the stack that a call needs, and the C++ header
 
 The tests compare results with a slow, plain model, on generated drawings that are full of shared
 edges, near misses and self-crossings. Floating point is used only to choose the corners of the
-offset's circle, and to choose and place marks.
+offset's circle, to measure a gap against the slack, and to choose and place marks.
 
 ## Speed
 `dist/large_test 10` times large drawings. On one core, a million points take about 2 s to weld or
-subtract, and 10 s to offset by a kerf. If all of them vanish, it's 30 s and 2 GB. These are known
-to be slower than their size suggests:
+subtract, and 10 s to offset by a kerf. If all of them vanish, it's 30 s and 2 GB. A slack of 2
+takes about 1.5 times as long as none if few edges are near misses, and 2 to 3.5 times if all are.
+These are known to be slower than their size suggests:
+- A slack that spans many curved shapes, since every edge then shares with many others. With one that
+  spans the drawing, four round letters of 100 points take 5 s, six take 30 s, and nine need more than
+  12 GB. With one that only spans a letter, each takes about 0.4 s.
 - Offsetting by about half a part's width, when its points are only a few units apart. Shrinking a
   circle of 100,000 points, 3 units apart, by 99% takes 9 s, and three times as many take minutes.
 - Welding thousands of shapes that all overlap along one line. 3,000 take 9 s and 2 GB.
@@ -127,7 +153,7 @@ to be slower than their size suggests:
 | Path | What it has |
 |-|-|
 | outlines.stet | The three calls |
-| src/ | Their steps, in order: grid, crossings, snap, regions and rings, then pen, offsets, marks and necks |
+| src/ | Their steps, in order: grid, gaps, crossings, snap, regions, fillings and rings, then pen, offsets, marks and necks |
 | src/proofs/ | The lemmas, and the plain definition of material |
 | tests/ | The plain model, and the calls' tests |
 | cpp/ | The C++ header, the demo and the C++ tests, which test/hosts.sh runs |
