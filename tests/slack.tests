@@ -228,6 +228,18 @@ test "a slit or a window that a filled gap closes off stays as drawn" {
   ]
 }
 
+test "a pocket is only filled if it's small, and beside a filled gap" {
+  // The pocket is under the letter, and the pinhole is in it.
+  width = each(11, 12)
+  legs = [(0, 1), (100, 1), (100, 11), (100 + width, 11), (100 + width, 1), (300, 1)]
+  letter = Shape { outlines: [outline(legs + [(300, 200), (0, 200)]), rectangle(50, 50, 51, 51)] }
+  var holes: List<List<Point>> = [rectangular_hole(50, 50, 51, 51)]
+  if width == 12 { holes.push(rectangular_hole(100, 0, 112, 11)) }
+
+  expect weld([shape(rectangle(0, -100, 300, 0)), letter], 10)
+    == [Piece { outer: rectangle(0, -100, 300, 200), holes }]
+}
+
 test "an outline with no area still adds nothing" {
   panel = rectangle(0, 0, 100, 100)
   line = each(
