@@ -1,9 +1,8 @@
 # Notes
 
 ## Open questions
-- Should a slack that spans whole letters be quick? Any slack up to the limit is accepted, but on a
-  few hundred points of curves, one that large takes seconds, and on a thousand it can run out of
-  memory. README.md has the figures.
+- Should an island count as held if no line reaches it, but another island's bridge happens to touch
+  it? Today it's welded on, so it isn't loose, but no bridge starts from it.
 
 ## Rules that must always hold
 1. **Material is material, and a hole is a hole,** however deeply they nest and whichever way I
@@ -12,7 +11,7 @@
    So do edges that are within my slack of each other, and they leave no hair across a notch, at any
    angle.
 3. **Every outline closes, and never crosses itself or another,** even after rounding, and with any
-   slack.
+   slack or bridges.
 4. **My edges end up where I asked.** Rounding moves an edge by less than one grid unit, and an
    offset moves it by the distance that I gave, to within my tolerance and that rounding. A slack
    never turns material into empty space, or the reverse, further than the slack plus 2 units from an
@@ -21,6 +20,10 @@
    part.
 6. **An awkward drawing never crashes my application or overflows.** A number that's out of range
    is refused, and I'm told which.
+7. **Every island comes back joined to its part by more than a point, or I'm told that it's loose.**
+   None is loose that a bridge could have held.
+8. **Bridging never removes material or joins two parts,** and adds nothing further than half the
+   width from a line that it reports, apart from rounding.
 
 ## Other rules that a user would notice
 - An outline with no area, such as one with fewer than three points, adds nothing and isn't an error.
@@ -34,7 +37,10 @@
   larger one stays, as it may where six wide gaps meet.
 - A piece or a hole of up to 2 square units that touches a corner of a filled gap is dropped, as a
   speck that rounding pinched off. A larger speck is very rare, and stays.
-- On a million points, a slack of 2 takes at most about three times as long as none.
+- On a million points, a slack of 2 takes at most about three times as long as none. A slack that
+  spans whole letters may be slow.
+- Bridging a million points with 10,000 islands takes at most about twice as long as offsetting
+  them, with any reach, even if the islands share one hole.
 - Results have no points along a straight side. Each outline starts at its leftmost corner, the
   lowest of those if there are several, and pieces and holes come in that order too.
 - Each call rounds afresh, so passing a result back in may move an edge by up to a unit again.
