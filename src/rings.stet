@@ -16,24 +16,63 @@ pub type Ring {
 pub data Piece { outer: List<Point>, holes: List<List<Point>> }
 
 // Returns the pieces in the order that a sweep meets them.
-pub fn pieces(region: [Edge]) -> List<Piece> {
+pub fn pieces(region: [Edge]) -> List<Piece> { Nest(region).into_pieces() }
+
+// A region's rings, and for each one, the position of the ring that's directly around it. A hole's
+// parent is its piece's outer ring, and an island's is the hole that it lies in. A part has none.
+pub data Nest { rings: List<Ring>, parents: List<Size?> }
+
+pub fn Nest.new(region: [Edge]) -> Nest {
   below = regions.edges_below(region)
-  var found = List<Piece>(), owners = List<Size?>.filled(region.size, none)
-  for ring in take rings(region) {
-    // Just under a hole is material, so the next edge down belongs to the same piece.
-    owner = if ring.is_hole {
-      floor = below[ring.edges[0]] else panic("a hole has material below it")
-      owners[floor] else panic("an earlier edge has an owner")
+  found = rings(region)
+  var parents = List<Size?>(), owners = List<Size?>.filled(region.size, none)
+  for index, ring in found {
+    // The next edge down belongs to the ring around this one, or to another ring within that.
+    if below[ring.edges[0]] is some(floor) {
+      under = owners[floor] else panic("an earlier edge has an owner")
+      parents.push(if found[under].is_hole == ring.is_hole { parents[under] } else { under })
     } else {
-      found.size
+      parents.push(none)
     }
 
-    for edge in ring.edges { owners[edge] = owner }
+    for edge in ring.edges { owners[edge] = index }
+  }
+
+  Nest { rings: found, parents }
+}
+
+pub fn Nest.into_pieces(take self) -> List<Piece> {
+  var found = List<Piece>(), positions = List<Size>()
+  for index, ring in take @rings {
+    positions.push(found.size)
     if ring.is_hole {
-      found[owner].holes.push(take ring.corners)
+      outer = @parents[index] else panic("a hole has material below it")
+      found[positions[outer]].holes.push(take ring.corners)
     } else {
       found.push(Piece { outer: take ring.corners, holes: [] })
     }
+  }
+
+  found
+}
+
+// Returns the islands' positions among the pieces.
+pub fn Nest.island_pieces(self) -> List<Size> {
+  var found = List<Size>(), position = 0
+  for index, ring in @rings {
+    if ring.is_hole { continue }
+    if @parents[index] is not none { found.push(position) }
+    position += 1
+  }
+
+  found
+}
+
+// For each ring, returns those that are directly inside it: a piece's holes, or a hole's islands.
+pub fn Nest.children(self) -> List<List<Size>> {
+  var found = List.filled(@rings.size, List<Size>())
+  for index, parent in @parents {
+    if parent is some(around) { found[around].push(index) }
   }
 
   found
@@ -130,7 +169,7 @@ pub fn tail(edge: Edge) -> Point {
   if edge.weight > 0 { edge.start } else { edge.end }
 }
 
-fn head(edge: Edge) -> Point {
+pub fn head(edge: Edge) -> Point {
   if edge.weight > 0 { edge.end } else { edge.start }
 }
 

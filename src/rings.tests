@@ -68,3 +68,18 @@ test "an outline with an edge missing is never returned" (seed: u64, choice: u8)
   is_returned = tasks.isolated(() => rings(region).size >= 0) catch _ { false }
   expect not is_returned
 }
+
+test "an island's parent is the hole that it lies in, even if it's above another island" {
+  frame: List<List<Point>> = [rectangle(0, 0, 20, 20), rectangle(1, 1, 19, 19)]
+  letter: List<List<Point>> = [rectangle(2, 2, 9, 9), rectangle(3, 3, 8, 8), rectangle(4, 4, 7, 7)]
+  nest = Nest(region_of(frame + letter + [rectangle(5, 12, 7, 14), rectangle(6, 22, 8, 24)]))
+  expect nest.parents == [none, 0, 1, 2, 3, 1, none]
+  expect nest.children()[1] == [2, 5]
+  expect nest.island_pieces() == [1, 2, 3]
+}
+
+test "a piece that's only fenced in by others that touch isn't an island" {
+  diamond = outline([(0, 4), (4, 7), (8, 4), (4, 1)])
+  nest = Nest(region_of([rectangle(0, 0, 8, 8), diamond, rectangle(3, 3, 5, 5)]))
+  expect nest.rings.size == 3 and nest.island_pieces().is_empty()
+}
