@@ -133,7 +133,7 @@ pub fn distance(edge: Edge, point: Point) -> F64 {
   }
 }
 
-fn length(run: Int, rise: Int) -> F64 { (F64(run) * F64(run) + F64(rise) * F64(rise)).sqrt() }
+pub fn length(run: Int, rise: Int) -> F64 { (F64(run) * F64(run) + F64(rise) * F64(rise)).sqrt() }
 
 // The way across a gap at one of its ends, from a corner of either edge to the nearest place on the
 // other. `side` is 1 if the second edge is to the left of the first there, and -1 if it's to the
