@@ -43,7 +43,7 @@ fn Bounds.center(self) -> Point {
   Point { x: (@low.x + @high.x) >> 1, y: (@low.y + @high.y) >> 1 }
 }
 
-fn Bounds.joined(self, other: Bounds) -> Bounds {
+pub fn Bounds.joined(self, other: Bounds) -> Bounds {
   Bounds {
     low: Point { x: min(@low.x, other.low.x), y: min(@low.y, other.low.y) },
     high: Point { x: max(@high.x, other.high.x), y: max(@high.y, other.high.y) },
@@ -76,6 +76,17 @@ fn arrange<T: Plain>(
     return
   }
 
+  half = halve(edit items, bounds_of)
+  arrange(edit items[..half], edit nodes, 2 * node, bounds_of)
+  arrange(edit items[half..], edit nodes, 2 * node + 1, bounds_of)
+  nodes[node] = nodes[2 * node].joined(nodes[2 * node + 1])
+}
+
+// Sorts the items into two halves that lie apart, and returns where the second starts.
+pub fn halve<T: Plain>(edit items: [T], bounds_of: fn(T) -> Bounds) -> Size {
+  require items.size >= 2
+  claim result == items.size / 2
+
   // Splitting by centers keeps long level items apart from long upright ones.
   centers = Bounds.around(items, item => Bounds.at(bounds_of(item).center()))
   half = items.size / 2
@@ -85,9 +96,7 @@ fn arrange<T: Plain>(
     sorted.select_nth(edit items, half, (a, b) => bounds_of(a).center().y < bounds_of(b).center().y)
   }
 
-  arrange(edit items[..half], edit nodes, 2 * node, bounds_of)
-  arrange(edit items[half..], edit nodes, 2 * node + 1, bounds_of)
-  nodes[node] = nodes[2 * node].joined(nodes[2 * node + 1])
+  half
 }
 
 // Visits every item whose bounds `is_near` would accept, and a few others beside them. If `is_near`
