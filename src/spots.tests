@@ -1,0 +1,45 @@
+import ./drawings { outline }
+import ./gaps
+
+fn pegs_at(points: [Point]) -> boxes.Tree<Point> {
+  boxes.Tree<Point>.new(points, point => Bounds.at(point))
+}
+
+fn crossing_pairs(seed: u64) -> List<(Edge, Edge, Spot)> {
+  edges = drawings.awkward_edges(seed)
+  all = edges.flat_map(
+    a => edges.filter_map(b => a.crossing(b).map(at => (a, b, Spot.along(a, at))))
+  )
+  copy all.first_items(20)
+}
+
+test "a crossing is exactly on both edges, and between their ends" (seed: u64) {
+  for (a, b, spot) in crossing_pairs(seed) {
+    for edge in [a, b] {
+      expect turn(Spot.at(edge.start), spot, Spot.at(edge.end)) == 0
+    }
+
+    expect turn(Spot.at(a.start), spot, Spot.at(b.end)) == Int(a.side(b.end).sign())
+  }
+}
+
+test "a shortcut stays inside its corner and close to it" (seed: u64) {
+  for (wall, other, corner) in crossing_pairs(seed) {
+    path = shortcut(Spot.at(wall.start), corner, Spot.at(other.end), pegs_at([]))
+    for point in path {
+      expect wall.side(point).sign() != -wall.side(other.end).sign()
+      expect other.side(point).sign() != -other.side(wall.start).sign()
+      expect gaps.distance(wall, point) < 1.0 and gaps.distance(other, point) < 1.5
+    }
+  }
+}
+
+test "a shortcut goes round a peg that's in its way" {
+  // The corner is at (0.5, 0).
+  floor = Edge.from_step(Point { x: -10, y: 0 }, Point { x: 10, y: 0 })
+  corner = Spot.along(floor, Fraction { part: 21, whole: 40 })
+  (wall_end, far_end) = (Spot.at(floor.end), Spot.at(Point { x: 11, y: 105 }))
+  expect shortcut(wall_end, corner, far_end, pegs_at([])) == outline([(1, 0)])
+  expect shortcut(wall_end, corner, far_end, pegs_at(outline([(2, 14), (2, 16), (2, 9)])))
+    == outline([(1, 0), (2, 14)])
+}
