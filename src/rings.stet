@@ -169,7 +169,7 @@ pub fn tail(edge: Edge) -> Point {
   if edge.weight > 0 { edge.start } else { edge.end }
 }
 
-pub fn head(edge: Edge) -> Point {
+fn head(edge: Edge) -> Point {
   if edge.weight > 0 { edge.end } else { edge.start }
 }
 

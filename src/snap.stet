@@ -139,7 +139,7 @@ fn bent_spans(spans: [Span], pixels: boxes.Tree<Point>) -> List<Edge> {
 
 // Adds the fragments that join the pixels which `is_on_path` accepts. `stops` is only working
 // space.
-fn bend(
+pub fn bend(
   edge: Edge,
   is_on_path: readonly fn(Bounds) -> Bool,
   pixels: boxes.Tree<Point>,

@@ -45,24 +45,22 @@ fn Spot.heading_to(self, other: Spot) -> (Integer, Integer) {
 
 fn product(a: i128, b: i128) -> Integer { Integer.from_i128(a).mul(Integer.from_i128(b)) }
 
-// Returns the grid points that a path from `wall_end` to `far_end` can go through in place of the
-// corner. The new path stays inside the old one and close to it, and passes over no peg. It's where
-// a string would lie if it were let go at the corner and pulled tight.
-pub fn shortcut(
-  wall_end: Spot,
-  corner: Spot,
-  far_end: Spot,
-  pegs: boxes.Tree<Point>,
-) -> List<Point> {
-  whole = Triangle(wall_end, corner, far_end)
+// Returns the grid points that a path can go through in place of a corner. The new path stays
+// inside the old one and close to it, and passes over no peg. It's where a string would lie if it
+// were let go at the corner and pulled tight.
+pub fn shortcut(from: Spot, corner: Spot, to: Spot, pegs: boxes.Tree<Point>) -> List<Point> {
+  whole = Triangle(from, corner, to)
   if whole.way == 0 { return [] }
   if corner.is_on_grid() { return [corner.rounded()] }
 
-  // One more peg near the corner leaves only two slivers for the string to cross.
-  var caught = List<Point>(), slivers: List<Triangle> = [whole]
-  if whole.point_by_wall() is some(point) and whole.has(Spot.at(point)) {
-    caught.push(point)
-    slivers = [wall_end, far_end].map(end => Triangle(end, corner, Spot.at(point)))
+  // One more peg beside each leg keeps it from moving far, and leaves only slivers to search.
+  var caught = [whole, Triangle(to, corner, from)]
+    .filter_map(triangle => triangle.lining(try triangle.first_step()))
+    .filter(point => whole.has(Spot.at(point)))
+
+  var slivers: List<Triangle> = [whole]
+  if caught.first() is some(point) {
+    slivers = [from, to].map(end => Triangle(end, corner, Spot.at(point)))
   }
 
   for sliver in slivers {
@@ -74,6 +72,26 @@ pub fn shortcut(
   }
 
   whole.wrapped_round(caught)
+}
+
+// Returns pegs that keep both legs of a corner within a unit of where they are now, however many
+// shortcuts are taken near it. One is enough for a leg, unless the next corner is so near that it
+// may cut that one off.
+pub fn stays(from: Spot, corner: Spot, to: Spot) -> List<Point> {
+  var pegs = List<Point>()
+  if corner.is_on_grid() { return pegs }
+
+  for triangle in [Triangle(from, corner, to), Triangle(to, corner, from)] {
+    var step = triangle.first_step() else continue
+    loop {
+      peg = triangle.lining(step)
+      pegs.push(peg)
+      step += 1 + step / 2
+      if triangle.has(Spot.at(peg)) or F64(step) > triangle.leg_length() { break }
+    }
+  }
+
+  pegs
 }
 
 // `way` is how a, b, c turns.
@@ -108,24 +126,28 @@ fn Triangle.wrapped_round(self, take points: List<Point>) -> List<Point> {
   }
 }
 
-// Of the grid points that line the inside of the wall from b to a, returns one that's only just
-// inside the line from b to c. If that isn't in the triangle, the triangle is a sliver anyway.
-fn Triangle.point_by_wall(self) -> Point? {
-  length = max((@a.rough_x - @b.rough_x).abs(), (@a.rough_y - @b.rough_y).abs())
-  if length < 0.5 { return none }
+// How many columns or rows the leg from b to a spans.
+fn Triangle.leg_length(self) -> F64 {
+  max((@a.rough_x - @b.rough_x).abs(), (@a.rough_y - @b.rough_y).abs())
+}
 
-  var low = 0, high = nearest(length.ceil())
+// Returns the step at which the leg's lining gets inside the line from b to c. If that point isn't
+// in the triangle, the triangle is a sliver anyway.
+fn Triangle.first_step(self) -> Int? {
+  if @leg_length() < 0.5 { return none }
+
+  var low = 0, high = nearest(@leg_length().ceil())
   while low < high {
     middle = (low + high) / 2
     is_outside = turn(@b, @c, Spot.at(@lining(middle))) == -@way
     if is_outside { low = middle + 1 } else { high = middle }
   }
 
-  @lining(low)
+  low
 }
 
-// Goes that many columns from b toward a, or rows if the wall is steep, and returns the first grid
-// point there that's on the wall or inside it.
+// Goes that many columns from b toward a, or rows if the leg is steep, and returns the first grid
+// point there that's on the leg or inside it.
 fn Triangle.lining(self, steps: Int) -> Point {
   (run, rise, start) = (@a.rough_x - @b.rough_x, @a.rough_y - @b.rough_y, @b.rounded())
   (closest, next) = if run.abs() >= rise.abs() {

@@ -29,7 +29,8 @@ test "a shortcut stays inside its corner and close to it" (seed: u64) {
     for point in path {
       expect wall.side(point).sign() != -wall.side(other.end).sign()
       expect other.side(point).sign() != -other.side(wall.start).sign()
-      expect gaps.distance(wall, point) < 1.0 and gaps.distance(other, point) < 1.5
+      (a, b) = (gaps.distance(wall, point), gaps.distance(other, point))
+      expect min(a, b) < 1.0 and max(a, b) < 1.5
     }
   }
 }
@@ -38,8 +39,8 @@ test "a shortcut goes round a peg that's in its way" {
   // The corner is at (0.5, 0).
   floor = Edge.from_step(Point { x: -10, y: 0 }, Point { x: 10, y: 0 })
   corner = Spot.along(floor, Fraction { part: 21, whole: 40 })
-  (wall_end, far_end) = (Spot.at(floor.end), Spot.at(Point { x: 11, y: 105 }))
-  expect shortcut(wall_end, corner, far_end, pegs_at([])) == outline([(1, 0)])
-  expect shortcut(wall_end, corner, far_end, pegs_at(outline([(2, 14), (2, 16), (2, 9)])))
+  (from, to) = (Spot.at(floor.end), Spot.at(Point { x: 11, y: 105 }))
+  expect shortcut(from, corner, to, pegs_at([])) == outline([(1, 0)])
+  expect shortcut(from, corner, to, pegs_at(outline([(2, 14), (2, 16), (2, 9)])))
     == outline([(1, 0), (2, 14)])
 }
