@@ -1,21 +1,27 @@
-// Welds, subtracts and offsets closed outlines on an integer grid, for a laser cutter.
+// Welds, subtracts, offsets and bridges closed outlines on an integer grid, for a laser cutter.
 //
 // "Counterclockwise" and "left" assume that x runs to the right and y runs up.
 
 pub module
 
+import ./src/bridges
 import ./src/fillings { Filling }
 import ./src/gaps { Filler, Pair, Side }
 import ./src/grid { Edge }
+import ./src/lines
 import ./src/marks
 import ./src/offsets
 import ./src/pen { Pen }
 import ./src/regions
-import ./src/rings
+import ./src/rings { Nest }
+import ./src/routes
 import ./src/snap
 
-// No coordinate, distance or slack may be further than this from zero.
+// No coordinate, distance, slack, width or reach may be further than this from zero.
 export const max_coordinate = 100_000_000_000
+
+// No bridge may be narrower than this.
+export const min_width = 10
 
 pub data Point { x: Int, y: Int }
 
@@ -41,6 +47,20 @@ pub data Offset {
   vanished: List<Piece>,
 }
 
+// Which way a bridge may run: any, upright or level.
+pub type Direction = lines.Direction
+
+// The line that a bridge follows, from the piece that was held to the island.
+pub data Bridge { from: Point, to: Point }
+
+pub data Bridged {
+  pieces: List<Piece>,
+  // In the order that they were taken.
+  bridges: List<Bridge>,
+  // The positions of the pieces that are still islands, in order.
+  loose: List<Size>,
+}
+
 // Where a point is in a call's arguments, counting from zero.
 pub data Place { shape: Size, outline: Size, point: Size }
 
@@ -50,6 +70,8 @@ pub type Problem =
   | distance_too_large
   | tolerance_too_small
   | slack_out_of_range
+  | width_out_of_range
+  | reach_out_of_range
 
 Problem is Shown {
   fn text(self) -> Text {
@@ -59,6 +81,8 @@ Problem is Shown {
       :distance_too_large => "the distance is beyond {max_coordinate}"
       :tolerance_too_small => "the tolerance has to be at least 1"
       :slack_out_of_range => "the slack has to be from 0 to {max_coordinate}"
+      :width_out_of_range => "the width has to be from {min_width} to {max_coordinate}"
+      :reach_out_of_range => "the reach has to be from 0 to {max_coordinate}"
     }
   }
 }
@@ -130,7 +154,7 @@ export fn offset(shapes: [Shape], distance: Int, tolerance: Int = 1) -> Offset f
       :cutter_off_grid(_) => false
       :distance_too_large => distance.abs() > max_coordinate
       :tolerance_too_small => tolerance < 1
-      :slack_out_of_range => false
+      :slack_out_of_range | :width_out_of_range | :reach_out_of_range => false
     }
   }
 
@@ -150,6 +174,42 @@ export fn offset(shapes: [Shape], distance: Int, tolerance: Int = 1) -> Offset f
   }
 
   Offset { pieces: pieces_of(after), vanished: pieces_of(vanished) }
+}
+
+// Welds the shapes, and then joins each island to a piece that's already held, by the shortest line
+// in that direction that's no longer than `reach`. A bridge is a strip along its line, with round
+// ends, and adds material only in the hole that the line crosses. An odd width is rounded up.
+export fn bridge(shapes: [Shape], width: Int, reach: Int, direction: Direction = :any) -> Bridged
+    fails Problem {
+  claim succeeds
+    == (are_on_grid(shapes) and 10 <= width <= max_coordinate and 0 <= reach <= max_coordinate)
+  claim if fails problem {
+    (problem is :shape_off_grid(place) and is_stray(shapes, place))
+      or (problem is :width_out_of_range and not 10 <= width <= max_coordinate)
+      or (problem is :reach_out_of_range and not 0 <= reach <= max_coordinate)
+  }
+
+  if find_off_grid(shapes) is some(place) { fail :shape_off_grid(place) }
+  if not min_width <= width <= max_coordinate { fail :width_out_of_range }
+  if not 0 <= reach <= max_coordinate { fail :reach_out_of_range }
+
+  welded = regions.union(regions_of(shapes, []).0)
+  var nest = Nest(welded)
+  taken = routes.routes(nest, reach, direction)
+  if not taken.is_empty() {
+    nest = Nest(bridges.bridged(welded, nest, taken, width.ceil_div(2)))
+  }
+
+  // A strip may have caught an island that no line reached, so this goes by the result.
+  loose = nest.island_pieces()
+  Bridged {
+    pieces: nest.into_pieces().map(piece_of),
+    bridges: taken.map(route => Bridge {
+      from: point_of(route.line.from),
+      to: point_of(route.line.to),
+    }),
+    loose,
+  }
 }
 
 spec fn are_on_grid(shapes: [Shape]) -> Bool {
@@ -235,13 +295,10 @@ fn sides_of(shapes: [Shape], cutters: [Shape]) -> List<Side> {
   gaps.distinct(sides)
 }
 
-fn pieces_of(region: [Edge]) -> List<Piece> {
-  rings.pieces(region).map(piece => Piece {
-    outer: outline_of(piece.outer),
-    holes: piece.holes.map(hole => outline_of(hole)),
-  })
+fn pieces_of(region: [Edge]) -> List<Piece> { rings.pieces(region).map(piece_of) }
+
+fn piece_of(piece: rings.Piece) -> Piece {
+  Piece { outer: piece.outer.map(point_of), holes: piece.holes.map(hole => hole.map(point_of)) }
 }
 
-fn outline_of(corners: [grid.Point]) -> List<Point> {
-  corners.map(corner => Point { x: corner.x, y: corner.y })
-}
+fn point_of(point: grid.Point) -> Point { Point { x: point.x, y: point.y } }

@@ -29,6 +29,14 @@ pub fn shape(corners: [Point]) -> Shape { Shape { outlines: [corners] } }
 pub fn solid(corners: [Point]) -> Piece { Piece { outer: corners, holes: [] } }
 pub fn as_shape(piece: Piece) -> Shape { Shape { outlines: [piece.outer] + piece.holes } }
 
+// Turns an outline about the origin by some 65,536ths of a circle, and rounds its corners.
+pub fn turned(corners: [Point], turn: u16) -> Shape {
+  shape(corners.map(corner => {
+    (x, y) = (F64(corner.x), F64(corner.y))
+    moved(Point { x: 0, y: 0 }, x.hypot(y), y.atan2(x) + tau * F64(turn) / 65_536.0)
+  }))
+}
+
 pub fn awkward_shapes(seed: u64) -> List<Shape> {
   var shapes = List<Shape>()
   for index, corners in drawings.awkward_outlines(seed) {

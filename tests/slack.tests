@@ -3,7 +3,9 @@
 import math { tau }
 import outlines { Piece, Point, Shape, max_coordinate, offset, subtract, weld }
 import random
-import ./model { awkward_shapes, circle, outline, rectangle, rectangular_hole, shape, solid }
+import ./model {
+  awkward_shapes, circle, outline, rectangle, rectangular_hole, shape, solid, turned,
+}
 
 fn is_one_solid(pieces: [Piece]) -> Bool { pieces.map(piece => piece.holes.size) == [0] }
 
@@ -14,14 +16,6 @@ fn cut_length(pieces: [Piece]) -> F64 {
   }
 
   total
-}
-
-// Turns an outline about the origin by some 65,536ths of a circle, and rounds its corners.
-fn turned(corners: [Point], turn: u16) -> Shape {
-  shape(corners.map(corner => {
-    (x, y) = (F64(corner.x), F64(corner.y))
-    model.moved(Point { x: 0, y: 0 }, x.hypot(y), y.atan2(x) + tau * F64(turn) / 65_536.0)
-  }))
 }
 
 fn five_joints(left: Int, turn: u16) -> List<Shape> {

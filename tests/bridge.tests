@@ -1,0 +1,169 @@
+// Examples of bridges.
+
+import outlines { Bridge, Bridged, Piece, Point, Shape, bridge, max_coordinate, offset, weld }
+import ./model { outline, rectangle, shape, solid, turned }
+
+fn block(left: Int, bottom: Int, right: Int, top: Int) -> Shape {
+  shape(rectangle(left, bottom, right, top))
+}
+
+fn frame() -> Shape {
+  Shape { outlines: [rectangle(0, 0, 10_000, 10_000), rectangle(2000, 2000, 8000, 8000)] }
+}
+
+fn framed_island() -> List<Shape> { [frame(), block(3000, 4000, 6000, 6500)] }
+
+fn all_turned(shapes: [Shape], turn: u16) -> List<Shape> {
+  shapes.map(drawn => Shape {
+    outlines: drawn.outlines.flat_map(corners => turned(corners, turn).outlines),
+  })
+}
+
+fn line(from: (Int, Int), to: (Int, Int)) -> Bridge {
+  Bridge { from: Point { x: from.0, y: from.1 }, to: Point { x: to.0, y: to.1 } }
+}
+
+fn hole_counts(pieces: [Piece]) -> List<Int> { pieces.map(piece => piece.holes.size) }
+
+fn is_material(result: Bridged, x: Int, y: Int) -> Bool {
+  model.cover(result.pieces, Point { x, y }) == 1
+}
+
+test "an island is joined to the nearest wall, in the middle of the side that faces it" {
+  hole = outline([
+    (2000, 2000),
+    (2000, 5050),
+    (3000, 5050),
+    (3000, 4000),
+    (6000, 4000),
+    (6000, 6500),
+    (3000, 6500),
+    (3000, 5450),
+    (2000, 5450),
+    (2000, 8000),
+    (8000, 8000),
+    (8000, 2000),
+  ])
+
+  result = bridge(framed_island(), 400, 5000)
+  expect result == Bridged {
+    pieces: [Piece { outer: rectangle(0, 0, 10_000, 10_000), holes: [hole] }],
+    bridges: [line((2000, 5250), (3000, 5250))],
+    loose: [],
+  }
+
+  expect offset(result.pieces.map(model.as_shape), 100).vanished.is_empty()
+  expect bridge(framed_island(), 399, 5000) == result
+  expect bridge(framed_island(), 400, 5000, :level) == result
+}
+
+test "an upright bridge may be just as long as the reach" {
+  held = bridge(framed_island(), 400, 1500, :upright)
+  expect held.pieces.size == 1 and held.loose.is_empty()
+  expect held.bridges == [line((4500, 8000), (4500, 6500))]
+  expect bridge(framed_island(), 400, 1499, :upright)
+    == Bridged { pieces: weld(framed_island()), bridges: [], loose: [1] }
+}
+
+test "a drawing that's turned gets the same bridge" (turn: u16) {
+  result = bridge(all_turned(framed_island(), turn), 400, 5000)
+  expect hole_counts(result.pieces) == [1] and result.bridges.size == 1 and result.loose.is_empty()
+
+  wanted = turned(outline([(2000, 5250), (3000, 5250)]), turn).outlines[0]
+  for at, end in [result.bridges[0].from, result.bridges[0].to] {
+    expect F64(end.x - wanted[at].x).hypot(F64(end.y - wanted[at].y)) <= 10.0
+  }
+
+  shapes = result.pieces.map(model.as_shape)
+  expect hole_counts(offset(shapes, 100).pieces) == [1]
+  expect offset(shapes, -190).pieces.size == 1
+}
+
+test "an island holds its neighbor, but only once it's held itself" {
+  (first, second) = (block(2500, 4000, 4000, 6000), block(4600, 4500, 5600, 5500))
+  both = bridge([frame(), first, second], 400, 700)
+  expect hole_counts(both.pieces) == [1] and both.loose.is_empty()
+  expect both.bridges == [line((2000, 5000), (2500, 5000)), line((4000, 5000), (4600, 5000))]
+
+  one = bridge([frame(), first, second], 400, 550)
+  expect one.bridges == [line((2000, 5000), (2500, 5000))] and one.loose == [1]
+
+  neither = bridge([frame(), block(2800, 4000, 4000, 6000), second], 400, 700)
+  expect neither.bridges.is_empty() and neither.loose == [1, 2]
+}
+
+test "nothing pokes out through a thin wall" {
+  (neighbor, outer) = (rectangle(-1000, 0, -50, 10_000), rectangle(0, 0, 10_000, 10_000))
+  panel = Shape { outlines: [outer, rectangle(100, 100, 9900, 9900)] }
+  letter = Shape { outlines: [rectangle(600, 3000, 6000, 7000), rectangle(700, 3100, 5900, 6900)] }
+  result = bridge([shape(neighbor), panel, letter, block(3000, 4500, 5200, 5700)], 1000, 5000)
+
+  expect result.bridges == [line((100, 5000), (600, 5000)), line((5900, 5100), (5200, 5100))]
+  expect result.pieces.map(piece => piece.outer) == [neighbor, outer]
+  expect hole_counts(result.pieces) == [0, 2] and result.loose.is_empty()
+  for (x, y) in [(350, 5450), (5550, 5550)] { expect is_material(result, x, y) }
+  for (x, y) in [(-25, 5000), (800, 5000), (6100, 5100)] { expect not is_material(result, x, y) }
+}
+
+test "an island that touches at a point gets a bridge of no length, in any direction" {
+  diamond = shape(outline([(2000, 5000), (4000, 3000), (6000, 5000), (4000, 7000)]))
+  result = bridge([frame(), diamond], 400, 0, each(outlines.Direction.all))
+  expect result.bridges == [line((2000, 5000), (2000, 5000))]
+  expect hole_counts(result.pieces) == [1] and result.loose.is_empty()
+  expect is_material(result, 2020, 5150) and not is_material(result, 2020, 5250)
+}
+
+test "parts are never bridged" {
+  (left, right) = (rectangle(0, 0, 1000, 1000), rectangle(1010, 0, 2000, 1000))
+  expect bridge([shape(left), shape(right)], 400, 5000)
+    == Bridged { pieces: [solid(left), solid(right)], bridges: [], loose: [] }
+
+  expect bridge([], 400, 5000) == Bridged { pieces: [], bridges: [], loose: [] }
+}
+
+test "a width, a reach or a point that's out of range is refused by name" {
+  expect bridge([], each(9, max_coordinate + 1), 5000) fails :width_out_of_range
+  expect bridge([], 400, each(-1, max_coordinate + 1)) fails :reach_out_of_range
+  expect bridge([block(0, 0, 1, max_coordinate + 1)], 400, 5000) fails :shape_off_grid(_)
+  expect outlines.describe(:width_out_of_range) == "the width has to be from 10 to 100000000000"
+  expect outlines.describe(:reach_out_of_range) == "the reach has to be from 0 to 100000000000"
+}
+
+// cpp/large_test.cpp has this with 10,000 islands.
+fn field_of_islands() -> List<Shape> {
+  border = Shape {
+    outlines: [rectangle(-5000, -5000, 26_000, 26_000), rectangle(0, 0, 21_000, 21_000)],
+  }
+
+  [border] + List.filled_by(100, at => {
+    (x, y) = (1000 + at % 10 * 2000, 1000 + at / 10 * 2000)
+    block(x, y, x + 1000, y + 1000)
+  })
+}
+
+test "a field of islands is joined by the shortest bridges, and closes off no hole" {
+  result = bridge(field_of_islands(), 400, max_coordinate)
+  expect result.bridges.size == 100 and hole_counts(result.pieces) == [1]
+  for each_bridge in result.bridges {
+    (from, to) = (each_bridge.from, each_bridge.to)
+    expect F64(to.x - from.x).hypot(F64(to.y - from.y)) == 1000.0
+  }
+}
+
+test "the widest bridges fill their hole, and no more" {
+  expect bridge(field_of_islands(), max_coordinate, 1000).pieces
+    == [solid(rectangle(-5000, -5000, 26_000, 26_000))]
+}
+
+test "a needle is held by its tip, though that's far thinner than a unit" (turn: u16) {
+  needle = shape(outline([(2100, 5000), (7000, 4998), (7000, 5002)]))
+  result = bridge(all_turned([frame(), needle], turn), 10, 200)
+  expect hole_counts(result.pieces) == [1] and result.loose.is_empty()
+}
+
+test "an island that a strip happens to touch is welded on, and isn't loose" {
+  beside = block(2060, 5110, 2300, 5400)
+  result = bridge([frame(), block(2050, 4960, 3000, 5040), beside], 400, 50)
+  expect result.bridges == [line((2000, 5000), (2050, 5000))]
+  expect result.pieces.size == 1 and result.loose.is_empty()
+}
