@@ -47,7 +47,21 @@ static void test_offset() {
   expect(shrunk.vanished.size() == 1 && shrunk.vanished[0].outer == rectangle(2000, 0, 2900, 50), "a strip is marked");
 }
 
+static void test_bridge() {
+  Shapes framed{{{rectangle(0, 0, 10000, 10000), rectangle(2000, 2000, 8000, 8000)}}, box(3000, 4000, 6000, 6500)};
+  Bridged held = bridge(framed, 400, 5000);
+  expect(held.pieces.size() == 1 && held.bridges.size() == 1 && held.loose.empty(), "an island is held");
+  expect(held.bridges[0].from == Point{2000, 5250} && held.bridges[0].to == Point{3000, 5250}, "a bridge gets across");
+  expect(bridge(framed, 400, 1499, Direction::level).loose.empty(), "a level bridge reaches");
+  expect(bridge(framed, 400, 1499, Direction::upright).loose == std::vector<size_t>{1}, "an upright one doesn't");
+
+  Bridged nothing = bridge({}, 400, 5000);
+  expect(nothing.pieces.empty() && nothing.bridges.empty() && nothing.loose.empty(), "no shapes give empty lists");
+}
+
 static void test_refusals() {
+  expect(refusal([] { bridge({}, 9, 0); }) == "the width has to be from 10 to 100000000000", "a width is refused");
+  expect(refusal([] { bridge({}, 10, -1); }) == "the reach has to be from 0 to 100000000000", "a reach is refused");
   expect(refusal([] { offset({}, INT64_MIN); }) == "the distance is beyond 100000000000", "a distance is refused");
   expect(refusal([] { offset({}, 1, 0); }) == "the tolerance has to be at least 1", "a tolerance is refused");
   expect(refusal([] { weld({}, -1); }) == "the slack has to be from 0 to 100000000000", "a slack is refused");
@@ -104,6 +118,7 @@ int main() {
   test_pieces();
   test_slack();
   test_offset();
+  test_bridge();
   test_refusals();
   test_threads();
   test_stack();

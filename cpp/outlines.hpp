@@ -43,6 +43,20 @@ struct Offset {
   Pieces vanished;  // Patches over the thin features that were lost.
 };
 
+enum class Direction : outlines_Direction {
+  any = outlines_Direction_any,
+  upright = outlines_Direction_upright,
+  level = outlines_Direction_level,
+};
+
+using Bridge = outlines_Bridge;  // A line `from` the piece that was held `to` an island.
+
+struct Bridged {
+  Pieces pieces;
+  std::vector<Bridge> bridges;  // In the order that they were taken.
+  std::vector<size_t> loose;    // The positions of the pieces that are still islands.
+};
+
 // Turns one call's result into the next call's argument.
 inline Shapes as_shapes(const Pieces &pieces) {
   Shapes shapes;
@@ -133,6 +147,18 @@ inline Offset offset(const Shapes &shapes, int64_t distance, int64_t tolerance =
   call.check(outlines_try_offset(&call.heap, detail::Lent(shapes).slice(), distance, tolerance, &result));
   if (result.kind == outlines_OffsetOrProblem_failed) call.refuse(result.failed);
   return {detail::copy(result.ok.pieces), detail::copy(result.ok.vanished)};
+}
+
+inline Bridged bridge(const Shapes &shapes, int64_t width, int64_t reach, Direction direction = Direction::any) {
+  detail::Call call;
+  outlines_BridgedOrProblem result;
+  call.check(outlines_try_bridge(&call.heap, detail::Lent(shapes).slice(), width, reach, outlines_Direction(direction),
+                                 &result));
+  if (result.kind == outlines_BridgedOrProblem_failed) call.refuse(result.failed);
+  const outlines_Bridged &found = result.ok;
+  return {detail::copy(found.pieces),
+          {found.bridges.data, found.bridges.data + found.bridges.size},
+          {found.loose.data, found.loose.data + found.loose.size}};
 }
 
 }  // namespace outlines
