@@ -60,6 +60,8 @@ type Search {
   // For each island's ring, its leaves in that tree.
   leaves: List<List<Size>>,
   pairs: Heap<Pair> = Heap(),
+  // How many pairs were left after the last time that the spent ones were dropped.
+  tidy_size: Size = 0,
 }
 
 // Starts to look for lines from the holes of a piece that has just been held.
@@ -82,6 +84,13 @@ fn Search.open_holes(edit self, outer: Size) {
 fn Search.hold(edit self, island: Size, hole: Size) {
   neighbors = @loose_trees.get(hole) else panic("the hole's piece is held")
   @forest.remove(neighbors, @leaves[island])
+
+  // Most pairs are spent once their island is held, and it's far cheaper to drop those together.
+  if @pairs.size > 2 * @tidy_size {
+    @pairs.retain(pair => @forest.nodes[pair.loose].cover is not none, is_closer)
+    @tidy_size = @pairs.size
+  }
+
   @look_from(island, neighbors)
   @open_holes(island)
 }
