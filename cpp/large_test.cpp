@@ -34,6 +34,11 @@ static auto timed(const char *name, const Shapes &shapes, F call) {
 
 static Pieces plain_weld(const Shapes &shapes) { return weld(shapes); }
 static Pieces slack_weld(const Shapes &shapes) { return weld(shapes, 2); }
+static Bridged far_bridge(const Shapes &shapes) { return bridge(shapes, 400, 100'000'000'000); }
+
+static bool holds_all(const Bridged &result, size_t islands) {
+  return result.pieces.size() == 1 && result.bridges.size() == islands && result.loose.empty();
+}
 
 static bool is_one_solid(const Pieces &pieces) { return pieces.size() == 1 && pieces[0].holes.empty(); }
 
@@ -53,8 +58,39 @@ static void test_sheet_of_letters(size_t count) {
 
   Offset kerf = timed("offset by a kerf", as_shapes(stencil), [](const Shapes &all) { return offset(all, 100); });
   expect(kerf.pieces.size() == count + 1 && kerf.vanished.empty(), "a kerf loses nothing");
+  expect(holds_all(timed("  or bridge them", as_shapes(stencil), far_bridge), count), "each island is held");
   Offset lost = timed("offset until the letters vanish", letters, [](const Shapes &all) { return offset(all, -600); });
   expect(lost.pieces.empty() && lost.vanished.size() == count, "each lost letter is marked");
+}
+
+static void test_square_islands() {
+  Shapes field{{{rectangle(-5000, -5000, 206'000, 206'000), rectangle(0, 0, 201'000, 201'000)}}};
+  for (int64_t x = 1000; x <= 199'000; x += 2000) {
+    for (int64_t y = 1000; y <= 199'000; y += 2000) field.push_back(box(x, y, x + 1000, y + 1000));
+  }
+
+  Bridged held = timed("bridge square islands", field, far_bridge);
+  expect(holds_all(held, 10'000) && held.pieces[0].holes.size() == 1, "10,000 islands leave one hole");
+  for (Bridge line : held.bridges) {
+    expect(std::hypot(line.to.x - line.from.x, line.to.y - line.from.y) == 1000, "each bridge is 1000 long");
+  }
+
+  // Every strip overlaps all the others.
+  held = timed("  with the widest bridges", field, [](const Shapes &all) { return bridge(all, 100'000'000'000, 1000); });
+  expect(holds_all(held, 10'000) && is_one_solid(held.pieces), "the widest bridges fill the hole");
+}
+
+// Half of the points are in the hole's own outline, which is far from all of its islands.
+static void test_shared_hole(int count) {
+  Shapes window{{{circle(0, 0, 2e8, 100), circle(500'000, 500'000, 1e8, 50 * count)}}};
+  for (int i = 0; i < count; i++) window.push_back({{circle(i % 100 * 10'000, i / 100 * 10'000 + i % 7, 3000, 50)}});
+
+  timed("offset islands that share a hole", window, [](const Shapes &all) { return offset(all, 100); });
+  expect(holds_all(timed("  or bridge them", window, far_bridge), count), "each island in the hole is held");
+  Bridged level = timed("  or with level bridges", window, [](const Shapes &all) {
+    return bridge(all, 400, 100'000'000'000, Direction::level);
+  });
+  expect(holds_all(level, count), "level bridges hold each island");
 }
 
 static void test_tiles(int64_t side) {
@@ -114,6 +150,7 @@ static void test_nesting(int64_t depth) {
   for (const Piece &frame : grown.pieces) {
     expect(frame.holes.size() == 1 && frame.holes[0][0].x == frame.outer[0].x + 11, "each frame has its own hole");
   }
+  expect(holds_all(timed("  or bridge them", {target}, far_bridge), depth - 1), "each frame holds the next");
 }
 
 static void test_fine_curve(int sides) {
@@ -150,6 +187,8 @@ int main(int count, char **arguments) {
   expect(scale >= 1, "the scale is a positive number");
 
   test_sheet_of_letters(1000 * scale);
+  test_square_islands();
+  test_shared_hole(1000 * scale);
   test_tiles(std::llround(160 * std::sqrt(scale)));
   test_loose_tiles(std::llround(160 * std::sqrt(scale)));
   test_fine_seam(50'000 * scale);
