@@ -85,12 +85,16 @@ static void test_threads() {
   for (std::thread &thread : threads) thread.join();
 }
 
-// Offsets some strips until they vanish, on a thread with that much stack, and says how it went.
+// Bridges some strips and offsets them until they vanish, on a thread with that much stack, and
+// says how it went.
 static std::string outcome_with_stack(size_t kilobytes) {
   auto run = [](void *outcome) -> void * {
     Shapes strips;
     for (int i = 0; i < 5000; i++) strips.push_back(box(10 * i, 0, 10 * i + 5, 900));
+    Shapes framed = strips;
+    framed.push_back({{rectangle(-20, -20, 50020, 920), rectangle(-10, -10, 50010, 910)}});
     try {
+      expect(bridge(framed, 10, 10).loose.empty(), "the strips are held");
       *static_cast<std::string *>(outcome) = std::to_string(offset(strips, -3).vanished.size()) + " marks";
     } catch (const std::logic_error &) {
       *static_cast<std::string *>(outcome) = "stopped";

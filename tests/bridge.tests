@@ -167,3 +167,44 @@ test "an island that a strip happens to touch is welded on, and isn't loose" {
   expect result.bridges == [line((2000, 5000), (2050, 5000))]
   expect result.pieces.size == 1 and result.loose.is_empty()
 }
+
+test "a slanting bridge is as wide as I asked, to within 3 units" (turn: u16, extra: u8) {
+  width = 10 + 8 * Int(extra)
+  result = bridge(all_turned(framed_island(), turn), width, 5000)
+  (from, to) = (result.bridges[0].from, result.bridges[0].to)
+  middle = Point { x: (from.x + to.x) / 2, y: (from.y + to.y) / 2 }
+
+  // No other side runs the same way as the line, and about as far.
+  flanks = model.sides_of(result.pieces.map(model.as_shape)).filter(side => {
+    along =
+      (side.to.x - side.from.x) * (to.x - from.x) + (side.to.y - side.from.y) * (to.y - from.y)
+    900_000 < along.abs() < 1_100_000
+  })
+
+  expect flanks.size == 2
+  across = model.distance_to([flanks[0]], middle) + model.distance_to([flanks[1]], middle)
+  expect (across - F64(width)).abs() <= 3.0
+}
+
+test "a round end shows beyond a small island, and falls short by under a hundredth" (turn: u16) {
+  result = bridge([frame(), block(4000, 4990, 4020, 5010)], 2000, 2000)
+  (end, angle) = (Point { x: 4000, y: 5000 }, F64(turn) / 65_535.0 * 3.14 - 1.57)
+  expect model.cover(result.pieces, model.moved(end, 980.0, angle)) == 1
+  expect model.cover(result.pieces, model.moved(end, 1002.0, angle)) == 0
+}
+
+test "a crowd of overlapping strips keeps to half the width" {
+  specks = List.filled_by(200, at => {
+    (x, y) = (2010 + at % 20 * 17, 5000 + at / 20 * 19 + at % 7)
+    block(x, y, x + 5, y + 5)
+  })
+
+  result = bridge(all_turned([frame()] + specks, u16(each(0..6) * 7001)), 3000, 50)
+  expect result.bridges.size == 200 and hole_counts(result.pieces) == [1]
+
+  lines = result.bridges.map(taken => model.Side { from: taken.from, to: taken.to })
+  distances = result.pieces[0].holes[0].map(corner => model.distance_to(lines, corner))
+
+  // The other four are the frame's own corners.
+  expect distances.count(distance => 1470.0 <= distance <= 1503.0) == distances.size - 4
+}
