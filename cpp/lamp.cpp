@@ -1,7 +1,8 @@
-// A small cutting application. It draws one side of a plywood lamp, allows for the width that the
-// laser burns away (the kerf), writes before.svg and after.svg, and runs a simulated machine.
+// A small cutting application. It draws one side of a plywood lamp, bridges its islands, allows for
+// the width that the laser burns away (the kerf), writes before.svg and after.svg, and runs a
+// simulated machine.
 //
-//     lamp FOLDER [KERF_IN_MICROMETERS]
+//     lamp FOLDER [KERF_IN_MICROMETERS [REACH_IN_MICROMETERS]]
 #include <cmath>
 #include <cstdio>
 #include <cstdlib>
@@ -117,16 +118,23 @@ struct Machine {
   }
 };
 
-int main(int count, char **arguments) try {
-  if (count < 2 || count > 3) throw std::runtime_error("usage: lamp FOLDER [KERF_IN_MICROMETERS]");
-  std::string folder = arguments[1];
+static int64_t positive(const char *text, const std::string &name) {
   char *rest = nullptr;
-  int64_t kerf = count == 3 ? std::strtoll(arguments[2], &rest, 10) : 300;
-  if (kerf <= 0 || (rest && *rest)) throw std::runtime_error("the kerf has to be a positive whole number");
+  int64_t number = std::strtoll(text, &rest, 10);
+  if (number <= 0 || *rest) throw std::runtime_error("the " + name + " has to be a positive whole number");
+  return number;
+}
+
+int main(int count, char **arguments) try {
+  if (count < 2 || count > 4) throw std::runtime_error("usage: lamp FOLDER [KERF_IN_MICROMETERS [REACH_IN_MICROMETERS]]");
+  std::string folder = arguments[1];
+  int64_t kerf = count > 2 ? positive(arguments[2], "kerf") : 300;
+  int64_t reach = count > 3 ? positive(arguments[3], "reach") : 5000;
 
   Shapes drawing = panel_and_lettering(), cutters = slots();
   Pieces part = subtract(drawing, cutters);  // This welds the drawing too.
-  Offset beam = offset(as_shapes(part), kerf / 2);
+  Bridged held = bridge(as_shapes(part), 1500, reach);
+  Offset beam = offset(as_shapes(held.pieces), kerf / 2);
 
   const std::string wood = "fill='#e3c08d' stroke='#4a2f14' stroke-width='1.5'";
   save(folder + "/before.svg", paths(drawing, wood) + paths(cutters, "fill='#9cc7ee' stroke='#1f5f9e'"));
@@ -136,6 +144,11 @@ int main(int count, char **arguments) try {
   Machine machine;
   machine.run(beam.pieces);
   std::printf("%zu pieces, %d cuts, %.0f mm\n", beam.pieces.size(), machine.cuts, machine.millimeters);
+  std::printf("%zu bridges, %zu loose pieces\n", held.bridges.size(), held.loose.size());
+  for (size_t piece : held.loose) {
+    Point corner = held.pieces[piece].outer[0];
+    std::printf("a loose piece will fall out near (%.1f, %.1f) mm\n", corner.x / 1000.0, corner.y / 1000.0);
+  }
   for (const Piece &mark : beam.vanished) {
     std::printf("too narrow to cut near (%.1f, %.1f) mm\n", mark.outer[0].x / 1000.0, mark.outer[0].y / 1000.0);
   }

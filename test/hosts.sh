@@ -7,10 +7,17 @@ make -s -j4
 dist/calls_test
 dist/large_test
 
-# The lamp has its star as a second piece. Four slits and three sharp crevices are too narrow.
+# A bridge holds the lamp's star. Four slits and three sharp crevices are too narrow.
 rm -f dist/before.svg dist/after.svg
 dist/lamp dist > dist/lamp.txt
-test "$(head -n 1 dist/lamp.txt)" = "2 pieces, 24 cuts, 1701 mm"
+test "$(head -n 1 dist/lamp.txt)" = "1 pieces, 23 cuts, 1704 mm"
+grep -qx '1 bridges, 0 loose pieces' dist/lamp.txt
 test "$(grep -c 'too narrow' dist/lamp.txt)" = 7
 grep -q '</svg>' dist/before.svg
 test "$(grep -c "fill='#e0202a'" dist/after.svg)" = 7
+
+# The star is 3 mm from the O, so with a reach of 2 mm it stays a second piece.
+dist/lamp dist 300 2000 > dist/lamp.txt
+test "$(head -n 1 dist/lamp.txt)" = "2 pieces, 24 cuts, 1701 mm"
+grep -qx '0 bridges, 1 loose pieces' dist/lamp.txt
+grep -qx 'a loose piece will fall out near (49.4, 42.5) mm' dist/lamp.txt
