@@ -95,6 +95,8 @@ pub fn Forest.remove(edit self, root: Size, leaves: [Size]) {
     :leaf(_) => @nodes[root].cover = none
     :fork(first, second) => {
       count = leaves.partition_point(leaf => leaf <= first)
+
+      // allow(may-not-terminate): each half has half of the leaves, so a tree is never deep.
       @remove(first, leaves[..count])
       @remove(second, leaves[count..])
       @nodes[root].cover = @cover_of_both(first, second)
