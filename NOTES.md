@@ -57,4 +57,13 @@
 - A mark with a slanting side is a unit larger all round than the loss, so rounding can't flatten it.
 - Marks that overlap are joined into one, and a neck's round patch may overlap what survived.
 - A quarter circle has at least four sides before rounding, however loose the tolerance is.
+- A piece that's only fenced in by parts that touch each other at points is in no hole, so it's a part.
+- Two sides' stretch is all of the way that they face each other. If the distance varies by more than
+  3 units over that, the bridge stays at the nearest place. If not, it goes to the middle, even if
+  they touch at one end.
+- Of two lines that are equally short, the one from the piece that was held first is taken.
+- A round end may show on the far side of an island that's thinner than half the width, since that's
+  still the same hole.
+- Bridging rounds once to weld, and again to add its strips. That may tilt a slanting side that a
+  strip meets toward the empty space, by up to a unit more.
 - A call needs about 128 KB of stack. With too little, it throws `std::logic_error`.

@@ -1,7 +1,8 @@
 # outlines
 A geometry library for a C++ laser cutting application. It welds, subtracts and offsets closed
 outlines on an integer grid, returns pieces with their holes, and marks where an offset made a thin
-feature vanish. It's written in Stet, with a sweep line and exact arithmetic.
+feature vanish. It also bridges islands, so that they don't fall out. It's written in Stet, with a
+sweep line and exact arithmetic.
 
 ## Build it and run the demo
     stet release outlines.stet --lib c -o dist/c
@@ -9,8 +10,9 @@ feature vanish. It's written in Stet, with a sweep line and exact arithmetic.
     dist/lamp dist
 
 The demo, cpp/lamp.cpp, draws the side of a plywood lamp and runs it on a simulated machine. It
-writes dist/before.svg and dist/after.svg, with the marks in red. Try a wider kerf with
-`dist/lamp dist 3500`.
+bridges the lamp's star, reports any loose pieces, and writes dist/before.svg and dist/after.svg,
+with the marks in red. Try a wider kerf with `dist/lamp dist 3500`, or a reach that's too short for
+the star with `dist/lamp dist 300 2000`.
 
 ## Call it
 ```cpp
@@ -43,9 +45,11 @@ Save that as example.cpp, and after `make`:
 | `weld(shapes, slack = 0)` | What's in any of the shapes. |
 | `subtract(shapes, cutters, slack = 0)` | What's in any of the shapes and none of the cutters. |
 | `offset(shapes, distance, tolerance = 1)` | The weld, grown by the distance or shrunk if that's negative, and the marks. |
+| `bridge(shapes, width, reach, direction = Direction::any)` | The weld with its islands joined on, the bridges, and which pieces are still loose. |
 
-Coordinates and distances may be up to 100,000,000,000 either way, and a slack from 0 to that.
-Anything else throws `std::invalid_argument`, with a message that says which number it was.
+Coordinates and distances may be up to 100,000,000,000 either way, a slack or a reach from 0 to that,
+and a width from 10 to that. Anything else throws `std::invalid_argument`, with a message that says
+which number it was.
 
 **Shapes.** A shape is a list of outlines, which may touch, overlap or cross themselves. Its `fill`
 says what's material. With `even_odd`, the default, each outline swaps material and hole, whichever
@@ -94,13 +98,30 @@ for an inward offset, and gaps for an outward one. A patch covers:
 Fins and tips are measured with 2 units of slack for rounding, which NOTES.md describes. So at a
 distance of under 5 units, a tip may lose too little to be marked.
 
+**Bridges.** An island is a piece that lies in another piece's hole, at any depth. Any other piece is
+a part, and is held from the start. `bridge` takes the shortest line from a held piece to an island,
+which is then held too, and repeats that until no line is within the reach.
+- The direction is `any`, `upright` or `level`. A touch at a point is a line of no length, which
+  suits any direction.
+- Where two straight sides face each other at the same distance, to within 3 units, the line crosses
+  the middle of that stretch.
+- A bridge is everything within half the width of its line that's in the hole which the line crosses,
+  and not in an island's own hole. An odd width is rounded up. Its round ends may fall short by a
+  hundredth of the width, besides rounding.
+- Among level and upright edges, a level or upright bridge's length and width are exact. Otherwise
+  they may be out by 3 units.
+- Where a bridge meets an edge, rounding only ever adds material. So a sharp tip is never pinched
+  off, a thin wall never breaks, and a part's outer outline is exactly the weld's.
+- `bridges` has each line's ends, `from` the held piece `to` the island, in the order taken. `loose`
+  has the positions of the pieces that are still islands.
+
 ## What's proved, and what isn't
-The proofs are about single steps, and no proof joins them into a whole weld or offset. Those that
-are about a result say nothing of a call that throws `std::logic_error`.
+The proofs are about single steps, and no proof joins them into a whole weld, offset or bridging.
+Those that are about a result say nothing of a call that throws `std::logic_error`.
 
 **Proved,** for every input:
-- **Refusals.** A call is refused exactly when a coordinate, the distance, the tolerance or the
-  slack is out of range, and the problem that it names is a real one.
+- **Refusals.** A call is refused exactly when a coordinate, the distance, the tolerance, the slack,
+  the width or the reach is out of range, and the problem that it names is a real one.
 - **Arithmetic.** Working out which side of an edge a point is on, where two edges cross, and whether
   an edge enters a grid point's square can't overflow. A crossing that's found is worked out
   exactly, and rounded to the nearest grid point.
@@ -130,16 +151,21 @@ throws `std::logic_error` and returns nothing.
 - joining edges into outlines that don't touch themselves, their order, and which piece a hole is in
 - all that a slack does, apart from being refused
 - the offsets' distances, and all that's said of marks
+- all that bridging does, apart from being refused: where bridges go, what they add, and which pieces
+  are loose
 - that an awkward drawing never makes a guard fail, the stack that a call needs, and the C++ header
 
 The tests compare results with a slow, plain model, on generated drawings that are full of shared
 edges, near misses and self-crossings. Floating point is used only to choose the corners of the
-offset's circle, to measure a gap against the slack, and to choose and place marks.
+offset's circle and of a bridge, to measure a gap against the slack, to measure a bridge's length,
+and to choose and place marks. Where a bridge meets an edge, it's also a quick first try at which
+side of a line a point is on, and exact arithmetic settles any doubt.
 
 ## Speed
 `dist/large_test 10` times large drawings. On one core, a million points take about 2 s to weld or
 subtract, and 10 s to offset by a kerf. If all of them vanish, it's 30 s and 2 GB. A slack of 2
 takes about 1.5 times as long as none if few edges are near misses, and 2 to 3.5 times if all are.
+Bridging 10,000 islands takes 0.5 to 1.2 times as long as offsetting them by a kerf, with any reach.
 These are known to be slower than their size suggests:
 - A slack that spans many curved shapes, since every edge then shares with many others. With one that
   spans the drawing, four round letters of 100 points take 5 s, six take 30 s, and nine need more than
@@ -148,12 +174,14 @@ These are known to be slower than their size suggests:
   circle of 100,000 points, 3 units apart, by 99% takes 9 s, and three times as many take minutes.
 - Welding thousands of shapes that all overlap along one line. 3,000 take 9 s and 2 GB.
 - Offsetting thousands of long slanting strips that lie side by side. 5,000 take 4 s.
+- Bridging between two curves that are the same distance apart all round, when their points are only
+  a few units apart. Two circles of 500,000 points take 37 s, which is three times their offset.
 
 ## Where things are
 | Path | What it has |
 |-|-|
-| outlines.stet | The three calls |
-| src/ | Their steps, in order: grid, gaps, crossings, snap, regions, fillings and rings, then pen, offsets, marks and necks |
+| outlines.stet | The four calls |
+| src/ | Their steps, in order: grid, gaps, crossings, snap, regions, fillings and rings, then pen, offsets, marks and necks, then lines, forest, routes, spots, carving and bridges |
 | src/proofs/ | The lemmas, and the plain definition of material |
 | tests/ | The plain model, and the calls' tests |
 | cpp/ | The C++ header, the demo and the C++ tests, which test/hosts.sh runs |
