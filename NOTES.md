@@ -1,8 +1,8 @@
 # Notes
 
 ## Open questions
-- Should an island count as held if no line reaches it, but another island's bridge happens to touch
-  it? Today it's welded on, so it isn't loose, but no bridge starts from it.
+- Should an offset mark everything that the least area removes? Today it marks only a sliver that may
+  be the last of a thin feature, since rule 5 says that a sturdy part isn't marked.
 
 ## Rules that must always hold
 1. **Material is material, and a hole is a hole,** however deeply they nest and whichever way I
@@ -24,6 +24,9 @@
    None is loose that a bridge could have held.
 8. **Bridging never removes material or joins two parts,** and adds nothing further than half the
    width from a line that it reports, apart from rounding.
+9. **No piece or hole that I get back to cut is smaller than my least area.**
+10. **A least area only takes whole outlines away.** Each one that I get back to cut is, corner for
+    corner, one that I'd get with a least area of 0. A least area of 0 changes no answer.
 
 ## Other rules that a user would notice
 - An outline with no area, such as one with fewer than three points, adds nothing and isn't an error.
@@ -66,4 +69,18 @@
   still the same hole.
 - Bridging rounds once to weld, and again to add its strips. That may tilt a slanting side that a
   strip meets toward the empty space, by up to a unit more.
+- An island that a strip only happens to touch is welded on, so it isn't loose, but no bridge starts
+  from it in that call. Bridging the result again can hold what's inside it.
+- A piece's material is what's inside its outer outline and outside its holes. A hole's empty space is
+  what's inside it and outside the outer outlines of the islands that stay.
+- A piece that's left out takes its holes with it, but an island in one is judged by itself.
+- Filling a hole joins its islands to the piece around it. Their own holes are judged by themselves,
+  and those that stay become that piece's.
+- A gap that's only fenced in by pieces that touch at points isn't a hole of its own, so a least area
+  doesn't fill it by itself, however small it is.
+- A least area never removes a mark, even one on a piece that it leaves out.
+- If a least area removes a sliver that an offset narrowed, and that's no wider than about twice the
+  tolerance plus 4 units, the marks are as if the offset had lost it. So a feature that's that much
+  wider than "thin" may be marked. Nothing else that a least area removes is marked.
+- A million points take about as long with a least area as without.
 - A call needs about 128 KB of stack. With too little, it throws `std::logic_error`.
