@@ -168,6 +168,19 @@ test "an island that a strip happens to touch is welded on, and isn't loose" {
   expect result.pieces.size == 1 and result.loose.is_empty()
 }
 
+test "no bridge starts from an island that a strip happens to touch, until I bridge again" {
+  beside = Shape {
+    outlines: [rectangle(2060, 5110, 2900, 5900), rectangle(2200, 5400, 2800, 5800)],
+  }
+
+  shapes = [frame(), block(2050, 4960, 3000, 5040), beside, block(2230, 5500, 2600, 5700)]
+  first = bridge(shapes, 400, 50)
+  expect first.bridges.size == 1 and first.loose == [1]
+
+  second = bridge(first.pieces.map(model.as_shape), 400, 50)
+  expect second.bridges.size == 1 and second.loose.is_empty()
+}
+
 test "a slanting bridge is as wide as I asked, to within 3 units" (turn: u16, extra: u8) {
   width = 10 + 8 * Int(extra)
   result = bridge(all_turned(framed_island(), turn), width, 5000)
