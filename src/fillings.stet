@@ -75,21 +75,15 @@ fn Filling.is_pocket(self, ring: Ring, region: [Edge]) -> Bool {
 pub fn without_specks(take region: List<Edge>, fillings: [Filling]) -> List<Edge> {
   if fillings.all(filling => filling.corners.is_empty()) { return region }
 
-  specks =
-    rings.rings(region).filter(ring => fillings.any(filling => filling.is_speck(ring.corners)))
+  specks = rings.rings(region).filter(ring => fillings.any(filling => filling.is_speck(ring)))
   without(region, specks)
 }
 
 // In square units. The least that a filled gap and the shapes beside it can cover is about 3.
 const largest_speck = 2
 
-fn Filling.is_speck(self, outline: [Point]) -> Bool {
-  var twice_area = i128(0)
-  for at in 2..outline.size {
-    twice_area += grid.turn(outline[0], outline[at - 1], outline[at])
-  }
-
-  twice_area.abs() <= 2 * largest_speck and outline.any(corner => @has_corner(corner))
+fn Filling.is_speck(self, ring: Ring) -> Bool {
+  ring.twice_area() <= 2 * largest_speck and ring.corners.any(corner => @has_corner(corner))
 }
 
 fn Filling.has_corner(self, point: Point) -> Bool {

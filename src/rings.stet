@@ -13,6 +13,16 @@ pub type Ring {
   pub readonly edges: List<Size>,
 }
 
+// Returns twice the area inside the ring, which is a whole number.
+pub fn Ring.twice_area(self) -> i128 {
+  var total = i128(0)
+  for at in 2..@corners.size {
+    total += grid.turn(@corners[0], @corners[at - 1], @corners[at])
+  }
+
+  total.abs()
+}
+
 pub data Piece { outer: List<Point>, holes: List<List<Point>> }
 
 // Returns the pieces in the order that a sweep meets them.

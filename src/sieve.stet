@@ -1,0 +1,57 @@
+// Leaves out the pieces and fills the holes that are too small to be worth cutting.
+//
+// It only takes whole rings out of a nest, so no corner moves and nothing is rounded again.
+
+import ./rings { Nest }
+
+// Leaves out each piece that has less material than `least_area`, and then fills each hole that has
+// less empty space. The rings that stay keep their order, and their positions in the region.
+pub fn sifted(take nest: Nest, least_area: Int) -> Nest {
+  claim every ring in result.rings { (old nest).rings.has(ring) }
+  claim if least_area == 0 { result == old nest }
+
+  if least_area == 0 { return nest }
+
+  without_crumbs = without_small(nest, least_area, is_hole: false)
+  without_small(without_crumbs, least_area, is_hole: true)
+}
+
+// A small ring takes its children with it, which are a piece's holes or a hole's islands. What's
+// inside those stays, and passes to the ring that was around them all.
+fn without_small(take nest: Nest, least_area: Int, is_hole: Bool) -> Nest {
+  claim every ring in result.rings { (old nest).rings.has(ring) }
+
+  twice_areas = twice_own_areas(nest)
+  is_small = List.filled_by(nest.rings.size, index => {
+    nest.rings[index].is_hole == is_hole and twice_areas[index] < 2 * i128(least_area)
+  })
+
+  // For each ring, its new position, or else that of the nearest ring around it that stays.
+  var heirs = List<Size?>(), kept = Nest { rings: [], parents: [] }
+  for index, ring in take nest.rings {
+    parent = nest.parents[index]
+    new_parent = if parent is some(around) { heirs[around] } else { none }
+    if is_small[index] or (parent is some(around) and is_small[around]) {
+      heirs.push(new_parent)
+    } else {
+      heirs.push(kept.rings.size)
+      kept.rings.push(ring)
+      kept.parents.push(new_parent)
+    }
+  }
+
+  kept
+}
+
+// For each ring, returns twice the area between it and its children. That's a piece's material, or
+// a hole's empty space.
+fn twice_own_areas(nest: Nest) -> List<i128> {
+  var found = List<i128>()
+  for index, ring in nest.rings {
+    inside = ring.twice_area()
+    found.push(inside)
+    if nest.parents[index] is some(around) { found[around] -= inside }
+  }
+
+  found
+}
