@@ -15,6 +15,7 @@ import ./src/pen { Pen }
 import ./src/regions
 import ./src/rings { Nest }
 import ./src/routes
+import ./src/sieve
 import ./src/snap
 
 // No coordinate, distance, slack, width or reach may be further than this from zero.
@@ -22,6 +23,9 @@ export const max_coordinate = 100_000_000_000
 
 // No bridge may be narrower than this.
 export const min_width = 10
+
+// No least area may be larger than this, in square units.
+export const max_least_area = 1_000_000_000_000_000_000
 
 pub data Point { x: Int, y: Int }
 
@@ -72,6 +76,7 @@ pub type Problem =
   | slack_out_of_range
   | width_out_of_range
   | reach_out_of_range
+  | least_area_out_of_range
 
 Problem is Shown {
   fn text(self) -> Text {
@@ -83,6 +88,7 @@ Problem is Shown {
       :slack_out_of_range => "the slack has to be from 0 to {max_coordinate}"
       :width_out_of_range => "the width has to be from {min_width} to {max_coordinate}"
       :reach_out_of_range => "the reach has to be from 0 to {max_coordinate}"
+      :least_area_out_of_range => "the least area has to be from 0 to {max_least_area}"
     }
   }
 }
@@ -96,35 +102,52 @@ fn Place.off_grid_message(self, role: Str) -> Text {
 
 // Returns the material that's in any of the shapes. `slack` is how near counts as touching: no gap
 // is left between edges of different shapes that are that close all the while they're side by side.
-export fn weld(shapes: [Shape], slack: Int = 0) -> List<Piece> fails Problem {
-  claim succeeds == (are_on_grid(shapes) and 0 <= slack <= max_coordinate)
+//
+// Last, each piece with less material than `least_area` is left out, and then each hole with less
+// empty space is filled.
+export fn weld(shapes: [Shape], slack: Int = 0, least_area: Int = 0) -> List<Piece> fails Problem {
+  claim succeeds
+    == (are_on_grid(shapes) and 0 <= slack <= max_coordinate and 0 <= least_area <= max_least_area)
   claim if fails problem {
     (problem is :shape_off_grid(place) and is_stray(shapes, place))
       or (problem is :slack_out_of_range and not 0 <= slack <= max_coordinate)
+      or (problem is :least_area_out_of_range and not 0 <= least_area <= max_least_area)
   }
 
   if find_off_grid(shapes) is some(place) { fail :shape_off_grid(place) }
   if not 0 <= slack <= max_coordinate { fail :slack_out_of_range }
+  if not 0 <= least_area <= max_least_area { fail :least_area_out_of_range }
 
   sides = if slack > 0 { sides_of(shapes, []) } else { [] }
   (layers, filled) = regions_of(shapes, [gaps.filler(sides, gaps.near_pairs(sides, slack), slack)])
-  pieces_of(fillings.without_specks(filled[0].joined_with(layers), filled))
+  pieces_of(fillings.without_specks(filled[0].joined_with(layers), filled), least_area)
 }
 
 // Returns the material that's in any of the shapes, and in none of the cutters. The shapes are
 // welded with the slack, and so are the cutters. No material is left between a cutter's edge and
-// one that's within the slack of it.
-export fn subtract(shapes: [Shape], cutters: [Shape], slack: Int = 0) -> List<Piece> fails Problem {
-  claim succeeds == (are_on_grid(shapes) and are_on_grid(cutters) and 0 <= slack <= max_coordinate)
+// one that's within the slack of it. `least_area` is as for `weld`.
+export fn subtract(
+  shapes: [Shape],
+  cutters: [Shape],
+  slack: Int = 0,
+  least_area: Int = 0,
+) -> List<Piece> fails Problem {
+  claim succeeds
+    == (are_on_grid(shapes)
+      and are_on_grid(cutters)
+      and 0 <= slack <= max_coordinate
+      and 0 <= least_area <= max_least_area)
   claim if fails problem {
     (problem is :shape_off_grid(place) and is_stray(shapes, place))
       or (problem is :cutter_off_grid(spot) and is_stray(cutters, spot))
       or (problem is :slack_out_of_range and not 0 <= slack <= max_coordinate)
+      or (problem is :least_area_out_of_range and not 0 <= least_area <= max_least_area)
   }
 
   if find_off_grid(shapes) is some(place) { fail :shape_off_grid(place) }
   if find_off_grid(cutters) is some(place) { fail :cutter_off_grid(place) }
   if not 0 <= slack <= max_coordinate { fail :slack_out_of_range }
+  if not 0 <= least_area <= max_least_area { fail :least_area_out_of_range }
 
   // A gap between two shapes is filled, and one beside a cutter is cut away with it.
   all = shapes + cutters
@@ -140,20 +163,27 @@ export fn subtract(shapes: [Shape], cutters: [Shape], slack: Int = 0) -> List<Pi
   kept = filled[0].joined_with(layers[..shapes.size])
   removed = filled[1].joined_with(layers[shapes.size..])
   left = filled[1].without_crumbs(regions.difference(kept, removed))
-  pieces_of(fillings.without_specks(left, filled))
+  pieces_of(fillings.without_specks(left, filled), least_area)
 }
 
 // Welds the shapes, and then moves every edge outward by `distance`, or inward if that's negative.
 // Corners that the edges move away from become round, as a laser's spot is. `tolerance` is how far
-// the straight sides that stand for a circle may fall short of it.
-export fn offset(shapes: [Shape], distance: Int, tolerance: Int = 1) -> Offset fails Problem {
-  claim succeeds == (are_on_grid(shapes) and distance.abs() <= max_coordinate and tolerance >= 1)
+// the straight sides that stand for a circle may fall short of it. `least_area` is as for `weld`,
+// and applies to the pieces once they've been offset. It never removes a mark.
+export fn offset(shapes: [Shape], distance: Int, tolerance: Int = 1, least_area: Int = 0) -> Offset
+    fails Problem {
+  claim succeeds
+    == (are_on_grid(shapes)
+      and distance.abs() <= max_coordinate
+      and tolerance >= 1
+      and 0 <= least_area <= max_least_area)
   claim if fails problem {
     match problem {
       :shape_off_grid(place) => is_stray(shapes, place)
       :cutter_off_grid(_) => false
       :distance_too_large => distance.abs() > max_coordinate
       :tolerance_too_small => tolerance < 1
+      :least_area_out_of_range => not 0 <= least_area <= max_least_area
       :slack_out_of_range | :width_out_of_range | :reach_out_of_range => false
     }
   }
@@ -161,9 +191,12 @@ export fn offset(shapes: [Shape], distance: Int, tolerance: Int = 1) -> Offset f
   if find_off_grid(shapes) is some(place) { fail :shape_off_grid(place) }
   if not -max_coordinate <= distance <= max_coordinate { fail :distance_too_large }
   if tolerance < 1 { fail :tolerance_too_small }
+  if not 0 <= least_area <= max_least_area { fail :least_area_out_of_range }
 
   before = regions.union(regions_of(shapes, []).0)
-  if distance == 0 { return Offset { pieces: pieces_of(before), vanished: [] } }
+  if distance == 0 {
+    return Offset { pieces: pieces_of(before, least_area), vanished: [] }
+  }
 
   pen = Pen(distance.abs(), tolerance)
   after = if distance > 0 { offsets.grown(before, pen) } else { offsets.shrunk(before, pen) }
@@ -173,7 +206,7 @@ export fn offset(shapes: [Shape], distance: Int, tolerance: Int = 1) -> Offset f
     marks.vanished(before, after, pen)
   }
 
-  Offset { pieces: pieces_of(after), vanished: pieces_of(vanished) }
+  Offset { pieces: pieces_of(after, least_area), vanished: pieces_of(vanished, least_area: 0) }
 }
 
 // Welds the shapes, and then joins each island to a piece that's already held, by the shortest line
@@ -295,7 +328,9 @@ fn sides_of(shapes: [Shape], cutters: [Shape]) -> List<Side> {
   gaps.distinct(sides)
 }
 
-fn pieces_of(region: [Edge]) -> List<Piece> { rings.pieces(region).map(piece_of) }
+fn pieces_of(region: [Edge], least_area: Int) -> List<Piece> {
+  sieve.sifted(Nest(region), least_area).into_pieces().map(piece_of)
+}
 
 fn piece_of(piece: rings.Piece) -> Piece {
   Piece { outer: piece.outer.map(point_of), holes: piece.holes.map(hole => hole.map(point_of)) }

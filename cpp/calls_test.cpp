@@ -47,6 +47,17 @@ static void test_offset() {
   expect(shrunk.vanished.size() == 1 && shrunk.vanished[0].outer == rectangle(2000, 0, 2900, 50), "a strip is marked");
 }
 
+static void test_least_area() {
+  Shapes panel{box(0, 0, 10000, 10000)}, with_crumb{panel[0], box(11000, 0, 11030, 20)};
+  expect(weld(with_crumb, 0, 600).size() == 2 && weld(with_crumb, 0, 601).size() == 1, "a weld's least area gets across");
+
+  Shapes pin{box(1000, 1000, 1050, 1050)};
+  expect(subtract(panel, pin, 0, 2500)[0].holes.size() == 1 && subtract(panel, pin, 0, 2501)[0].holes.empty(),
+         "a subtraction's least area gets across");
+  expect(offset(pin, -10, 1, 900).pieces.size() == 1 && offset(pin, -10, 1, 901).pieces.empty(),
+         "an offset's least area gets across");
+}
+
 static void test_bridge() {
   Shapes framed{{{rectangle(0, 0, 10000, 10000), rectangle(2000, 2000, 8000, 8000)}}, box(3000, 4000, 6000, 6500)};
   Bridged held = bridge(framed, 400, 5000);
@@ -68,6 +79,13 @@ static void test_refusals() {
   expect(refusal([] { subtract({}, {box(0, 0, 1, 1), box(0, 0, 1, INT64_MAX)}); }) ==
              "point 2 of outline 0 of cutter 1 has a coordinate beyond 100000000000",
          "a stray point is named");
+
+  for (int64_t area : {int64_t(-1), int64_t(1'000'000'000'000'000'001)}) {
+    std::string message = "the least area has to be from 0 to 1000000000000000000";
+    expect(refusal([=] { weld({}, 0, area); }) == message, "a weld's least area is refused");
+    expect(refusal([=] { subtract({}, {}, 0, area); }) == message, "a subtraction's least area is refused");
+    expect(refusal([=] { offset({}, 1, 1, area); }) == message, "an offset's least area is refused");
+  }
 }
 
 static void test_threads() {
@@ -122,6 +140,7 @@ int main() {
   test_pieces();
   test_slack();
   test_offset();
+  test_least_area();
   test_bridge();
   test_refusals();
   test_threads();

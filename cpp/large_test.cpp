@@ -166,7 +166,7 @@ static void test_jagged_curve(const char *name, int sides, int64_t distance) {
     detail::Call call;
     call.heap.limit = 200'000'000;
     outlines_OffsetOrProblem result;
-    auto status = outlines_try_offset(&call.heap, detail::Lent(all).slice(), distance, 1, &result);
+    auto status = outlines_try_offset(&call.heap, detail::Lent(all).slice(), distance, 1, 0, &result);
     expect(status == outlines_RETURNED, "a jagged disc is offset within 200 MB");
     expect(result.kind == outlines_OffsetOrProblem_ok && result.ok.pieces.size == 1, "a disc stays whole");
     expect(result.ok.pieces.data[0].holes.size == 0 && result.ok.vanished.size == 0, "a disc loses nothing");

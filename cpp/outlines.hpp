@@ -124,27 +124,27 @@ inline Pieces copy(const outlines_PieceList &list) {
 
 }  // namespace detail
 
-inline Pieces weld(const Shapes &shapes, int64_t slack = 0) {
+inline Pieces weld(const Shapes &shapes, int64_t slack = 0, int64_t least_area = 0) {
   detail::Call call;
   outlines_PieceListOrProblem result;
-  call.check(outlines_try_weld(&call.heap, detail::Lent(shapes).slice(), slack, &result));
+  call.check(outlines_try_weld(&call.heap, detail::Lent(shapes).slice(), slack, least_area, &result));
   if (result.kind == outlines_PieceListOrProblem_failed) call.refuse(result.failed);
   return detail::copy(result.ok);
 }
 
-inline Pieces subtract(const Shapes &shapes, const Shapes &cutters, int64_t slack = 0) {
+inline Pieces subtract(const Shapes &shapes, const Shapes &cutters, int64_t slack = 0, int64_t least_area = 0) {
   detail::Call call;
   outlines_PieceListOrProblem result;
   call.check(outlines_try_subtract(&call.heap, detail::Lent(shapes).slice(), detail::Lent(cutters).slice(), slack,
-                                   &result));
+                                   least_area, &result));
   if (result.kind == outlines_PieceListOrProblem_failed) call.refuse(result.failed);
   return detail::copy(result.ok);
 }
 
-inline Offset offset(const Shapes &shapes, int64_t distance, int64_t tolerance = 1) {
+inline Offset offset(const Shapes &shapes, int64_t distance, int64_t tolerance = 1, int64_t least_area = 0) {
   detail::Call call;
   outlines_OffsetOrProblem result;
-  call.check(outlines_try_offset(&call.heap, detail::Lent(shapes).slice(), distance, tolerance, &result));
+  call.check(outlines_try_offset(&call.heap, detail::Lent(shapes).slice(), distance, tolerance, least_area, &result));
   if (result.kind == outlines_OffsetOrProblem_failed) call.refuse(result.failed);
   return {detail::copy(result.ok.pieces), detail::copy(result.ok.vanished)};
 }

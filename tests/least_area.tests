@@ -1,0 +1,75 @@
+import outlines { Piece, Shape, offset, subtract, weld }
+import ./model { outline, rectangle, rectangular_hole, shape, solid }
+
+fn panel() -> Shape { shape(rectangle(0, 0, 10_000, 10_000)) }
+fn whole_panel() -> Piece { solid(rectangle(0, 0, 10_000, 10_000)) }
+
+test "a crumb of just the least area stays, and a smaller one goes" {
+  crumb = rectangle(11_000, 0, 11_030, 20)
+  expect weld([panel(), shape(crumb)], least_area: 600) == [whole_panel(), solid(crumb)]
+  expect weld([panel(), shape(crumb)], least_area: 601) == [whole_panel()]
+}
+
+test "an area may end in a half, and every piece may be left out" {
+  triangle = outline([(0, 0), (3, 0), (0, 3)])
+  expect weld([shape(triangle)], least_area: 4) == [solid(triangle)]
+  expect weld([shape(triangle)], least_area: 5).is_empty()
+}
+
+test "a long, narrow slit stays where a short, wide hole is filled" {
+  holes: List<List<outlines.Point>> = [
+    rectangular_hole(1_000, 1_000, 1_050, 1_050),
+    rectangular_hole(3_000, 3_000, 3_010, 8_000),
+  ]
+  (least_area, filled) = each((2_500, 0), (2_501, 1), (50_000, 1), (50_001, 2))
+  expect subtract([panel()], holes.map(shape), 0, least_area)
+    == [Piece { ..whole_panel(), holes: holes[filled..] }]
+}
+
+test "a strip that a cutter parts from the panel is left out" {
+  cutter = shape(rectangle(10, -100, 200, 10_100))
+  (strip, rest) = (solid(rectangle(0, 0, 10, 10_000)), solid(rectangle(200, 0, 10_000, 10_000)))
+  expect subtract([panel()], [cutter], least_area: 100_000) == [strip, rest]
+  expect subtract([panel()], [cutter], least_area: 100_001) == [rest]
+}
+
+test "the least area applies after the slack" {
+  squares = [shape(rectangle(0, 0, 100, 100)), shape(rectangle(102, 0, 202, 100))]
+  expect weld(squares, 2, 20_200) == [solid(rectangle(0, 0, 202, 100))]
+  expect weld(squares, 0, 20_200).is_empty()
+}
+
+test "the least area applies after the offset, even one of no distance" {
+  dot = [shape(rectangle(0, 0, 10, 10))]
+  grown = offset(dot, 100, least_area: 10_000)
+  expect grown.pieces.size == 1 and grown == offset(dot, 100)
+  expect offset(dot, 0, least_area: 100) == offset(dot, 0)
+  expect offset(dot, 0, least_area: 101).pieces.is_empty()
+}
+
+test "a mark stays, however small it is" {
+  drawing = [panel(), shape(rectangle(11_000, 0, 11_001, 1))]
+  expect offset(drawing, -100, least_area: each(10_000, 100_000_000)).vanished
+    == [solid(rectangle(11_000, 0, 11_001, 1))]
+}
+
+test "the largest drawing stays with the largest least area" {
+  far = 100_000_000_000
+  square = rectangle(-far, -far, far, far)
+  expect weld([shape(square)], least_area: 1_000_000_000_000_000_000) == [solid(square)]
+}
+
+test "a huge area is compared exactly" {
+  nearly_square = [shape(rectangle(0, 0, 999_999_999, 1_000_000_001))]
+  expect weld(nearly_square, least_area: 999_999_999_999_999_999).size == 1
+  expect weld(nearly_square, least_area: 1_000_000_000_000_000_000).is_empty()
+}
+
+test "a least area that's out of range is refused by name" {
+  least_area = each(-1, 1_000_000_000_000_000_001, Int.min_value(), Int.max_value())
+  expect weld([panel()], 0, least_area) fails :least_area_out_of_range
+  expect subtract([panel()], [], 0, least_area) fails :least_area_out_of_range
+  expect offset([panel()], each(0, 100), 1, least_area) fails :least_area_out_of_range
+  expect outlines.describe(:least_area_out_of_range)
+    == "the least area has to be from 0 to 1000000000000000000"
+}
