@@ -253,3 +253,56 @@ pub fn between_shared_edges(some_shapes: [Shape], all: [Shape], slack: Int) -> L
 
   points
 }
+
+pub fn twice_area(corners: [Point]) -> i128 {
+  sides_around(corners).sum(side => side.area_with(corners[0])).abs()
+}
+
+pub fn twice_material(piece: Piece) -> i128 {
+  twice_area(piece.outer) - piece.holes.sum(hole => twice_area(hole))
+}
+
+// The hole is one of the pieces' own.
+pub fn twice_empty_space(hole: [Point], pieces: [Piece]) -> i128 {
+  twice_area(hole) - islands_in(hole, pieces).sum(island => twice_area(island.outer))
+}
+
+// Returns the pieces that are in the hole, and not within another piece that's in it.
+fn islands_in(hole: [Point], pieces: [Piece]) -> List<Piece> {
+  inside = pieces.filter(piece => encloses(hole, piece.outer))
+  inside.filter(
+    piece => not inside.any(other => other != piece and encloses(other.outer, piece.outer))
+  )
+}
+
+// Two outlines of a result may touch, so this magnifies them, to find a place along one side of the
+// inner one that isn't a corner of the other.
+fn encloses(outer: [Point], inner: [Point]) -> Bool {
+  scale = outer.size + 2
+  magnified = outer.map(corner => Point { x: corner.x * scale, y: corner.y * scale })
+  for part in 1..scale {
+    x = inner[0].x * (scale - part) + inner[1].x * part
+    place = Point { x, y: inner[0].y * (scale - part) + inner[1].y * part }
+    if not magnified.has(place) { return winding(magnified, place) != 0 }
+  }
+
+  panic("there are more places than corners")
+}
+
+// Returns what a least area should make of the pieces that a call returns without one.
+pub fn sifted(pieces: [Piece], least_area: Int) -> List<Piece> {
+  var kept = pieces.filter(piece => twice_material(piece) >= 2 * least_area)
+  pinholes = kept
+    .flat_map(piece => piece.holes)
+    .filter(hole => twice_empty_space(hole, kept) < 2 * least_area)
+  for hole in pinholes {
+    islands = islands_in(hole, kept)
+    kept.retain(piece => not islands.has(piece))
+
+    edit owner = kept.first_where(piece => piece.holes.has(hole)) else panic("a hole is in a piece")
+    owner.holes.retain(other => other != hole)
+    for island in islands { owner.holes.extend(island.holes) }
+  }
+
+  kept
+}
