@@ -79,8 +79,10 @@
 - A gap that's only fenced in by pieces that touch at points isn't a hole of its own, so a least area
   doesn't fill it by itself, however small it is.
 - A least area never removes a mark, even one on a piece that it leaves out.
-- If a least area removes a sliver that an offset narrowed, and that's no wider than about twice the
-  tolerance plus 4 units, the marks are as if the offset had lost it. So a feature that's that much
-  wider than "thin" may be marked. Nothing else that a least area removes is marked.
+- If a least area removes a sliver that an offset narrowed, the marks are as if the offset had lost
+  it. A sliver is a piece or a hole that the offset's own error could account for, so it's up to about
+  6 units wide at a tolerance of 1, and a feature that's that much wider than "thin" may be marked.
+  A looser tolerance adds up to twice itself, or 4% of the distance if that's less. Nothing else that
+  a least area removes gets a mark.
 - A million points take about as long with a least area as without.
 - A call needs about 128 KB of stack. With too little, it throws `std::logic_error`.

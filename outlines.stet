@@ -200,13 +200,19 @@ export fn offset(shapes: [Shape], distance: Int, tolerance: Int = 1, least_area:
 
   pen = Pen(distance.abs(), tolerance)
   after = if distance > 0 { offsets.grown(before, pen) } else { offsets.shrunk(before, pen) }
+  whole = Nest(after)
+  sifted = sieve.sifted(whole, least_area)
+  dropped = sieve.dropped(whole, sifted, is_hole: distance > 0)
   vanished = if distance > 0 {
-    marks.vanished(regions.reversed(before), regions.reversed(after), pen)
+    marks.vanished(regions.reversed(before), regions.reversed(after), dropped, pen)
   } else {
-    marks.vanished(before, after, pen)
+    marks.vanished(before, after, dropped, pen)
   }
 
-  Offset { pieces: pieces_of(after, least_area), vanished: pieces_of(vanished, least_area: 0) }
+  Offset {
+    pieces: sifted.into_pieces().map(piece_of),
+    vanished: pieces_of(vanished, least_area: 0),
+  }
 }
 
 // Welds the shapes, and then joins each island to a piece that's already held, by the shortest line

@@ -13,8 +13,11 @@ import ./regions
 import ./rings { Ring }
 import ./snap
 
-// Returns a region that covers each place where something thin was lost.
-pub fn vanished(before: [Edge], after: [Edge], pen: Pen) -> List<Edge> {
+// Returns a region that covers each place where something thin was lost. `dropped` are the rings of
+// those pieces of `offset` that a least area has taken away.
+pub fn vanished(before: [Edge], offset: [Edge], dropped: [Ring], pen: Pen) -> List<Edge> {
+  after = if dropped.is_empty() { offset } else { without_slivers(offset, dropped, pen)[..] }
+
   // A piece with nothing left on it is gone, however small it was. What's left never touches the
   // old edges, since even the smallest pen reaches a unit in x and y, and rounding takes back half.
   outlines = rings.rings(before)
@@ -45,6 +48,18 @@ pub fn vanished(before: [Edge], after: [Edge], pen: Pen) -> List<Edge> {
   }
 
   offsets.covered_by(patches)
+}
+
+// A thin feature can outlast an offset as a sliver, since the pen is a little inside its circle. So
+// a dropped piece counts as lost if the offset's error could account for all of it. A wider one was
+// sturdy, and counts as if it were still there.
+fn without_slivers(region: [Edge], dropped: [Ring], pen: Pen) -> List<Edge> {
+  pieces = dropped.flat_map(ring => ring.edges).sorted().map(edge => region[edge])
+  slivers = rings.bare_pieces(pieces, rings.rings(pieces), offsets.shrunk(pieces, pen.error()))
+
+  var kept = rings.without(region, dropped) + rings.without(pieces, slivers)
+  snap.merge(edit kept)
+  kept
 }
 
 const unit_pen: Pen = Pen(1, 1)

@@ -48,6 +48,21 @@ pub fn Pen.widened(self, margin: Size) -> Pen {
 
 pub fn Pen.radius(self) -> Int { @corners[0].x }
 
+// Returns a small pen that covers how far an offset with this one may fall short. Rounding the
+// result and the small pen's own corners takes up to 1.42 units.
+pub fn Pen.error(self) -> Pen {
+  var shortfall = 0.0
+  for at in 0..@corners.size / 4 {
+    (a, b) = (@corners[at], @corners[at + 1])
+    if a == b { continue }
+    height = F64(grid.turn(Point { x: 0, y: 0 }, a, b)) / F64(b.x - a.x).hypot(F64(b.y - a.y))
+    shortfall = max(shortfall, F64(@radius()) - height)
+  }
+
+  radius = nearest(((shortfall + 1.42) / (pi / F64(4 * min_sides_per_quarter)).cos()).ceil())
+  Pen(radius, tolerance: radius)
+}
+
 fn Pen.from_quarter(take corners: List<Point>) -> Pen {
   for at in 0..3 * corners.size { corners.push(Point { x: -corners[at].y, y: corners[at].x }) }
   Pen { corners }

@@ -27,6 +27,27 @@ test "a pen is convex, and is within its tolerance and a unit of a circle" {
   }
 }
 
+test "a pen's error covers its shortfall and rounding, with little to spare" {
+  for radius in radii() {
+    for tolerance in [1 + radius / 100_000, 3 + radius / 1_000, Int.max_value()] {
+      pen = Pen(radius, tolerance)
+      needed = F64(radius) - narrowest_reach(pen) + 0.71
+      expect narrowest_reach(pen.error()) >= needed
+      expect F64(pen.error().radius()) <= 1.02 * needed + 2.0
+    }
+  }
+}
+
+// The distance from the center to the nearest side.
+fn narrowest_reach(pen: Pen) -> F64 {
+  heights = grid.edges_around(pen.corners).map(side => {
+    length = F64(side.end.x - side.start.x).hypot(F64(side.end.y - side.start.y))
+    F64(drawings.area([Point { x: 0, y: 0 }, side.start, side.end]).abs()) / length
+  })
+
+  heights.min_by(height => height) else panic("a pen has sides")
+}
+
 test "no corner is further right than the rightmost one" (run: i8, rise: i8) {
   (origin, heading) = (Point { x: 0, y: 0 }, Point { x: run, y: rise })
   if heading == origin { return }

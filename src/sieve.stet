@@ -2,7 +2,7 @@
 //
 // It only takes whole rings out of a nest, so no corner moves and nothing is rounded again.
 
-import ./rings { Nest }
+import ./rings { Nest, Ring }
 
 // Leaves out each piece that has less material than `least_area`, and then fills each hole that has
 // less empty space. The rings that stay keep their order, and their positions in the region.
@@ -14,6 +14,22 @@ pub fn sifted(take nest: Nest, least_area: Int) -> Nest {
 
   without_crumbs = without_small(nest, least_area, is_hole: false)
   without_small(without_crumbs, least_area, is_hole: true)
+}
+
+// Returns the rings of the pieces, or of the holes, that are in `whole` and not in `sifted`. A
+// piece's rings include its holes, and a hole's include its islands.
+pub fn dropped(whole: Nest, sifted: Nest, is_hole: Bool) -> List<Ring> {
+  kept = Set.of(sifted.rings.map(ring => ring.edges[0]))
+  is_dropped = whole.rings.map(ring => ring.is_hole == is_hole and not kept.has(ring.edges[0]))
+
+  var found = List<Ring>()
+  for index, ring in whole.rings {
+    if is_dropped[index] or (whole.parents[index] is some(around) and is_dropped[around]) {
+      found.push(ring)
+    }
+  }
+
+  found
 }
 
 // A small ring takes its children with it, which are a piece's holes or a hole's islands. What's

@@ -363,3 +363,75 @@ test "the wall between two round holes is marked up to the same width" (is_cut_o
   panel = Shape { outlines: [rectangle(-4_000, -4_000, 4_000, 4_000)] + holes }
   expect is_marked(marks_for([panel], is_cut_out), Point { x: 100, y: 0 }) == (width == 203)
 }
+
+// Like `marks_for`, with a tolerance and a least area.
+fn sifted_marks(shapes: [Shape], is_cut_out: Bool, tolerance: Int, least_area: Int) -> List<Piece> {
+  if not is_cut_out { return offset(shapes, -100, tolerance, least_area).vanished }
+  panel = shape(rectangle(-50_000, -50_000, 50_000, 50_000))
+  offset(subtract([panel], shapes).map(model.as_shape), 100, tolerance, least_area).vanished
+}
+
+test "a thin strip is marked if a least area takes the sliver that's left of it" (
+  is_cut_out: Bool,
+) {
+  // It's 199.1 wide, but the pen's flat side falls short of 100.
+  strip = outline([(0, 0), (5_000, 1_000), (4_960, 1_195), (-40, 195)])
+  expect sifted_marks([shape(strip)], is_cut_out, 5, 0).is_empty()
+
+  marks = sifted_marks([shape(strip)], is_cut_out, 5, 100_000)
+  expect marks.size == 1 and strip.all(corner => is_marked(marks, corner))
+}
+
+test "a thin part that a least area takes is marked, and a sturdy one isn't" (
+  turn: u8,
+  is_cut_out: Bool,
+) {
+  (tolerance, width) = (each(1, 1_000), each(197, 198, 199, 212))
+  strip = shape(turned(rectangle(0, 0, 3_000, width), turn))
+  disc = shape(turned(circle(0, -2_000, width / 2, 64), turn))
+  marks = sifted_marks([strip, disc], is_cut_out, tolerance, 100_000)
+  for middle in [turned_point(1_500, 100, turn), turned_point(0, -2_000, turn)] {
+    expect is_marked(marks, middle) == (width < 200)
+  }
+}
+
+test "a sliver is marked up to 6 units wide, and only if it's taken" (is_cut_out: Bool) {
+  (spare, extra) = (each(1, 6, 7), each(0, 1))
+  strip = rectangle(0, 0, 1_200, 200 + spare)
+  expect sifted_marks([shape(strip)], is_cut_out, 1, 1_000 * spare + extra)
+    == if extra == 1 and spare <= 6 { [solid(strip)] } else { [] }
+}
+
+test "a thin ring that a least area takes is marked, and its island isn't" (is_cut_out: Bool) {
+  // It's round, since a square frame would be sturdy at its corners.
+  ring = Shape { outlines: [circle(0, 0, 1_500, 200), circle(0, 0, 1_296, 200)] }
+  drawing = [ring, shape(rectangle(-500, -500, 500, 500))]
+  expect sifted_marks(drawing, is_cut_out, 1, 0).all(mark => mark.holes.is_empty())
+
+  marks = sifted_marks(drawing, is_cut_out, 1, 100_000)
+  expect marks.map(mark => mark.holes.size) == [1]
+  expect model.cover(marks, Point { x: 1_400, y: 0 }) == 1
+  expect not is_marked(marks, Point { x: 0, y: 0 })
+}
+
+test "a least area keeps every mark, and adds none that's deep in a sturdy part" (
+  seed: u64,
+  fraction: u8,
+  is_inward: Bool,
+) {
+  shapes = awkward_shapes(seed)
+  sides = model.sides_of(weld(shapes).map(model.as_shape))
+  distance = 1 + (sides.map(side => side.from.x.abs()).max() else 0) / (4 + Int(fraction) / 4)
+  (signed, tolerance) = (if is_inward { -distance } else { distance }, 1 + distance / 50)
+  least_area = each(1 + min(distance, 1_000_000_000).pow(2) / 2, outlines.max_least_area)
+  plain = offset(shapes, signed, tolerance).vanished
+  marks = offset(shapes, signed, tolerance, least_area).vanished
+  model.expect_clean(marks)
+
+  for point in model.probes(model.sides_of(plain.map(model.as_shape)) + sides, seed, 100) {
+    if model.cover(plain, point) == 1 { expect is_marked(marks, point) }
+    if model.distance_to(sides, point) > 1.5 * F64(distance) + 10.0 {
+      expect not is_marked(marks, point)
+    }
+  }
+}
