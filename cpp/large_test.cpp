@@ -63,6 +63,30 @@ static void test_sheet_of_letters(size_t count) {
   expect(lost.pieces.empty() && lost.vanished.size() == count, "each lost letter is marked");
 }
 
+// Each cell has a pinhole, and a window with a crumb in it.
+static void test_pinholes(size_t count) {
+  Shapes sheet{box(-9000, -9000, 1'000'000, 1'000'000'000)};
+  for (size_t i = 0; i < count; i++) {
+    int64_t x = i % 100 * 10'000, y = i / 100 * 10'000 + i % 7;
+    for (double radius : {3000, 400}) sheet[0].outlines.push_back(circle(x, y, radius, 40));
+    sheet[0].outlines.push_back(circle(x + 5000, y, i % 2 ? 102 : 300, 20));
+  }
+
+  auto has_only_windows = [=](const Pieces &pieces) { return pieces.size() == 1 && pieces[0].holes.size() == count; };
+  expect(timed("weld pinholes and crumbs", sheet, plain_weld).size() == count + 1, "each crumb is a piece");
+  Pieces sifted = timed("  with a least area", sheet, [](const Shapes &all) { return weld(all, 0, 1'000'000); });
+  expect(has_only_windows(sifted), "a weld loses each pinhole and crumb");
+
+  timed("offset them by a kerf", sheet, [](const Shapes &all) { return offset(all, 100); });
+  Offset kerf = timed("  with a least area", sheet, [](const Shapes &all) { return offset(all, 100, 1, 1'000'000); });
+  expect(has_only_windows(kerf.pieces), "an offset loses each pinhole and crumb");
+  expect(kerf.vanished.size() == count / 2, "only the pinholes that were slivers are marked");
+  kerf = timed("  with the largest one", sheet, [](const Shapes &all) {
+    return offset(all, 100, 1, 1'000'000'000'000'000'000);
+  });
+  expect(kerf.pieces.empty(), "the largest least area leaves nothing");
+}
+
 static void test_square_islands() {
   Shapes field{{{rectangle(-5000, -5000, 206'000, 206'000), rectangle(0, 0, 201'000, 201'000)}}};
   for (int64_t x = 1000; x <= 199'000; x += 2000) {
@@ -150,6 +174,10 @@ static void test_nesting(int64_t depth) {
   for (const Piece &frame : grown.pieces) {
     expect(frame.holes.size() == 1 && frame.holes[0][0].x == frame.outer[0].x + 11, "each frame has its own hole");
   }
+  Offset sifted = timed("  with a least area", {target}, [=](const Shapes &all) {
+    return offset(all, 1, 1, 500 * depth);
+  });
+  expect(!sifted.pieces.empty() && sifted.pieces.size() < grown.pieces.size(), "the inner frames go");
   expect(holds_all(timed("  or bridge them", {target}, far_bridge), depth - 1), "each frame holds the next");
 }
 
@@ -187,6 +215,7 @@ int main(int count, char **arguments) {
   expect(scale >= 1, "the scale is a positive number");
 
   test_sheet_of_letters(1000 * scale);
+  test_pinholes(1000 * scale);
   test_square_islands();
   test_shared_hole(1000 * scale);
   test_tiles(std::llround(160 * std::sqrt(scale)));
