@@ -15,12 +15,26 @@ pub type Ring {
 
 // Returns twice the area inside the ring, which is a whole number.
 pub fn Ring.twice_area(self) -> i128 {
+  claim result == twice_inside(@corners)
+
   var total = i128(0)
   for at in 2..@corners.size {
+    invariant total == twice_fan(@corners[..min(at, @corners.size)])
+
     total += grid.turn(@corners[0], @corners[at - 1], @corners[at])
   }
 
   total.abs()
+}
+
+pub spec fn twice_inside(corners: [Point]) -> Int { twice_fan(corners).abs() }
+
+// Adds up the triangles between the first corner and each side.
+spec fn twice_fan(corners: [Point]) -> Int {
+  [first, .., from, to] = corners else return 0
+  twice_fan(corners[..corners.size - 1])
+    + (from.x - first.x) * (to.y - first.y)
+    - (from.y - first.y) * (to.x - first.x)
 }
 
 pub data Piece { outer: List<Point>, holes: List<List<Point>> }
