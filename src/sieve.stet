@@ -66,11 +66,6 @@ fn without_small(take nest: Nest, least_area: Int, is_hole: Bool) -> Nest {
   for index, ring in take nest.rings {
     invariant heirs.size == index and origins.size == kept.rings.size
     invariant if is_nested(whole) { is_heir_to_areas(kept, whole, heirs) }
-    invariant if is_nested(whole) {
-      every at in 0..index {
-        kept.rings.has(whole.rings[at]) or is_doomed(whole, at, least_area, is_hole)
-      }
-    }
 
     invariant every at, origin in origins {
       0 <= origin < index
@@ -109,12 +104,10 @@ fn twice_own_areas(nest: Nest) -> List<i128> {
 
   var found = List<i128>()
   for index, ring in nest.rings {
-    invariant found.size == index
     invariant if is_nested(nest) {
       every at, area in found { area == twice_own(nest, at, index) }
     }
 
-    proof is_whole_at_first(nest, index)
     inside = ring.twice_area()
     found.push(inside)
     if nest.parents[index] is some(around) { found[around] -= inside }

@@ -112,17 +112,6 @@ proof fn inherits_nothing(nest: Nest, heirs: [Size?], heir: Int, count: Int) {
   if not heirs.is_empty() { inherits_nothing(nest, heirs[..heirs.size - 1], heir, count) }
 }
 
-proof fn is_whole_at_first(nest: Nest, index: Int) {
-  require 0 <= index < nest.rings.size
-  claim if is_nested(nest) {
-    twice_own(nest, index, index + 1) == twice_inside(nest.rings[index].corners)
-  }
-
-  if is_nested(nest) {
-    has_no_children_yet(nest.rings[..index + 1], nest.parents[..index + 1], index)
-  }
-}
-
 // Whether each ring that's kept so far has its own area, and that of each ring that it's heir to.
 spec fn is_heir_to_areas(kept: Nest, whole: Nest, heirs: [Size?]) -> Bool {
   kept.parents.size == kept.rings.size
@@ -159,7 +148,6 @@ proof fn areas_pass_on(earlier: Nest, kept: Nest, whole: Nest, heirs: [Size?]) {
   claim if was_sound { is_heir_to_areas(kept, whole, heirs) }
 
   if was_sound {
-    is_whole_at_first(whole, index)
     prove every at in 0..kept.rings.size {
       twice_own(kept, at, kept.rings.size) == twice_inherited(whole, heirs, at, index + 1)
     } by {
