@@ -1,8 +1,8 @@
 # outlines
 A geometry library for a C++ laser cutting application. It welds, subtracts and offsets closed
 outlines on an integer grid, returns pieces with their holes, and marks where an offset made a thin
-feature vanish. It also bridges islands, so that they don't fall out. It's written in Stet, with a
-sweep line and exact arithmetic.
+feature vanish. It can leave out pinholes and crumbs, and it bridges islands, so that they don't fall
+out. It's written in Stet, with a sweep line and exact arithmetic.
 
 ## Build it and run the demo
     stet release outlines.stet --lib c -o dist/c
@@ -42,14 +42,14 @@ Save that as example.cpp, and after `make`:
 
 | Call | Returns |
 |-|-|
-| `weld(shapes, slack = 0)` | What's in any of the shapes. |
-| `subtract(shapes, cutters, slack = 0)` | What's in any of the shapes and none of the cutters. |
-| `offset(shapes, distance, tolerance = 1)` | The weld, grown by the distance or shrunk if that's negative, and the marks. |
+| `weld(shapes, slack = 0, least_area = 0)` | What's in any of the shapes. |
+| `subtract(shapes, cutters, slack = 0, least_area = 0)` | What's in any of the shapes and none of the cutters. |
+| `offset(shapes, distance, tolerance = 1, least_area = 0)` | The weld, grown by the distance or shrunk if that's negative, and the marks. |
 | `bridge(shapes, width, reach, direction = Direction::any)` | The weld with its islands joined on, the bridges, and which pieces are still loose. |
 
 Coordinates and distances may be up to 100,000,000,000 either way, a slack or a reach from 0 to that,
-and a width from 10 to that. Anything else throws `std::invalid_argument`, with a message that says
-which number it was.
+and a width from 10 to that. A least area is from 0 to 1,000,000,000,000,000,000. Anything else
+throws `std::invalid_argument`, with a message that says which number it was.
 
 **Shapes.** A shape is a list of outlines, which may touch, overlap or cross themselves. Its `fill`
 says what's material. With `even_odd`, the default, each outline swaps material and hole, whichever
@@ -98,6 +98,24 @@ for an inward offset, and gaps for an outward one. A patch covers:
 Fins and tips are measured with 2 units of slack for rounding, which NOTES.md describes. So at a
 distance of under 5 units, a tip may lose too little to be marked.
 
+**Least area** leaves out crumbs and fills pinholes. It's in square units, and applies to the finished
+pieces. First each piece with less material than that is left out. Then each hole with less empty
+space is filled. One of just that area stays, and every outline that stays is exactly as it was.
+- An island is judged by itself, so it can outlast a thin frame. It isn't part of its hole's empty
+  space, so a thin moat may be filled, which joins the island to the piece around it.
+- Marks are never left out. A thin feature whose last sliver is removed gets one, but a sturdy piece
+  or hole goes **without a mark.** To see what went, compare with the same call without a least area.
+
+**Choosing a least area.** Start with **the square of your kerf,** since a smaller hole is little more
+than a scorch. If a unit is a micrometer, a square millimeter is 1,000,000, and a 0.2 mm kerf gives
+40,000: `offset(shapes, 100, 1, 40000)`.
+- Give it to the last call before you cut, which is usually the offset. An offset can make new
+  pinholes and crumbs, and so can `bridge`, which takes no least area.
+- Keep it well under the smallest hole or piece that you want, as that is *after* the offset. With
+  that kerf, a round hole of 0.5 mm is cut along a circle of 0.3 mm, whose area is about 70,000.
+- Only area counts. A long, narrow slit may stay where a short, wide one goes, and a hairline frame
+  may go however large it looks.
+
 **Bridges.** An island is a piece that lies in another piece's hole, at any depth. Any other piece is
 a part, and is held from the start. `bridge` takes the shortest line from a held piece to an island,
 which is then held too, and repeats that until no line is within the reach.
@@ -121,7 +139,8 @@ Those that are about a result say nothing of a call that throws `std::logic_erro
 
 **Proved,** for every input:
 - **Refusals.** A call is refused exactly when a coordinate, the distance, the tolerance, the slack,
-  the width or the reach is out of range, and the problem that it names is a real one.
+  the width, the reach or the least area is out of range, and the problem that it names is a real
+  one.
 - **Arithmetic.** Working out which side of an edge a point is on, where two edges cross, and whether
   an edge enters a grid point's square can't overflow. A crossing that's found is worked out
   exactly, and rounded to the nearest grid point.
@@ -140,6 +159,12 @@ Those that are about a result say nothing of a call that throws `std::logic_erro
   don't collide, and that the sweep found the edge under each one. Those are only tested.
 - **Collisions.** Two edges that pass the run-time check on neighbors, below, have no place in common
   but an end of both. So they don't cross or overlap, and neither ends partway along the other.
+- **Least area.** The step that applies it returns only outlines that it was given, and changes
+  nothing for a least area of 0. It leaves no piece with less material than that, and no hole with
+  less empty space, by exact areas. Each of its two passes removes only a piece or a hole that's too
+  small, and the outlines directly inside that. Those last two take it that each outline comes after
+  the one around it, and has room for those inside it. That, and that it's told rightly which outline
+  is in which, are only tested.
 
 **Checked on every call:** each outline closes, and each pair of a result's edges that become
 neighbors in the sweep passes that check. If one of those or any other guard ever fails, the call
@@ -151,6 +176,8 @@ throws `std::logic_error` and returns nothing.
 - joining edges into outlines that don't touch themselves, their order, and which piece a hole is in
 - all that a slack does, apart from being refused
 - the offsets' distances, and all that's said of marks
+- that each call applies its least area last, to pieces before holes, and never to marks, and which
+  piece a hole belongs to afterward
 - all that bridging does, apart from being refused: where bridges go, what they add, and which pieces
   are loose
 - that an awkward drawing never makes a guard fail, the stack that a call needs, and the C++ header
@@ -166,6 +193,7 @@ side of a line a point is on, and exact arithmetic settles any doubt.
 subtract, and 10 s to offset by a kerf. If all of them vanish, it's 30 s and 2 GB. A slack of 2
 takes about 1.5 times as long as none if few edges are near misses, and 2 to 3.5 times if all are.
 Bridging 10,000 islands takes 0.5 to 1.2 times as long as offsetting them by a kerf, with any reach.
+A least area usually adds under a tenth, and up to 40% to an offset if it removes nearly everything.
 These are known to be slower than their size suggests:
 - A slack that spans many curved shapes, since every edge then shares with many others. With one that
   spans the drawing, four round letters of 100 points take 5 s, six take 30 s, and nine need more than
@@ -181,7 +209,7 @@ These are known to be slower than their size suggests:
 | Path | What it has |
 |-|-|
 | outlines.stet | The four calls |
-| src/ | Their steps, in order: grid, gaps, crossings, snap, regions, fillings and rings, then pen, offsets, marks and necks, then lines, forest, routes, spots, carving and bridges |
-| src/proofs/ | The lemmas, and the plain definition of material |
+| src/ | Their steps, in order: grid, gaps, crossings, snap, regions, fillings, rings and sieve, then pen, offsets, marks and necks, then lines, forest, routes, spots, carving and bridges |
+| src/proofs/ | The lemmas, and the plain definitions of material and area |
 | tests/ | The plain model, and the calls' tests |
 | cpp/ | The C++ header, the demo and the C++ tests, which test/hosts.sh runs |
