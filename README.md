@@ -143,41 +143,42 @@ Those that are about a result say nothing of a call that throws `std::logic_erro
   one.
 - **Arithmetic.** Working out which side of an edge a point is on, where two edges cross, and whether
   an edge enters a grid point's square can't overflow. A crossing that's found is worked out
-  exactly, and rounded to the nearest grid point.
-- **Bends.** The test for whether an edge enters a grid point's square says yes only if some place on
-  the edge rounds to that point, and always if a place between its ends does. It also says yes to any
-  box around that square. The tree that's searched with this test, and joining the points that it
-  finds in order, are only tested.
-- **Seams.** Where one shape has material just above an edge, another has it just below, and no third
-  runs along it, the weld step leaves no edge there. Nor does the subtraction step, where a cutter is
-  flush with what it cuts. This is about edges that have been rounded and have the same ends. That
-  rounding splits a shared edge the same way in both shapes, and that these two steps keep the other
-  edges, are only tested.
+  exactly, and the step that rounds it gives the nearest grid point. Where a bridge meets an edge,
+  it's rounded another way, which is only tested.
+- **Bends.** The test for bending an edge through a grid point says yes if a place between the edge's
+  ends rounds to that point, and no if no place on the edge does. Finding all such points, and
+  joining them in order, are only tested.
+- **Seams.** If two shapes have the same edge, with their material on opposite sides, and no third
+  shape has it, the weld step leaves no line there. Nor does the subtraction step, where a cutter is
+  flush with what it cuts. "The same edge" means that it has the same ends after rounding. That
+  rounding splits a shared edge alike in both shapes, and that these two steps keep the other edges,
+  are only tested.
 - **Material and hole.** The step that applies a fill keeps an edge just where material meets empty
-  space, and says which side the material is on, at any depth of nesting. Material is defined by
-  counting the edges that a ray crosses. The proof takes it that the rounded outlines are closed and
-  don't collide, and that the sweep found the edge under each one. Those are only tested.
-- **Collisions.** Two edges that pass the run-time check on neighbors, below, have no place in common
-  but an end of both. So they don't cross or overlap, and neither ends partway along the other.
+  space, and says which side the material is on, at any depth of nesting. The proof assumes that the
+  rounded outlines are closed and don't collide, and that the sweep found the edge under each edge.
+  Those are only tested.
+- **Collisions.** Two edges that pass the collision check, below, don't cross or overlap, and can
+  only meet end to end. A side that you get back may be several such edges in a row, so another
+  outline's corner can still touch it partway along.
 - **Least area.** The step that applies it returns only outlines that it was given, and changes
-  nothing for a least area of 0. It leaves no piece with less material than that, and no hole with
-  less empty space, by exact areas. Each of its two passes removes only a piece or a hole that's too
-  small, and the outlines directly inside that. Those last two take it that each outline comes after
-  the one around it, and has room for those inside it. That, and that it's told rightly which outline
-  is in which, are only tested.
+  nothing for a least area of 0.
+- **What a least area removes.** That step leaves no piece or hole that's too small. It has one pass
+  for pieces and one for holes. Each removes only what's smaller than the area that it's given, along
+  with that piece's holes or that hole's islands. These proofs work out exact areas from a record of
+  which outline is inside which. That the record is right, both before and after the step, is only
+  tested. So is that the step as a whole keeps everything that's large enough.
 
-**Checked on every call:** each outline closes, and each pair of a result's edges that become
-neighbors in the sweep passes that check. If one of those or any other guard ever fails, the call
-throws `std::logic_error` and returns nothing.
+**Checked on every call:** each outline closes, and no two of a result's edges collide, of those that
+the sweep finds next to each other. If one of those checks or any other ever fails, the call throws
+`std::logic_error` and returns nothing.
 
 **Only tested:**
 - telling whether two edges cross, and that the sweeps find every crossing and pair of neighbors
 - that the steps add up to the right weld or subtraction, with no seam
 - joining edges into outlines that don't touch themselves, their order, and which piece a hole is in
 - all that a slack does, apart from being refused
-- the offsets' distances, and all that's said of marks
-- that each call applies its least area last, to pieces before holes, and never to marks, and which
-  piece a hole belongs to afterward
+- the offsets' distances, and all that's said of marks, where REVIEWS.md lists two known bugs
+- that each call applies its least area last, to pieces before holes, and never to marks
 - all that bridging does, apart from being refused: where bridges go, what they add, and which pieces
   are loose
 - that an awkward drawing never makes a guard fail, the stack that a call needs, and the C++ header
