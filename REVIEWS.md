@@ -59,3 +59,45 @@ The first four are as NOTES.md or README.md describes, but could spoil a cut.
   most of the seam is within the slack.
 - **README.md's 10 s for a million points is for curves.** 250,000 squares took 43 s and 2.2 GB to
   shrink by 100. The million points of lettering in `large_test` took 15 s on the same machine.
+
+## 2027-01-07, at 70ca283
+A second review of the same code, again from C++, where the first didn't look. **I found no new bug.**
+The three above are still open.
+
+**Tried, and found nothing wrong but what's listed below:**
+- Where bridges go, against a search of every pair of sides, in all three directions: 37,000 nested
+  drawings with 257,000 bridges. Shuffling and reversing the outlines changed no piece.
+- 94,000 drawings of tiny islands along slanting walls up to 80,000,000,000 long, through all four
+  calls. None threw, and bridging removed nothing.
+- A slack on curved and star-shaped inlays that were flattened in two ways. Also 1,600,000 turned or
+  ill-fitting sets of rectangles and triangles, against the exact drawing. None left a hair.
+- Marks on 63,000 drawings of fins, slits, lenses and moats, and on 20,000 slivers that a least area
+  took. No thin feature was lost without one.
+- False marks on polygons, ellipses, fine circles and butt joints, and after bridging or an earlier
+  offset. They showed only on curves whose sides are a unit or two long, which looks like bug 2 above.
+- The time for fans, sunbursts, spirals, hatching and perforated sheets, and for bridging a million
+  points in five layouts. No bridging took over 1.4 times as long as the offset, where I timed both.
+- Calls before `main`, on a coroutine's stack, in each rounding mode and with floating-point traps on.
+  Also README.md's example, and odd arguments to the demo.
+
+### For the owner to decide
+These are all within what README.md and NOTES.md allow. "The frame" is (0,0) to (10000,10000), with the
+hole (2000,2000) to (8000,8000).
+- **A bridge can hang on a hair, with no warning.** Bridge the frame, the hair (2000,5000) to
+  (3500,5002) and the island (4000,4000) to (6000,6000), with a width of 400 and a reach of 5000. The
+  bridge starts at the hair's end, so 2 units hold the island. Nothing is loose, and offsetting by 100
+  gives no mark. The cusp between two round cutters that barely overlap does the same: a bridge 400
+  wide hung on under 20 units.
+- **A crumb gets a whole bridge, if the least area goes only to the last call,** as README.md advises.
+  Bridge the frame and the crumb (5000,5000) to (5003,5003), with a width of 1500 and a reach of 5000.
+  A stub of 5,400,000 square units now juts into the hole, and offsetting with a least area of 40,000
+  keeps it. Giving the least area to the call before `bridge` too avoids that.
+- **Shapes that overlap along one line are far slower if the line slants.** README.md gives 9 s and
+  2 GB for 3,000. Weld the rectangles (100i,0) to (100i+100000,1000+i), for i from 0 to 999, turned by
+  0.3 radians. That takes 12 s and 3.2 GB, against 1.5 s and 0.24 GB unturned. 1,500 such, each
+  150,000 long, take 26 s and 6.4 GB.
+- **A shape that's drawn twice loses its own slits to a slack.** One shape with the outlines (0,0) to
+  (1000,200) and (400,50) to (401,150) keeps its slit with a slack of 2. Two copies of it don't.
+- **A slack can leave a speck where a sharp tip just touches a cutter's edge.** From (147,-280) (9,-424)
+  (3,-141), subtract (-133,-427) (145,-139) (-421,-149) with a slack of 2. The tip stays as a piece of
+  half a square unit. It's too small for any useful least area to keep.
