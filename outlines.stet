@@ -63,6 +63,8 @@ pub data Bridged {
   bridges: List<Bridge>,
   // The positions of the pieces that are still islands, in order.
   loose: List<Size>,
+  // The positions of the bridges that hang on too little at one end, in order.
+  weak: List<Size> = [],
 }
 
 // Where a point is in a call's arguments, counting from zero.

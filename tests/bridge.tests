@@ -221,3 +221,34 @@ test "a crowd of overlapping strips keeps to half the width" {
   // The other four are the frame's own corners.
   expect distances.count(distance => 1470.0 <= distance <= 1503.0) == distances.size - 4
 }
+
+fn island() -> Shape { block(4000, 4000, 6000, 6000) }
+
+test "a bridge that hangs on a hair is weak, and still holds its island" {
+  result = bridge([frame(), island(), block(2000, 5000, 3500, 5002)], 400, 5000)
+  expect result.bridges == [line((3500, 5001), (4000, 5001))]
+  expect result.weak == [0] and result.loose.is_empty()
+
+  without_hair = bridge([frame(), island()], 400, 5000)
+  expect without_hair.bridges.size == 1 and without_hair.weak.is_empty()
+}
+
+test "a bridge from a tip of 53 degrees is weak, and one from a tip of 67 is firm" {
+  half = each(750, 1000)
+  triangle = shape(outline([(2000, 5000 - half), (3500, 5000), (2000, 5000 + half)]))
+  result = bridge([frame(), island(), triangle], 400, 5000)
+  expect result.bridges == [line((3500, 5000), (4000, 5000))]
+  expect result.weak == if half == 750 { [0] } else { [] }
+}
+
+test "a bridge that lands on an island's sharp tip is weak" {
+  triangle = shape(outline([(4600, 5000), (6600, 4500), (6600, 5500)]))
+  result = bridge([frame(), block(2500, 4000, 4000, 6000), triangle], 400, 5000)
+  expect result.bridges == [line((2000, 5000), (2500, 5000)), line((4000, 5000), (4600, 5000))]
+  expect result.weak == [1]
+}
+
+test "a bridge to a crumb is weak" {
+  result = bridge([frame(), block(5000, 5000, 5003, 5003)], 1500, 5000)
+  expect result.bridges.size == 1 and result.weak == [0]
+}
