@@ -252,3 +252,47 @@ test "a bridge to a crumb is weak" {
   result = bridge([frame(), block(5000, 5000, 5003, 5003)], 1500, 5000)
   expect result.bridges.size == 1 and result.weak == [0]
 }
+
+test "a tip of 54 degrees is weak and one of 61 is firm, at any angle and width" (
+  turn: u16,
+  extra: u8,
+) {
+  (degrees, half) = each((54, 764), (61, 884))
+  for (root, tip) in [(2000, 3500), (6500, 5000)] {
+    triangle = shape(outline([(root, 5000 - half), (tip, 5000), (root, 5000 + half)]))
+    other = if root < tip { island() } else { block(1000, 3000, 4500, 7000) }
+    result = bridge(all_turned([frame(), other, triangle], turn), 100 + 4 * Int(extra), 5000)
+    expect result.bridges.size == 1 and result.weak.size == Int(degrees < 55)
+  }
+}
+
+test "all of a piece that the rim meets counts, and no other piece does" {
+  // Each of the fork's three prongs covers 23 degrees of the rim.
+  prongs = [-1, 0, 1].map(at => block(2000, 4960 + 100 * at, 3500 - 10 * at * at, 5040 + 100 * at))
+  expect bridge([frame(), island()] + prongs, 400, 5000).weak.is_empty()
+
+  // Now the outer two are islands, and the last bridge starts on the middle one.
+  apart = [block(2100, 4860, 3490, 4940), prongs[1], block(2100, 5060, 3490, 5140)]
+  result = bridge([frame(), island()] + apart, 400, 5000)
+  expect result.bridges[2] == line((3500, 5000), (4000, 5000)) and result.weak.has(2)
+}
+
+test "an island's own hole covers none of the rim" {
+  wall = each(20, 100)
+  letter = Shape {
+    outlines: [
+      rectangle(3000, 4000, 5000, 6000),
+      rectangle(3000 + wall, 4000 + wall, 5000 - wall, 6000 - wall),
+    ],
+  }
+
+  expect bridge([frame(), letter], 400, 5000).weak.size == Int(wall == 20)
+}
+
+test "a bridge of no length is judged on each of its two pieces" {
+  half = each(900, 1200)
+  kite = shape(outline([(2000, 5000), (4000, 5000 - half), (6000, 5000), (4000, 5000 + half)]))
+  result = bridge([frame(), kite], 400, 0)
+  expect result.bridges == [line((2000, 5000), (2000, 5000))]
+  expect result.weak.size == Int(half == 900)
+}

@@ -1,6 +1,7 @@
 // Bridges on generated drawings, against a slow account of the rules that tries every pair of
 // sides.
 
+import math { tau }
 import outlines { Bridge, Direction, Piece, Point, Shape, bridge, max_coordinate, weld }
 import random
 import ./model { Side, rectangle }
@@ -190,6 +191,45 @@ fn is_on_strip(point: Point, line: Side, radius: F64, pieces: [Piece]) -> Bool {
       model.is_material([model.shape(hole)], point)
         == model.is_material([model.shape(hole)], middle)
     })
+}
+
+// Returns how many degrees of a circle's rim are on the piece, by trying a point in each degree. It
+// magnifies them both, so that those points can be on the grid.
+fn degrees_covered(piece: Piece, center: Point, radius: Int) -> Int {
+  magnified = Shape {
+    outlines: model.as_shape(piece).outlines.map(corners => corners.map(corner => {
+      Point { x: 1000 * (corner.x - center.x), y: 1000 * (corner.y - center.y) }
+    })),
+  }
+
+  rim = List.filled_by(360, degree => {
+    model.moved(Point { x: 0, y: 0 }, 1000.0 * F64(radius), tau * (F64(degree) + 0.5) / 360.0)
+  })
+
+  rim.count(point => model.is_material([magnified], point))
+}
+
+// Where an end is on several pieces, it's enough that the verdict suits one of them.
+fn expect_right_verdicts(job: Job) {
+  (pieces, result) = (weld(job.shapes), job.run())
+  expect result.weak.is_sorted() and result.weak.all(at => at < result.bridges.size)
+  for at, line in result.bridges {
+    [held, island] = [line.from, line.to].map(end => {
+      pieces
+        .filter(piece => model.distance_to(sides_of(piece), end) <= 0.71)
+        .map(piece => degrees_covered(piece, end, (job.width + 1) / 2))
+    }) else panic("a line has two ends")
+
+    if result.weak.has(at) {
+      expect (held + island).any(degrees => degrees < 60)
+    } else {
+      expect held.any(degrees => degrees >= 55) and island.any(degrees => degrees >= 55)
+    }
+  }
+}
+
+test "I'm told of every weak bridge, and never of a firm one" (seed: u64) {
+  for job in [awkward_job(seed), square_job(seed)] { expect_right_verdicts(job) }
 }
 
 test "each bridge is the shortest that's left, to within 3 units" (seed: u64) {
