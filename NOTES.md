@@ -27,6 +27,7 @@
 9. **No piece or hole that I get back to cut is smaller than my least area.**
 10. **A least area only takes whole outlines away.** Each one that I get back to cut is, corner for
     corner, one that I'd get with a least area of 0. A least area of 0 changes no answer.
+11. **I'm told of every weak bridge, and never of a firm one.**
 
 ## Other rules that a user would notice
 - An outline with no area, such as one with fewer than three points, adds nothing and isn't an error.
@@ -71,6 +72,9 @@
   strip meets toward the empty space, by up to a unit more.
 - An island that a strip only happens to touch is welded on, so it isn't loose, but no bridge starts
   from it in that call. Bridging the result again can hold what's inside it.
+- The circle that judges a bridge goes by the width once that's rounded up. The line between weak and
+  firm is at 57.5 degrees.
+- A bridge is judged by its own two ends, so one that starts from a weakly held island may be firm.
 - A piece's material is what's inside its outer outline and outside its holes. A hole's empty space is
   what's inside it and outside the outer outlines of the islands that stay.
 - A piece that's left out takes its holes with it, but an island in one is judged by itself.

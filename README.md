@@ -10,9 +10,9 @@ out. It's written in Stet, with a sweep line and exact arithmetic.
     dist/lamp dist
 
 The demo, cpp/lamp.cpp, draws the side of a plywood lamp and runs it on a simulated machine. It
-bridges the lamp's star, reports any loose pieces, and writes dist/before.svg and dist/after.svg,
-with the marks in red. Try a wider kerf with `dist/lamp dist 3500`, or a reach that's too short for
-the star with `dist/lamp dist 300 2000`.
+bridges the lamp's star, reports any weak bridges and loose pieces, and writes dist/before.svg and
+dist/after.svg, with the marks in red. Try a wider kerf with `dist/lamp dist 3500`, or a reach that's
+too short for the star with `dist/lamp dist 300 2000`.
 
 ## Call it
 ```cpp
@@ -45,7 +45,7 @@ Save that as example.cpp, and after `make`:
 | `weld(shapes, slack = 0, least_area = 0)` | What's in any of the shapes. |
 | `subtract(shapes, cutters, slack = 0, least_area = 0)` | What's in any of the shapes and none of the cutters. |
 | `offset(shapes, distance, tolerance = 1, least_area = 0)` | The weld, grown by the distance or shrunk if that's negative, and the marks. |
-| `bridge(shapes, width, reach, direction = Direction::any)` | The weld with its islands joined on, the bridges, and which pieces are still loose. |
+| `bridge(shapes, width, reach, direction = Direction::any)` | The weld with its islands joined on, the bridges, which of them are weak, and which pieces are still loose. |
 
 Coordinates and distances may be up to 100,000,000,000 either way, a slack or a reach from 0 to that,
 and a width from 10 to that. A least area is from 0 to 1,000,000,000,000,000,000. Anything else
@@ -133,6 +133,15 @@ which is then held too, and repeats that until no line is within the reach.
 - `bridges` has each line's ends, `from` the held piece `to` the island, in the order taken. `loose`
   has the positions of the pieces that are still islands.
 
+**Weak bridges.** A bridge can land on a hair, a sharp tip or a crumb, and snap off there. `weak` has
+the positions in `bridges` of those that do, so that you can try another direction.
+- Take the circle of half the width round each end. A bridge is weak if, at either end, the piece that
+  it lands on covers under 55 degrees of the rim in all. It's firm if both cover 60 or more.
+- That goes by the weld, before any bridge is added. A crumb that's inside the circle covers none.
+- A weak bridge still holds its island, which isn't loose.
+- **A thin place that's further off isn't seen.** A bridge that lands on a knob is firm, however thin
+  the knob's stalk is.
+
 ## What's proved, and what isn't
 The proofs are about single steps, and no proof joins them into a whole weld, offset or bridging.
 Those that are about a result say nothing of a call that throws `std::logic_error`.
@@ -179,14 +188,14 @@ the sweep finds next to each other. If one of those checks or any other ever fai
 - all that a slack does, apart from being refused
 - the offsets' distances, and all that's said of marks, where REVIEWS.md lists two known bugs
 - that each call applies its least area last, to pieces before holes, and never to marks
-- all that bridging does, apart from being refused: where bridges go, what they add, and which pieces
-  are loose
+- all that bridging does, apart from being refused: where bridges go, what they add, which are weak,
+  and which pieces are loose
 - that an awkward drawing never makes a guard fail, the stack that a call needs, and the C++ header
 
 The tests compare results with a slow, plain model, on generated drawings that are full of shared
 edges, near misses and self-crossings. Floating point is used only to choose the corners of the
-offset's circle and of a bridge, to measure a gap against the slack, to measure a bridge's length,
-and to choose and place marks. Where a bridge meets an edge, it's also a quick first try at which
+offset's circle and of a bridge, to measure a gap against the slack, to measure a bridge's length
+and its rims, and to choose and place marks. Where a bridge meets an edge, it's also a quick first try at which
 side of a line a point is on, and exact arithmetic settles any doubt.
 
 ## Speed
@@ -210,7 +219,7 @@ These are known to be slower than their size suggests:
 | Path | What it has |
 |-|-|
 | outlines.stet | The four calls |
-| src/ | Their steps, in order: grid, gaps, crossings, snap, regions, fillings, rings and sieve, then pen, offsets, marks and necks, then lines, forest, routes, spots, carving and bridges |
+| src/ | Their steps, in order: grid, gaps, crossings, snap, regions, fillings, rings and sieve, then pen, offsets, marks and necks, then lines, forest, routes, spots, carving, bridges and rims |
 | src/proofs/ | The lemmas, and the plain definitions of material and area |
 | tests/ | The plain model, and the calls' tests |
 | cpp/ | The C++ header, the demo and the C++ tests, which test/hosts.sh runs |

@@ -13,6 +13,7 @@ import ./src/marks
 import ./src/offsets
 import ./src/pen { Pen }
 import ./src/regions
+import ./src/rims
 import ./src/rings { Nest }
 import ./src/routes
 import ./src/sieve
@@ -220,6 +221,9 @@ export fn offset(shapes: [Shape], distance: Int, tolerance: Int = 1, least_area:
 // Welds the shapes, and then joins each island to a piece that's already held, by the shortest line
 // in that direction that's no longer than `reach`. A bridge is a strip along its line, with round
 // ends, and adds material only in the hole that the line crosses. An odd width is rounded up.
+//
+// A bridge is weak if, at either end, the welded piece that it lands on covers under 55 degrees of
+// the circle of half the width. It's firm if both cover 60 or more.
 export fn bridge(shapes: [Shape], width: Int, reach: Int, direction: Direction = :any) -> Bridged
     fails Problem {
   claim succeeds
@@ -237,9 +241,9 @@ export fn bridge(shapes: [Shape], width: Int, reach: Int, direction: Direction =
   welded = regions.union(regions_of(shapes, []).0)
   var nest = Nest(welded)
   taken = routes.routes(nest, reach, direction)
-  if not taken.is_empty() {
-    nest = Nest(bridges.bridged(welded, nest, taken, width.ceil_div(2)))
-  }
+  radius = width.ceil_div(2)
+  weak = rims.weak_routes(nest, taken, radius)
+  if not taken.is_empty() { nest = Nest(bridges.bridged(welded, nest, taken, radius)) }
 
   // A strip may have caught an island that no line reached, so this goes by the result.
   loose = nest.island_pieces()
@@ -250,6 +254,7 @@ export fn bridge(shapes: [Shape], width: Int, reach: Int, direction: Direction =
       to: point_of(route.line.to),
     }),
     loose,
+    weak,
   }
 }
 

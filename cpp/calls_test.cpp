@@ -66,6 +66,10 @@ static void test_bridge() {
   expect(bridge(framed, 400, 1499, Direction::level).loose.empty(), "a level bridge reaches");
   expect(bridge(framed, 400, 1499, Direction::upright).loose == std::vector<size_t>{1}, "an upright one doesn't");
 
+  expect(held.weak.empty(), "a firm bridge isn't weak");
+  framed.push_back(box(7000, 5000, 7003, 5003));
+  expect(bridge(framed, 400, 5000).weak == std::vector<size_t>{0}, "a weak bridge gets across");
+
   Bridged nothing = bridge({}, 400, 5000);
   expect(nothing.pieces.empty() && nothing.bridges.empty() && nothing.loose.empty(), "no shapes give empty lists");
 }

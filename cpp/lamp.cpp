@@ -149,6 +149,10 @@ int main(int count, char **arguments) try {
     Point corner = held.pieces[piece].outer[0];
     std::printf("a loose piece will fall out near (%.1f, %.1f) mm\n", corner.x / 1000.0, corner.y / 1000.0);
   }
+  for (size_t bridge : held.weak) {
+    Point end = held.bridges[bridge].to;
+    std::printf("a weak bridge could snap near (%.1f, %.1f) mm\n", end.x / 1000.0, end.y / 1000.0);
+  }
   for (const Piece &mark : beam.vanished) {
     std::printf("too narrow to cut near (%.1f, %.1f) mm\n", mark.outer[0].x / 1000.0, mark.outer[0].y / 1000.0);
   }

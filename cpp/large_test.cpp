@@ -95,6 +95,7 @@ static void test_square_islands() {
 
   Bridged held = timed("bridge square islands", field, far_bridge);
   expect(holds_all(held, 10'000) && held.pieces[0].holes.size() == 1, "10,000 islands leave one hole");
+  expect(held.weak.empty(), "each bridge is firm");
   for (Bridge line : held.bridges) {
     expect(std::hypot(line.to.x - line.from.x, line.to.y - line.from.y) == 1000, "each bridge is 1000 long");
   }
@@ -102,6 +103,7 @@ static void test_square_islands() {
   // Every strip overlaps all the others.
   held = timed("  with the widest bridges", field, [](const Shapes &all) { return bridge(all, 100'000'000'000, 1000); });
   expect(holds_all(held, 10'000) && is_one_solid(held.pieces), "the widest bridges fill the hole");
+  expect(held.weak.size() == 10'000, "each island is a crumb to the widest bridges");
 }
 
 // Half of the points are in the hole's own outline, which is far from all of its islands.

@@ -55,6 +55,7 @@ struct Bridged {
   Pieces pieces;
   std::vector<Bridge> bridges;  // In the order that they were taken.
   std::vector<size_t> loose;    // The positions of the pieces that are still islands.
+  std::vector<size_t> weak;     // The positions of the bridges that hang on too little at one end.
 };
 
 // Turns one call's result into the next call's argument.
@@ -158,7 +159,8 @@ inline Bridged bridge(const Shapes &shapes, int64_t width, int64_t reach, Direct
   const outlines_Bridged &found = result.ok;
   return {detail::copy(found.pieces),
           {found.bridges.data, found.bridges.data + found.bridges.size},
-          {found.loose.data, found.loose.data + found.loose.size}};
+          {found.loose.data, found.loose.data + found.loose.size},
+          {found.weak.data, found.weak.data + found.weak.size}};
 }
 
 }  // namespace outlines

@@ -39,6 +39,19 @@ pub fn Bounds.overlaps(self, other: Bounds) -> Bool {
     and other.low.y <= @high.y
 }
 
+// How near a place in this box can be to a place in the other.
+pub fn Bounds.least_distance(self, other: Bounds) -> F64 {
+  x = max(max(@low.x - other.high.x, other.low.x - @high.x), 0)
+  y = max(max(@low.y - other.high.y, other.low.y - @high.y), 0)
+  F64(i128(x) * x + i128(y) * y).sqrt()
+}
+
+pub fn Bounds.greatest_distance(self, other: Bounds) -> F64 {
+  x = max(@high.x - other.low.x, other.high.x - @low.x)
+  y = max(@high.y - other.low.y, other.high.y - @low.y)
+  F64(i128(x) * x + i128(y) * y).sqrt()
+}
+
 fn Bounds.center(self) -> Point {
   Point { x: (@low.x + @high.x) >> 1, y: (@low.y + @high.y) >> 1 }
 }

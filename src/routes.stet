@@ -9,8 +9,8 @@ import ./grid { Edge, Point }
 import ./lines { Direction, Line }
 import ./rings { Nest }
 
-// A line from a held piece to an island, and the position of the hole's ring.
-pub data Route { line: Line, hole: Size }
+// A line from a held piece to an island, and the positions of their outer rings and of the hole's.
+pub data Route { line: Line, held: Size, island: Size, hole: Size }
 
 // Returns the shortest line from a held piece to an island, again and again until none is in reach.
 pub fn routes(nest: Nest, reach: Size, direction: Direction) -> List<Route> {
@@ -31,7 +31,14 @@ pub fn routes(nest: Nest, reach: Size, direction: Direction) -> List<Route> {
     hole = nest.parents[loose.ring] else panic("an island is in a hole")
     line = lines.shortest(held.edge, loose.edge, direction) else panic("the sides were in reach")
     (from_sides, to_sides) = (sides_at(nest, held, line.from), sides_at(nest, loose, line.to))
-    found.push(Route { line: lines.centered(line, from_sides, to_sides, direction), hole })
+    around = nest.parents[hole] else panic("a hole is in a piece")
+    found.push(Route {
+      line: lines.centered(line, from_sides, to_sides, direction),
+      held: if held.ring == hole { around } else { held.ring },
+      island: loose.ring,
+      hole,
+    })
+
     search.hold(loose.ring, hole)
   }
 

@@ -7,11 +7,12 @@ make -s -j4
 dist/calls_test
 dist/large_test
 
-# A bridge holds the lamp's star. Four slits and three sharp crevices are too narrow.
+# A weak bridge holds the lamp's star by a tip. Four slits and three sharp crevices are too narrow.
 rm -f dist/before.svg dist/after.svg
 dist/lamp dist > dist/lamp.txt
 test "$(head -n 1 dist/lamp.txt)" = "1 pieces, 23 cuts, 1704 mm"
 grep -qx '1 bridges, 0 loose pieces' dist/lamp.txt
+grep -qx 'a weak bridge could snap near (52.3, 33.5) mm' dist/lamp.txt
 test "$(grep -c 'too narrow' dist/lamp.txt)" = 7
 grep -q '</svg>' dist/before.svg
 test "$(grep -c "fill='#e0202a'" dist/after.svg)" = 7

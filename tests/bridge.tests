@@ -258,7 +258,7 @@ test "a tip of 54 degrees is weak and one of 61 is firm, at any angle and width"
   extra: u8,
 ) {
   (degrees, half) = each((54, 764), (61, 884))
-  for (root, tip) in [(2000, 3500), (6500, 5000)] {
+  for (root, tip) in [(1800, 3300), (6500, 5000)] {
     triangle = shape(outline([(root, 5000 - half), (tip, 5000), (root, 5000 + half)]))
     other = if root < tip { island() } else { block(1000, 3000, 4500, 7000) }
     result = bridge(all_turned([frame(), other, triangle], turn), 100 + 4 * Int(extra), 5000)
