@@ -103,3 +103,43 @@ test "an offset loses just what's smaller than the least area" (
   shapes = drawing(seed, is_nested)
   expect_sifted(seed, least_area => offset(shapes, distance % 4, 1, least_area).pieces)
 }
+
+// Makes room for probes between the grid's own points.
+fn magnified(pieces: [Piece]) -> List<Shape> {
+  pieces.map(piece => Shape {
+    outlines: model.as_shape(piece).outlines
+      .map(corners => corners.map(corner => { Point { x: 4 * corner.x, y: 4 * corner.y } })),
+  })
+}
+
+test "an offset marks all that its least area takes, and nothing more that's far from that" (
+  seed: u64,
+  is_nested: Bool,
+  drawn_distance: i8,
+) {
+  (shapes, distance) = (drawing(seed, is_nested), drawn_distance % 4)
+  plain = offset(shapes, distance)
+  var rng = random.new(seed)
+  twice_area = rng.choice(twice_areas(plain.pieces)) else return
+  least_area = Int(min(twice_area / 2 + 1, max_least_area))
+  result = offset(shapes, distance, 1, least_area)
+  model.expect_clean(result.vanished)
+
+  // Leaving pieces out takes material from the first of these, and filling holes adds the rest.
+  large = magnified(plain.pieces.filter(piece => model.twice_material(piece) >= 2 * least_area))
+  (whole, sifted) = (magnified(plain.pieces), magnified(result.pieces))
+  (marks, plain_marks) = (magnified(result.vanished), magnified(plain.vanished))
+  kept_sides = model.sides_of(sifted)
+  taken_sides = model.sides_of(whole).filter(side => not kept_sides.has(side))
+
+  for point in model.probes(model.sides_of(whole + marks), seed, 200) {
+    is_taken = not model.is_material(large, point) and model.is_material(whole + sifted, point)
+    if is_taken {
+      expect model.is_material(marks, point)
+    } else if model.is_material(marks, point) and not model.is_material(plain_marks, point) {
+      // A sliver's mark covers the thin feature that it was left from.
+      expect model.distance_to(taken_sides + model.sides_of(plain_marks), point)
+        <= 4.0 * (3.0 * F64(distance.abs()) + 2.5)
+    }
+  }
+}
