@@ -1,8 +1,7 @@
 # Notes
 
 ## Open questions
-- Should an offset mark everything that the least area removes? Today it marks only a sliver that may
-  be the last of a thin feature, since rule 5 says that a sturdy part isn't marked.
+None.
 
 ## Rules that must always hold
 1. **Material is material, and a hole is a hole,** however deeply they nest and whichever way I
@@ -16,8 +15,8 @@
    offset moves it by the distance that I gave, to within my tolerance and that rounding. A slack
    never turns material into empty space, or the reverse, further than the slack plus 2 units from an
    edge that I drew.
-5. **An offset never loses a thin feature without marking the place,** and doesn't mark a sturdy
-   part.
+5. **An offset never loses a thin feature, or anything to my least area, without marking the place.**
+   It doesn't mark a sturdy part that I get back.
 6. **An awkward drawing never crashes my application or overflows.** A number that's out of range
    is refused, and I'm told which.
 7. **Every island comes back joined to its part by more than a point, or I'm told that it's loose.**
@@ -86,7 +85,7 @@
 - If a least area removes a sliver that an offset narrowed, the marks are as if the offset had lost
   it. A sliver is a piece or a hole that the offset's own error could account for, so it's up to about
   6 units wide at a tolerance of 1, and a feature that's that much wider than "thin" may be marked.
-  A looser tolerance adds up to twice itself, or 4% of the distance if that's less. Nothing else that
-  a least area removes gets a mark.
+  A looser tolerance adds up to twice itself, or 4% of the distance if that's less. Anything else
+  that a least area removes is marked as it was after the offset.
 - A million points take about as long with a least area as without.
 - A call needs about 128 KB of stack. With too little, it throws `std::logic_error`.

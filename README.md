@@ -94,6 +94,7 @@ for an inward offset, and gaps for an outward one. A patch covers:
 - a neck, where a piece broke or a gap sealed, and any point where two outlines touched
 - a fin or a crevice that's longer than twice the distance
 - the tip of a corner that's sharper than 55 degrees, but not an ordinary corner of 60 or more
+- whatever the least area left out or filled, thin or not
 
 Fins and tips are measured with 2 units of slack for rounding, which NOTES.md describes. So at a
 distance of under 5 units, a tip may lose too little to be marked.
@@ -103,8 +104,10 @@ pieces. First each piece with less material than that is left out. Then each hol
 space is filled. One of just that area stays, and every outline that stays is exactly as it was.
 - An island is judged by itself, so it can outlast a thin frame. It isn't part of its hole's empty
   space, so a thin moat may be filled, which joins the island to the piece around it.
-- Marks are never left out. A thin feature whose last sliver is removed gets one, but a sturdy piece
-  or hole goes **without a mark.** To see what went, compare with the same call without a least area.
+- An offset marks the material of each piece that it leaves out, and the empty space of each hole that
+  it fills, at any distance. No mark is left out for being small.
+- A weld and a subtraction have no marks. To see what their least area would take, give it to an
+  offset by 0 instead.
 
 **Choosing a least area.** Start with **the square of your kerf,** since a smaller hole is little more
 than a scorch. If a unit is a micrometer, a square millimeter is 1,000,000, and a 0.2 mm kerf gives

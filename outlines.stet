@@ -48,7 +48,8 @@ pub data Piece { outer: List<Point>, holes: List<List<Point>> }
 pub data Offset {
   pieces: List<Piece>,
   // Patches over the places where a thin feature was lost: material for an inward offset, and a gap
-  // or a hole for an outward one. They're for showing to a person, and not for cutting.
+  // or a hole for an outward one. They also cover what the least area left out or filled. They're
+  // for showing to a person, and not for cutting.
   vanished: List<Piece>,
 }
 
@@ -172,7 +173,8 @@ export fn subtract(
 // Welds the shapes, and then moves every edge outward by `distance`, or inward if that's negative.
 // Corners that the edges move away from become round, as a laser's spot is. `tolerance` is how far
 // the straight sides that stand for a circle may fall short of it. `least_area` is as for `weld`,
-// and applies to the pieces once they've been offset. It never removes a mark.
+// and applies to the pieces once they've been offset. All that it takes is marked, and it never
+// removes a mark.
 export fn offset(shapes: [Shape], distance: Int, tolerance: Int = 1, least_area: Int = 0) -> Offset
     fails Problem {
   claim succeeds
@@ -198,7 +200,8 @@ export fn offset(shapes: [Shape], distance: Int, tolerance: Int = 1, least_area:
 
   before = regions.union(regions_of(shapes, []).0)
   if distance == 0 {
-    return Offset { pieces: pieces_of(before, least_area), vanished: [] }
+    unmoved = Nest(before)
+    return marked(unmoved, sieve.sifted(unmoved, least_area), least_area, [])
   }
 
   pen = Pen(distance.abs(), tolerance)
@@ -206,15 +209,21 @@ export fn offset(shapes: [Shape], distance: Int, tolerance: Int = 1, least_area:
   whole = Nest(after)
   sifted = sieve.sifted(whole, least_area)
   dropped = sieve.dropped(whole, sifted, is_hole: distance > 0)
-  vanished = if distance > 0 {
-    marks.vanished(regions.reversed(before), regions.reversed(after), dropped, pen)
+  thin = if distance > 0 {
+    marks.over_thin(regions.reversed(before), regions.reversed(after), dropped, pen)
   } else {
-    marks.vanished(before, after, dropped, pen)
+    marks.over_thin(before, after, dropped, pen)
   }
 
+  marked(whole, sifted, least_area, thin)
+}
+
+// Returns the sifted pieces, with marks on what sifting took and wherever the patches are.
+fn marked(whole: Nest, take sifted: Nest, least_area: Int, take patches: List<Edge>) -> Offset {
+  patches.append(marks.over_pieces(sieve.taken(whole, sifted, least_area)))
   Offset {
     pieces: sifted.into_pieces().map(piece_of),
-    vanished: pieces_of(vanished, least_area: 0),
+    vanished: pieces_of(offsets.covered_by(patches), least_area: 0),
   }
 }
 

@@ -80,11 +80,11 @@ static void test_pinholes(size_t count) {
   timed("offset them by a kerf", sheet, [](const Shapes &all) { return offset(all, 100); });
   Offset kerf = timed("  with a least area", sheet, [](const Shapes &all) { return offset(all, 100, 1, 1'000'000); });
   expect(has_only_windows(kerf.pieces), "an offset loses each pinhole and crumb");
-  expect(kerf.vanished.size() == count / 2, "only the pinholes that were slivers are marked");
+  expect(kerf.vanished.size() == 2 * count, "each pinhole and crumb is marked");
   kerf = timed("  with the largest one", sheet, [](const Shapes &all) {
     return offset(all, 100, 1, 1'000'000'000'000'000'000);
   });
-  expect(kerf.pieces.empty(), "the largest least area leaves nothing");
+  expect(kerf.pieces.empty() && kerf.vanished.size() == count + 1, "the largest least area leaves only marks");
 }
 
 static void test_square_islands() {

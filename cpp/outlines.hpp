@@ -40,7 +40,7 @@ using Pieces = std::vector<Piece>;
 
 struct Offset {
   Pieces pieces;
-  Pieces vanished;  // Patches over the thin features that were lost.
+  Pieces vanished;  // Patches over the thin features that were lost, and over what the least area took.
 };
 
 enum class Direction : outlines_Direction {

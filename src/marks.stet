@@ -1,7 +1,6 @@
-// Finds the thin features that an offset lost.
+// Finds the thin features that an offset lost, and draws the patches that mark a loss.
 //
-// Everything here is about the side of the outlines that shrank. For an inward offset that's the
-// material, and for an outward one it's the gaps, so the caller passes reversed regions.
+// A patch is some closed curves that wind counterclockwise round what it covers.
 
 import math { pi }
 import ./boxes { Bounds }
@@ -13,16 +12,19 @@ import ./regions
 import ./rings { Ring }
 import ./snap
 
-// Returns a region that covers each place where something thin was lost. `dropped` are the rings of
+// Returns patches that cover each place where something thin was lost. `dropped` are the rings of
 // those pieces of `offset` that a least area has taken away.
-pub fn vanished(before: [Edge], offset: [Edge], dropped: [Ring], pen: Pen) -> List<Edge> {
+//
+// This is about the side of the outlines that shrank. For an inward offset that's the material, and
+// for an outward one it's the gaps, so the caller passes reversed regions.
+pub fn over_thin(before: [Edge], offset: [Edge], dropped: [Ring], pen: Pen) -> List<Edge> {
   after = if dropped.is_empty() { offset } else { without_slivers(offset, dropped, pen)[..] }
 
   // A piece with nothing left on it is gone, however small it was. What's left never touches the
   // old edges, since even the smallest pen reaches a unit in x and y, and rounding takes back half.
   outlines = rings.rings(before)
   gone = rings.bare_pieces(before, outlines, after)
-  var patches = gone.flat_map(ring => patch_over(ring.corners, ring.is_hole))
+  var patches = over_pieces(gone)
 
   // Rounding the pen and then the result can break a neck that's up to 3 units wider than the pen.
   broken = necks.narrower_than(outlines, 2 * pen.radius() + 3)
@@ -47,12 +49,17 @@ pub fn vanished(before: [Edge], offset: [Edge], dropped: [Ring], pen: Pen) -> Li
     }
   }
 
-  offsets.covered_by(patches)
+  patches
+}
+
+// Returns patches that cover some whole pieces, given all of their rings.
+pub fn over_pieces(outlines: [Ring]) -> List<Edge> {
+  outlines.flat_map(ring => patch_over(ring.corners, ring.is_hole))
 }
 
 // A thin feature can outlast an offset as a sliver, since the pen is a little inside its circle. So
-// a dropped piece counts as lost if the offset's error could account for all of it. A wider one was
-// sturdy, and counts as if it were still there.
+// a dropped piece counts as lost if the offset's error could account for all of it. A wider one
+// wasn't thin, and counts as if it were still there.
 fn without_slivers(region: [Edge], dropped: [Ring], pen: Pen) -> List<Edge> {
   pieces = dropped.flat_map(ring => ring.edges).sorted().map(edge => region[edge])
   slivers = rings.bare_pieces(pieces, rings.rings(pieces), offsets.shrunk(pieces, pen.error()))

@@ -13,6 +13,11 @@ pub type Ring {
   pub readonly edges: List<Size>,
 }
 
+// Returns the ring with the material on its other side.
+pub fn Ring.reversed(self) -> Ring {
+  Ring { ..self, corners: @corners[..1] + @corners[1..].reversed(), is_hole: not @is_hole }
+}
+
 // Returns twice the area inside the ring, which is a whole number.
 pub fn Ring.twice_area(self) -> i128 {
   claim result == twice_inside(@corners)

@@ -23,6 +23,16 @@ pub fn sifted(take nest: Nest, least_area: Int) -> Nest {
   without_small(without_crumbs, least_area, is_hole: true)
 }
 
+// Returns the outlines of all that sifting took: the material of each piece that it left out, and
+// the empty space of each hole that it filled. They run as if all of those were pieces.
+pub fn taken(whole: Nest, sifted: Nest, least_area: Int) -> List<Ring> {
+  if whole.rings.size == sifted.rings.size { return [] }
+
+  without_crumbs = without_small(whole, least_area, is_hole: false)
+  dropped(whole, without_crumbs, is_hole: false)
+    + dropped(without_crumbs, sifted, is_hole: true).map(ring => ring.reversed())
+}
+
 // Returns the rings of the pieces, or of the holes, that are in `whole` and not in `sifted`. A
 // piece's rings include its holes, and a hole's include its islands.
 pub fn dropped(whole: Nest, sifted: Nest, is_hole: Bool) -> List<Ring> {

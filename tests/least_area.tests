@@ -49,8 +49,10 @@ test "the least area applies after the offset, even one of no distance" {
 
 test "a mark stays, however small it is" {
   drawing = [panel(), shape(rectangle(11_000, 0, 11_001, 1))]
-  expect offset(drawing, -100, least_area: each(10_000, 100_000_000)).vanished
-    == [solid(rectangle(11_000, 0, 11_001, 1))]
+  speck = solid(rectangle(11_000, 0, 11_001, 1))
+  expect offset(drawing, -100, least_area: 10_000).vanished == [speck]
+  expect offset(drawing, -100, least_area: 100_000_000).vanished
+    == [solid(rectangle(100, 100, 9_900, 9_900)), speck]
 }
 
 test "the largest drawing stays with the largest least area" {

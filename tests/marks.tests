@@ -382,7 +382,7 @@ test "a thin strip is marked if a least area takes the sliver that's left of it"
   expect marks.size == 1 and strip.all(corner => is_marked(marks, corner))
 }
 
-test "a thin part that a least area takes is marked, and a sturdy one isn't" (
+test "a thin part that a least area takes is marked whole, and a wider one in its middle" (
   turn: u8,
   is_cut_out: Bool,
 ) {
@@ -391,15 +391,19 @@ test "a thin part that a least area takes is marked, and a sturdy one isn't" (
   disc = shape(turned(circle(0, -2_000, width / 2, 64), turn))
   marks = sifted_marks([strip, disc], is_cut_out, tolerance, 100_000)
   for middle in [turned_point(1_500, 100, turn), turned_point(0, -2_000, turn)] {
-    expect is_marked(marks, middle) == (width < 200)
+    expect is_marked(marks, middle)
+  }
+
+  for rim in [turned_point(1_500, 10, turn), turned_point(0, -2_080, turn)] {
+    expect is_marked(marks, rim) == (width < 200)
   }
 }
 
-test "a sliver is marked up to 6 units wide, and only if it's taken" (is_cut_out: Bool) {
+test "a sliver that's taken has its whole feature marked, up to 6 units wide" (is_cut_out: Bool) {
   (spare, extra) = (each(1, 6, 7), each(0, 1))
-  strip = rectangle(0, 0, 1_200, 200 + spare)
+  (strip, left) = (rectangle(0, 0, 1_200, 200 + spare), rectangle(100, 100, 1_100, 100 + spare))
   expect sifted_marks([shape(strip)], is_cut_out, 1, 1_000 * spare + extra)
-    == if extra == 1 and spare <= 6 { [solid(strip)] } else { [] }
+    == if extra == 0 { [] } else if spare <= 6 { [solid(strip)] } else { [solid(left)] }
 }
 
 test "a thin ring that a least area takes is marked, and its island isn't" (is_cut_out: Bool) {
@@ -414,7 +418,7 @@ test "a thin ring that a least area takes is marked, and its island isn't" (is_c
   expect not is_marked(marks, Point { x: 0, y: 0 })
 }
 
-test "a least area keeps every mark, and adds none that's deep in a sturdy part" (
+test "a least area keeps every mark, and adds none that's deep in a part that I get back" (
   seed: u64,
   fraction: u8,
   is_inward: Bool,
@@ -424,14 +428,18 @@ test "a least area keeps every mark, and adds none that's deep in a sturdy part"
   distance = 1 + (sides.map(side => side.from.x.abs()).max() else 0) / (4 + Int(fraction) / 4)
   (signed, tolerance) = (if is_inward { -distance } else { distance }, 1 + distance / 50)
   least_area = each(1 + min(distance, 1_000_000_000).pow(2) / 2, outlines.max_least_area)
-  plain = offset(shapes, signed, tolerance).vanished
-  marks = offset(shapes, signed, tolerance, least_area).vanished
+  (whole, sifted) =
+    (offset(shapes, signed, tolerance), offset(shapes, signed, tolerance, least_area))
+  (plain, marks) = (whole.vanished, sifted.vanished)
+  large = whole.pieces.filter(piece => model.twice_material(piece) >= 2 * least_area)
   model.expect_clean(marks)
 
   for point in model.probes(model.sides_of(plain.map(model.as_shape)) + sides, seed, 100) {
     if model.cover(plain, point) == 1 { expect is_marked(marks, point) }
     if model.distance_to(sides, point) > 1.5 * F64(distance) + 10.0 {
-      expect not is_marked(marks, point)
+      is_taken =
+        model.cover(large, point) == 0 and model.cover(whole.pieces + sifted.pieces, point) > 0
+      expect is_marked(marks, point) == is_taken
     }
   }
 }
