@@ -1,8 +1,9 @@
 // A step or a nick of a unit or two shouldn't change whether a corner is marked.
 
-import math { pi }
-import outlines { Piece, Point, offset, subtract, weld }
-import ./model { circle, outline, shape }
+import math { pi, tau }
+import outlines { Piece, Point, Shape, offset, subtract, weld }
+import random
+import ./model { circle, outline, rectangle, shape }
 
 fn is_covered(marks: [Piece], x: Int, y: Int) -> Bool { model.cover(marks, Point { x, y }) == 1 }
 
@@ -20,7 +21,7 @@ test "the sharp crevices where two discs cross are marked" {
 
 test "a right angle isn't marked, even if its path closes a unit off" {
   square = outline([(0, 0), (-4_983, 411), (-5_394, -4_572), (-411, -4_983), (-1, 1)])
-  expect offset([shape(square)], -100).vanished.is_empty()
+  expect offset([shape(square)], each(-100, 100)).vanished.is_empty()
 }
 
 test "a turned notch that's cut with a slack isn't marked" {
@@ -49,4 +50,114 @@ test "a square whose corners are rounded to a radius of 2 isn't marked, at any a
   })
 
   expect offset([shape(square)], -100).vanished.is_empty()
+}
+
+type Flaw = step | two_steps | nick | square_nick | stair | fine_sides
+
+// Returns the points that follow a corner at the origin, on a side that runs that way. They're
+// within 2 units of the side, or of the corner.
+fn flawed_side(flaw: Flaw, turn: F64, edit rng: random.Rng) -> List<Point> {
+  along = 1.0 + 150.0 * rng.float().powi(3)
+  (width, depth) = (F64(1 + rng.below(2)), [-2.0, -1.0, 1.0, 2.0][rng.below(4)])
+  spacing = [1.0, 3.0, 10.0][rng.below(3)]
+  places: List<(F64, F64)> = match flaw {
+    :step => return [Point { x: rng.below(5) - 2, y: rng.below(5) - 2 }]
+    :two_steps => return List.filled_by(2, _ => Point { x: rng.below(3) - 1, y: rng.below(3) - 1 })
+    :nick => [(along, 0.0), (along + width / 2.0, depth), (along + width, 0.0)]
+    :square_nick => [(along, 0.0), (along, depth), (along + width, depth), (along + width, 0.0)]
+    :stair => [(along, 0.0), (along, depth)]
+    :fine_sides => List.filled_by(200, at => (spacing * F64(at + 1), 0.0))
+  }
+
+  places.map(((x, y)) => placed(x, y, turn))
+}
+
+// Rounding can stretch a nick to 3 units.
+fn is_too_large(flaw: Flaw, points: [Point]) -> Bool {
+  steps = List.filled_by(points.size - 1, at => {
+    max((points[at + 1].x - points[at].x).abs(), (points[at + 1].y - points[at].y).abs())
+  })
+
+  flaw is not :fine_sides and steps.any(step => step > 2)
+}
+
+// A bar that comes to a flawed point at the origin, and is blunt everywhere else.
+fn flawed_bar(flaw: Flaw, degrees: Int, length: F64, edit rng: random.Rng) -> List<Point>? {
+  (turn, half) = (tau * rng.float(), F64(degrees).to_radians() / 2.0 * [1.0, -1.0][rng.below(2)])
+  (x, y) = (length * half.cos(), length * half.sin())
+  far = [(x, y), (3.0 * length, y), (3.0 * length, -y), (x, -y)].map(((a, b)) => placed(a, b, turn))
+
+  near = flawed_side(flaw, turn + half, edit rng)
+  if is_too_large(flaw, near) { return none }
+  back = if flaw is :fine_sides { flawed_side(flaw, turn - half, edit rng).reversed() } else { [] }
+  [Point { x: 0, y: 0 }] + near + far + back
+}
+
+test "a tip of under 55 degrees is marked and a corner of 60 isn't, whatever its flaw" (seed: u64) {
+  var rng = random.new(seed)
+  for flaw in Flaw.all {
+    for degrees in [20, 45, 50, 54, 60, 70, 90, 120, 160] {
+      distance = [30, 100, 2_000][rng.below(3)]
+      length = 3_000 + 20 * distance
+      bar = flawed_bar(flaw, degrees, F64(length), edit rng) else continue
+
+      // A step may cross itself and leave a curl. Any more of a knot may leave a crumb of its own.
+      is_knotted = weld([shape(bar)]).map(piece => piece.holes.size) != [0]
+      if is_knotted and flaw is not :step { continue }
+
+      panel = rectangle(-5 * length, -5 * length, 5 * length, 5 * length)
+      (drawn, sign) = [(shape(bar), -1), (Shape { outlines: [panel, bar] }, 1)][rng.below(2)]
+      marks = offset([drawn], sign * distance).vanished
+      expect (flaw, degrees, not marks.is_empty()) == (flaw, degrees, degrees < 55)
+
+      // The other way, the offset only rounds the corner.
+      if degrees >= 60 { expect offset([drawn], -sign * distance).vanished.is_empty() }
+    }
+  }
+}
+
+test "a crevice between curves is judged by the angle that they cross at" (seed: u64) {
+  var rng = random.new(seed)
+  (radius, sides) = [(5_000, 100), (5_000, 2_000), (1_000, 600), (500, 1_000)][rng.below(4)]
+  for degrees in [45, 50, 65] {
+    apart = 2.0 * F64(radius) * (F64(degrees).to_radians() / 2.0).cos()
+    center = placed(apart, 0.0, tau * rng.float())
+    discs = [shape(circle(0, 0, radius, sides)), shape(circle(center.x, center.y, radius, sides))]
+    expect offset(discs, 100).vanished.size == if degrees < 55 { 2 } else { 0 }
+  }
+}
+
+test "a spike or a fin that's a little larger than a nick is still marked" (turn: u16) {
+  (start, height) = (each(20, 500), each(8, 20))
+  spike = each(
+    outline([(start, 0), (start + 2, -height), (start + 4, 0)]),
+    outline([(start, 0), (start, -height), (start + 3, -height), (start + 3, 0)]),
+  )
+
+  panel = outline([(2_000, 0), (2_000, 2_000), (0, 2_000), (0, 0)])
+  expect offset([model.turned(panel + spike, turn)], -100).vanished.size == 1
+}
+
+test "a nick is marked if a piece breaks there" {
+  // The strip is 202 wide, and the nick is 150 from its end.
+  strip = outline([(0, 0), (149, 0), (150, 2), (151, 0), (900, 0), (900, 202), (0, 202)])
+  result = offset([shape(strip)], -100)
+  expect result.pieces.size == 2 and is_covered(result.vanished, 150, 100)
+}
+
+test "a crumb is marked unless it's a speck that hangs on a larger piece by one point" {
+  (left, right) = (rectangle(-900, -900, 0, 0), rectangle(2, 2, 900, 900))
+  speck = rectangle(0, 0, 2, 2)
+  expect offset([shape(left), shape(speck)], -100).vanished.is_empty()
+  expect is_covered(offset([shape(left), shape(speck), shape(right)], -100).vanished, 1, 1)
+  expect is_covered(offset([shape(left), shape(rectangle(0, 0, 3, 3))], -100).vanished, 2, 2)
+  expect is_covered(offset([shape(rectangle(-2, -2, 0, 0)), shape(speck)], -100).vanished, 1, 1)
+}
+
+test "a pinhole on an edge is marked if a piece breaks there, and doesn't hide a neck" {
+  pinhole = outline([(450, 0), (451, 2), (449, 2)])
+  waist = each(3, 100, 130, 202)
+  bar = outline([(0, 0), (900, 0), (900, 900), (450, waist), (0, 900)])
+  result = offset([Shape { outlines: [bar, pinhole] }], -100)
+  expect result.pieces.size == 2 and is_covered(result.vanished, 450, waist / 2)
 }
