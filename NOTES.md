@@ -52,6 +52,13 @@ None.
 - "Thin" means no wider than twice the distance, so a feature that's exactly that wide vanishes.
 - A neck is marked if it's up to 3 units wider than twice the distance, so a mark may show one that
   survived as a hair.
+- The line between a sharp tip and an ordinary corner is at 57.5 degrees.
+- A corner's angle is that of its sides, if they're 32 units or longer. Shorter ones are taken
+  together for up to 128 units, as far as they stay within 2.9 units of a straight line.
+- A burr or a tab of up to about 6 units may be taken for a nick, and then has no mark.
+- A curl is a piece or a hole of up to 6 square units, and up to 4 units in x and in y, that touches
+  larger outlines at just one point. It counts as a nick, and is only marked if that place is anyway,
+  or if a least area takes it.
 - A loss that lies within 2 units, in x and in y, of what the offset kept, once that's grown back,
   isn't marked, unless it's a neck or a whole piece or hole. Nor does it count toward a fin's length.
 - Where an offset narrows a fin or a crevice to nothing, rounding or a loose tolerance can pinch a

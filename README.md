@@ -96,8 +96,17 @@ for an inward offset, and gaps for an outward one. A patch covers:
 - the tip of a corner that's sharper than 55 degrees, but not an ordinary corner of 60 or more
 - whatever the least area left out or filled, thin or not
 
-Fins and tips are measured with 2 units of slack for rounding, which NOTES.md describes. So at a
-distance of under 5 units, a tip may lose too little to be marked.
+A step or a nick of up to 2 units, in x and in y, doesn't change whether a corner is marked. Nor does
+the speck that a path leaves on a corner by overshooting that far. The marks have these limits:
+- **A very small distance.** Fins and tips are measured with 2 units of slack for rounding, which
+  NOTES.md describes. So at a distance of under 5 units, or under 7 if it has a step, a tip may lose
+  too little to be marked. Under 30, a nick may get a corner marked, since it's so much of the loss.
+- **Several flaws together.** Two nicks that face each other across a corner can make a real neck, and
+  a path that ties a knot can leave a crumb of its own. Those are marked.
+- **Short sides.** Moving a corner by 2 units tilts a side of 30 by 4 degrees, and the corner is then
+  judged as it's drawn. A burr of up to about 6 units may be taken for a nick, and have no mark.
+- **A shape that's under a unit thick** may be flattened by rounding before it's offset, as
+  (0,0) (100000,1) (50000,1) is. It goes with no mark.
 
 **Least area** leaves out crumbs and fills pinholes. It's in square units, and applies to the finished
 pieces. First each piece with less material than that is left out. Then each hole with less empty
@@ -189,7 +198,7 @@ the sweep finds next to each other. If one of those checks or any other ever fai
 - that the steps add up to the right weld or subtraction, with no seam
 - joining edges into outlines that don't touch themselves, their order, and which piece a hole is in
 - all that a slack does, apart from being refused
-- the offsets' distances, and all that's said of marks, where REVIEWS.md lists two known bugs
+- the offsets' distances, and all that's said of marks
 - that each call applies its least area last, to pieces before holes, and never to marks
 - all that bridging does, apart from being refused: where bridges go, what they add, which are weak,
   and which pieces are loose
@@ -222,7 +231,7 @@ These are known to be slower than their size suggests:
 | Path | What it has |
 |-|-|
 | outlines.stet | The four calls |
-| src/ | Their steps, in order: grid, gaps, crossings, snap, regions, fillings, rings and sieve, then pen, offsets, marks and necks, then lines, forest, routes, spots, carving, bridges and rims |
+| src/ | Their steps, in order: grid, gaps, crossings, snap, regions, fillings, rings and sieve, then pen, offsets, marks, corners and necks, then lines, forest, routes, spots, carving, bridges and rims |
 | src/proofs/ | The lemmas, and the plain definitions of material and area |
 | tests/ | The plain model, and the calls' tests |
 | cpp/ | The C++ header, the demo and the C++ tests, which test/hosts.sh runs |

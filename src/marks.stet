@@ -4,6 +4,7 @@
 
 import math { pi }
 import ./boxes { Bounds }
+import ./corners
 import ./grid { Edge, Point }
 import ./necks { Neck }
 import ./offsets
@@ -24,32 +25,47 @@ pub fn over_thin(before: [Edge], offset: [Edge], dropped: [Ring], pen: Pen) -> L
   // old edges, since even the smallest pen reaches a unit in x and y, and rounding takes back half.
   outlines = rings.rings(before)
   gone = rings.bare_pieces(before, outlines, after)
-  var patches = over_pieces(gone)
+  curls = corners.curls(before, outlines)
+  var patches = over_pieces(gone.filter(ring => not curls.has(ring.edges[0])))
 
   // Rounding the pen and then the result can break a neck that's up to 3 units wider than the pen.
-  broken = necks.narrower_than(outlines, 2 * pen.radius() + 3)
+  broken = necks.narrower_than(outlines, curls, 2 * pen.radius() + 3)
   for neck in broken { patches.append(grid.edges_around(round_patch(neck))) }
 
-  // Rounding can flatten the last unit of even an ordinary corner, so a hair has to be longer.
+  // Rounding can flatten a step on even an ordinary corner, so a hair has to be longer than that.
   loss = out_of_reach(rings.without(before, gone), after, pen)
   for ends in loss.hairs {
-    if length_of(ends) > 1.0 { patches.append(unit_pen.spread_ring(ends, is_hole: false)) }
+    if length_of(ends) > corners.nick { patches.append(unit_pen.spread_ring(ends, is_hole: false)) }
   }
 
   // The pen can't reach into any corner, so those are always lost. But what an ordinary corner
   // loses is shorter than the pen is wide. So a short loss only counts if it's at a sharp tip, or
   // at a neck, as the middle of a bridge is.
-  tips = sharp_tips(outlines)
+  pen_width = F64(2 * pen.radius())
+  tips = sharp_tips(outlines, curls, loss.pieces, pen_width)
   near_necks = boxes.Tree<Neck>.new(broken, surroundings)
   for piece in loss.pieces {
-    is_long = length_of(piece.outer) > F64(2 * pen.radius())
+    is_long = length_of(piece.outer) > pen_width
     if is_long or piece.outer.any(corner => tips.has(corner) or is_at_neck(corner, near_necks)) {
       patches.append(patch_over(piece.outer, is_hole: false))
       for hole in piece.holes { patches.append(patch_over(hole, is_hole: true)) }
     }
   }
 
+  // A curl is only marked along with what it hangs on.
+  patches.append(over_pieces(beside(patches, gone.filter(ring => curls.has(ring.edges[0])))))
   patches
+}
+
+// Returns those small rings that a patch reaches.
+fn beside(patches: [Edge], specks: [Ring]) -> List<Ring> {
+  if specks.is_empty() { return [] }
+
+  tree = boxes.Tree<Edge>.new(patches, edge => Bounds.spanning(edge.start, edge.end))
+  specks.filter(speck => {
+    around = Bounds.around(speck.corners, corner => Bounds.at(corner)).grown(rounding_margin)
+    tree.any_near(bounds => bounds.overlaps(around), edge => snap.enters(edge, around))
+  })
 }
 
 // Returns patches that cover some whole pieces, given all of their rings.
@@ -79,21 +95,25 @@ fn patch_over(corners: [Point], is_hole: Bool) -> List<Edge> {
   if is_slanting { unit_pen.spread_ring(corners, is_hole) } else { sides }
 }
 
+// Returns the outlines' sharp tips, of those that are on a piece which is no longer than `longest`.
+//
 // A tip of 53 degrees loses a length of twice the radius. But the length that's measured is
 // shorter, by an amount that depends on the radius and the tolerance, so a tip is judged by its
 // angle.
-const sharp_degrees = 55.0
+fn sharp_tips(outlines: [Ring], curls: Set<Size>, lost: [rings.Piece], longest: F64) -> Set<Point> {
+  var lost_lengths = Map<Point, F64>()
+  for piece in lost {
+    length = length_of(piece.outer)
+    if length > longest { continue }
+    for corner in piece.outer { lost_lengths[corner] = length }
+  }
 
-fn sharp_tips(outlines: [Ring]) -> Set<Point> {
   var tips = Set<Point>()
   for ring in outlines {
-    corners = ring.corners
-    for at, tip in corners {
-      (before, after) =
-        (corners[(at - 1).floor_mod(corners.size)], corners[(at + 1) % corners.size])
-      along = grid.along(tip, before, after.x - tip.x, after.y - tip.y)
-      angle = F64(grid.turn(before, tip, after)).atan2(F64(along))
-      if 0.0 < angle < sharp_degrees.to_radians() { tips.add(tip) }
+    if curls.has(ring.edges[0]) { continue }
+    for at, corner in ring.corners {
+      length = lost_lengths.get(corner) else continue
+      if corners.is_sharp(ring.corners, at, length) { tips.add(corner) }
     }
   }
 

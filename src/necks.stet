@@ -4,6 +4,7 @@
 // area is lost there, so it has to be looked for directly.
 
 import ./boxes { Bounds }
+import ./corners { nick }
 import ./grid { Point, along }
 import ./rings { Ring }
 
@@ -11,35 +12,47 @@ import ./rings { Ring }
 pub data Neck { x: F64, y: F64, width: F64 }
 
 // A side of a ring, and the corner before it. The region is on its left.
-type Wall { before: Point, from: Point, to: Point }
+type Wall { before: Point, from: Point, to: Point, is_curl: Bool }
 
 // Returns the necks that are no wider than `widest`. A point where outlines touch is a neck of no
 // width. Of a row of necks along two walls that run side by side, it keeps only a few per width.
-pub fn narrower_than(rings: [Ring], widest: Int) -> List<Neck> {
-  walls = rings.flat_map(ring => walls_of(ring.corners))
+//
+// A nick or a curl makes necks of its own, which are left out unless a piece could break there.
+pub fn narrower_than(rings: [Ring], curls: Set<Size>, widest: Int) -> List<Neck> {
+  walls = rings.flat_map(ring => walls_of(ring, curls))
   tree = boxes.Tree<Wall>.new(walls, wall => Bounds.spanning(wall.from, wall.to))
 
-  var found = List<Neck>()
-  for wall in walls {
-    tree.each_near(
-      bounds => wall.may_face(bounds, widest),
-      other => if wall.neck_to(other) is some(neck) and neck.width <= F64(widest) {
-        is_repeat = found.last() is some(last)
-          and (neck.x - last.x).hypot(neck.y - last.y) <= last.width / 4.0
+  // What's beyond a neck this narrow, and only a nick wider, has no room for the pen.
+  narrow = F64(widest) * 2.0 / 3.0 - 2.0 * nick
 
-        if not is_repeat and neck.is_clear(tree) { found.push(neck) }
-      },
-    )
+  var found = List<Neck>()
+  for ring in rings {
+    for at, wall in walls_of(ring, curls) {
+      tree.each_near(
+        bounds => wall.may_face(bounds, widest),
+        other => if wall.neck_to(other) is some(neck) and neck.width <= F64(widest) {
+          is_repeat = found.last() is some(last)
+            and (neck.x - last.x).hypot(neck.y - last.y) <= last.width / 4.0
+
+          is_flaw = neck.width <= narrow
+            and (wall.is_curl or other.is_curl or neck.is_nick(ring.corners, at, other))
+
+          if not is_repeat and not is_flaw and neck.is_clear(tree) { found.push(neck) }
+        },
+      )
+    }
   }
 
   found
 }
 
-fn walls_of(corners: [Point]) -> List<Wall> {
-  List.filled_by(corners.size, at => Wall {
-    before: corners[(at + corners.size - 1) % corners.size],
-    from: corners[at],
-    to: corners[(at + 1) % corners.size],
+fn walls_of(ring: Ring, curls: Set<Size>) -> List<Wall> {
+  is_curl = curls.has(ring.edges[0])
+  List.filled_by(ring.corners.size, at => Wall {
+    before: corners.corner_at(ring.corners, at - 1),
+    from: ring.corners[at],
+    to: corners.corner_at(ring.corners, at + 1),
+    is_curl,
   })
 }
 
@@ -87,7 +100,7 @@ fn Wall.neck_across(self, width: F64, angle: F64) -> Neck {
 }
 
 // Whether no other wall comes between the two that face each other. The circle is taken a unit
-// smaller, so that those two can't seem to be inside it.
+// smaller, so that those two can't seem to be inside it. A curl mustn't hide a neck.
 fn Neck.is_clear(self, tree: boxes.Tree<Wall>) -> Bool {
   radius = @width / 2.0 - 1.0
   not tree.any_near(
@@ -96,8 +109,31 @@ fn Neck.is_clear(self, tree: boxes.Tree<Wall>) -> Bool {
       y = @y.clamp(F64(bounds.low.y), F64(bounds.high.y))
       (x - @x).hypot(y - @y) < radius
     },
-    wall => @distance_to(wall) < radius,
+    wall => not wall.is_curl and @distance_to(wall) < radius,
   )
+}
+
+// Whether the neck is only at the foot of a burr, or at a nick beside an outside corner. It is if
+// the ring, once it's past the nick, heads straight for the other wall. Behind a true neck, the
+// walls part or run side by side. The neck starts at the corner `at`.
+fn Neck.is_nick(self, ring: [Point], at: Size, other: Wall) -> Bool {
+  if @width == 0.0 { return false }
+
+  (run, rise) = (@x - F64(ring[at].x), @y - F64(ring[at].y))
+  [(1, other.from), (-1, other.to)].any(((step, last)) => {
+    for count in 1..ring.size {
+      next = corners.corner_at(ring, at + step * count)
+      away = corners.distance(ring[at], next)
+      across = (F64(next.x - ring[at].x) * run + F64(next.y - ring[at].y) * rise) / (@width / 2.0)
+      is_closing = 0.5 < across < @width + nick and away < 2.0 * (@width + nick)
+
+      // Rounding both of a nick's ends may have made it longer.
+      if away > 1.5 * nick and not is_closing { return false }
+      if next == last { return true }
+    }
+
+    false
+  })
 }
 
 fn Neck.distance_to(self, wall: Wall) -> F64 {

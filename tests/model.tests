@@ -258,6 +258,29 @@ pub fn twice_area(corners: [Point]) -> i128 {
   sides_around(corners).sum(side => side.area_with(corners[0])).abs()
 }
 
+fn is_speck(corners: [Point]) -> Bool {
+  twice_area(corners) <= 12
+    and corners.all(a => corners.all(b => (a.x - b.x).abs() <= 4 and (a.y - b.y).abs() <= 4))
+}
+
+// Whether one of the pieces' outlines is a speck that touches the larger ones at just one point.
+pub fn is_curl(corners: [Point], pieces: [Piece]) -> Bool {
+  if not is_speck(corners) { return false }
+
+  larger = pieces
+    .flat_map(piece => as_shape(piece).outlines)
+    .filter(other => not is_speck(other))
+    .flat_map(other => sides_around(other))
+
+  touches = (corners + larger.map(side => side.from)).filter(point => {
+    [sides_around(corners), larger].all(
+      sides => sides.any(side => side.from == point or side.passes_through(point))
+    )
+  })
+
+  Set.of(touches).size == 1
+}
+
 pub fn twice_material(piece: Piece) -> i128 {
   twice_area(piece.outer) - piece.holes.sum(hole => twice_area(hole))
 }

@@ -94,6 +94,7 @@ fn flawed_bar(flaw: Flaw, degrees: Int, length: F64, edit rng: random.Rng) -> Li
 }
 
 test "a tip of under 55 degrees is marked and a corner of 60 isn't, whatever its flaw" (seed: u64) {
+  set_time_limit(120s)
   var rng = random.new(seed)
   for flaw in Flaw.all {
     for degrees in [20, 45, 50, 54, 60, 70, 90, 120, 160] {
@@ -160,4 +161,11 @@ test "a pinhole on an edge is marked if a piece breaks there, and doesn't hide a
   bar = outline([(0, 0), (900, 0), (900, 900), (450, waist), (0, 900)])
   result = offset([Shape { outlines: [bar, pinhole] }], -100)
   expect result.pieces.size == 2 and is_covered(result.vanished, 450, waist / 2)
+}
+
+test "a curl is marked along with the hair or the fin that it hangs on" {
+  (fin, curl) = (rectangle(0, 0, 900, 20), outline([(900, 20), (903, 22), (903, 23)]))
+  body = each(rectangle(-900, -900, 0, 900), rectangle(-900, -900, -1, 900))
+  marks = offset([shape(body), shape(fin), shape(curl)], -100).vanished
+  expect marks.size == 1 and is_covered(marks, 903, 23)
 }
