@@ -204,6 +204,33 @@ static void test_jagged_curve(const char *name, int sides, int64_t distance) {
   });
 }
 
+// Each dot's offset overlaps thousands of others. Here too, the heap's limit stands in for time.
+static void test_backing_plate() {
+  Shapes dots;
+  for (int64_t i = 0; i < 10'000; i++) dots.push_back({{circle(i % 100 * 2000, i / 100 * 2000, 500, 16)}});
+
+  Offset touching = timed("grow dots until they touch", dots, [](const Shapes &all) { return offset(all, 1500); });
+  expect(is_one_solid(touching.pieces), "the dots join");
+
+  Offset plate = timed("  or into a backing plate", dots, [](const Shapes &all) {
+    detail::Call call;
+    call.heap.limit = 1'000'000'000;
+    outlines_OffsetOrProblem result;
+    auto status = outlines_try_offset(&call.heap, detail::Lent(all).slice(), 40'000, 1, 0, &result);
+    expect(status == outlines_RETURNED && result.kind == outlines_OffsetOrProblem_ok, "a plate takes under 1 GB");
+    return Offset{detail::copy(result.ok.pieces), detail::copy(result.ok.vanished)};
+  });
+  expect(is_one_solid(plate.pieces), "the plate is one piece with no hole");
+  expect(plate.vanished.size() == 1 && plate.vanished[0].holes.size() >= 98 * 98, "the gaps between dots are marked");
+
+  Point low{0, 0}, high{0, 0};
+  for (Point corner : plate.pieces[0].outer) {
+    low = {std::min(low.x, corner.x), std::min(low.y, corner.y)};
+    high = {std::max(high.x, corner.x), std::max(high.y, corner.y)};
+  }
+  expect(low == Point{-40'500, -40'500} && high == Point{238'500, 238'500}, "the plate has its border");
+}
+
 // On so small a grid, nearly every pixel is hot. The library's own check is the test here.
 static void test_scribble(int points) {
   std::mt19937 random(1);
@@ -228,5 +255,6 @@ int main(int count, char **arguments) {
   test_fine_curve(50'000 * scale);
   test_jagged_curve("grow a jagged disc by 20%", 36'000, 10'000);
   test_jagged_curve("shrink a jagged disc by 99%", 20'000, -49'500);
+  test_backing_plate();
   test_scribble(std::llround(600 * std::sqrt(scale)));
 }
