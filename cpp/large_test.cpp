@@ -3,6 +3,7 @@
 //     large_test [SCALE]
 #include <chrono>
 #include <cmath>
+#include <ctime>
 #include <random>
 
 #include "checks.hpp"
@@ -231,6 +232,31 @@ static void test_backing_plate() {
   expect(low == Point{-40'500, -40'500} && high == Point{238'500, 238'500}, "the plate has its border");
 }
 
+// However far the pen reaches over a crowd, it should take about as long as when they just touch.
+static void test_crowd(const char *name, const Shapes &shapes, int64_t sign) {
+  auto processor_time = [&](const char *title, int64_t distance) {
+    std::clock_t start = std::clock();
+    timed(title, shapes, [&](const Shapes &all) { return offset(all, sign * distance); });
+    return std::clock() - start;
+  };
+
+  std::clock_t touching = processor_time(name, 1500);
+  expect(processor_time("  or by 40 times as much", 60'000) <= 3 * touching, "a wide pen is about as quick");
+}
+
+static void test_crowds() {
+  std::mt19937 random(1);
+  Shapes halftone, squares;
+  for (int64_t i = 0; i < 3600; i++) {
+    int64_t x = i % 60 * 2000, y = i / 60 * 2000;
+    halftone.push_back({{circle(x + random() % 500, y + random() % 500, 200 + random() % 500, 16)}});
+    squares.push_back(box(x, y, x + 1000, y + 1000));
+  }
+
+  test_crowd("grow a jostled halftone", halftone, 1);
+  test_crowd("shrink a perforated sheet", as_shapes(subtract({box(-99'000, -99'000, 220'000, 220'000)}, squares)), -1);
+}
+
 // On so small a grid, nearly every pixel is hot. The library's own check is the test here.
 static void test_scribble(int points) {
   std::mt19937 random(1);
@@ -255,6 +281,7 @@ int main(int count, char **arguments) {
   test_fine_curve(50'000 * scale);
   test_jagged_curve("grow a jagged disc by 20%", 36'000, 10'000);
   test_jagged_curve("shrink a jagged disc by 99%", 20'000, -49'500);
+  test_crowds();
   test_backing_plate();
   test_scribble(std::llround(600 * std::sqrt(scale)));
 }

@@ -5,6 +5,7 @@ import ./drawings
 import ./offsets
 import ./regions
 import ./rings
+import ./snap
 
 fn radii() -> List<Int> {
   List.filled_by(40, i => i + 1) + [100, 999, 12_345, 100_000_000_000]
@@ -96,5 +97,60 @@ test "a ring whose dents are filled still doesn't touch itself" (seed: u64) {
     for at, side in sides {
       expect not sides[..at].any(other => drawings.collide(side, other))
     }
+  }
+}
+
+// Rows of small shapes, 100 apart. They may be dots, stars or diamonds, and be jostled, or joined
+// into one comb. Some crowds have a clearing in the middle.
+fn crowd(seed: u64, rows: Int) -> List<Edge> {
+  var rng = random.new(seed), edges = List<Edge>()
+  (sides, dent) = [(4, 1.0), (8, 1.0), (6, 0.3)][rng.below(3)]
+  (jostle, clearing, is_comb) = ([1, 100][rng.below(2)], rng.below(2) * rows / 4, rng.below(4) == 0)
+  for row in 0..rows {
+    for column in 0..rows {
+      if max((row - rows / 2).abs(), (column - rows / 2).abs()) < clearing { continue }
+      (x, y) = (100 * column + rng.below(jostle), 100 * row + rng.below(jostle))
+      edges.append(grid.edges_around(List.filled_by(sides, side => {
+        (angle, size) =
+          (tau * F64(side) / F64(sides), if side % 2 == 0 { 30.0 } else { 30.0 * dent })
+        Point { x: x + nearest(size * angle.cos()), y: y + nearest(size * angle.sin()) }
+      })))
+    }
+
+    if is_comb {
+      edges.append(grid.edges_around(drawings.rectangle(0, 100 * row, 100 * rows, 100 * row + 5)))
+    }
+  }
+
+  if is_comb {
+    edges.append(grid.edges_around(drawings.rectangle(0, 0, 5, 100 * rows)))
+  }
+
+  offsets.covered_by(edges)
+}
+
+test "crossings stay in proportion to a crowd's corners, however much of it the pen covers" (
+  seed: u64,
+) {
+  set_time_limit(120s)
+  var rng = random.new(~seed)
+  (region, radius) = (crowd(seed, 16), 100 + rng.below(3_000))
+  var curves = Pen(radius, 10).spread(rings.rings(region))
+  snap.merge(edit curves)
+  expect crossings.rounded_crossings(curves).size <= 25 * region.size
+}
+
+test "a crowd is offset, corner for corner, as it would be by its whole curves" (seed: u64) {
+  set_time_limit(120s)
+  var rng = random.new(~seed)
+  awkward = offsets.covered_by(drawings.awkward_edges(seed))
+  for region in [crowd(seed, 7), awkward] {
+    size = region.map(edge => edge.end.x.abs()).max() else 0
+    radius = 1 + rng.below(2 * size + 1)
+    pen = Pen(radius, 1 + radius / [20, 300][rng.below(2)])
+
+    outlines = rings.rings(region)
+    whole = outlines.flat_map(ring => pen.spread_ring(ring.corners, ring.is_hole))
+    expect offsets.grown(region, pen) == offsets.covered_by(whole)
   }
 }
