@@ -6,6 +6,7 @@
 
 import math { pi }
 import ./boxes { Bounds }
+import ./crowds { Lattice }
 import ./grid { Edge, Point }
 import ./rings { Ring }
 
@@ -74,16 +75,30 @@ fn Pen.from_quarter(take corners: List<Point>) -> Pen {
 // This is the convolution of Guibas, Ramshaw and Stolfi. Its winding number at a point is the
 // number of separate bits of material under a pen that's centered there, less the number of holes
 // that lie wholly under it. So the holes that are small enough for that have to be left out, which
-// is right because the pen fills them in.
+// is right because the pen fills them in. Deep inside a crowd, it's only sure to be positive.
 pub fn Pen.spread(self, rings: [Ring]) -> List<Edge> {
-  rings.flat_map(ring => @spread_ring(ring.corners, ring.is_hole))
+  outlines = rings.filter_map(ring => @felt(ring.corners, ring.is_hole))
+  var lattice = Lattice.under(outlines, self), edges = List<Edge>()
+  for outline in outlines {
+    var curve = grid.edges_around(@curve_around(outline))
+    if edit lattice is some(deep) { curve.retain(edge => not deep.absorbs(edge)) }
+    edges.append(curve)
+  }
+
+  if take lattice is some(deep) { edges.append(deep.into_edges()) }
+  edges
 }
 
-// Returns one ring's share of `spread`. Two corners stand for a line with no width.
+// Returns one ring's whole curve. Two corners stand for a line with no width.
 pub fn Pen.spread_ring(self, corners: [Point], is_hole: Bool) -> List<Edge> {
+  outline = @felt(corners, is_hole) else return []
+  grid.edges_around(@curve_around(outline))
+}
+
+// Returns a ring as the pen feels it, unless it's a hole that the pen can't get into.
+fn Pen.felt(self, corners: [Point], is_hole: Bool) -> List<Point>? {
   ring = @bridged(corners)
-  if is_hole and @is_wider_than(ring) { return [] }
-  grid.edges_around(@curve_around(ring))
+  if is_hole and @is_wider_than(ring) { none } else { ring }
 }
 
 // Returns a ring without the dents that are too small for the pen to feel. Rounding leaves a fine
