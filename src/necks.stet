@@ -3,6 +3,7 @@
 // A piece only breaks in two, and a gap only seals, at a neck. If the neck is short, hardly any
 // area is lost there, so it has to be looked for directly.
 
+import arrays
 import ./boxes { Bounds }
 import ./corners { nick }
 import ./grid { Point, along }
@@ -25,21 +26,22 @@ pub fn narrower_than(rings: [Ring], curls: Set<Size>, widest: Int) -> List<Neck>
   // What's beyond a neck this narrow, and only a nick wider, has no room for the pen.
   narrow = F64(widest) * 2.0 / 3.0 - 2.0 * nick
 
-  var found = List<Neck>()
+  var found = List<Neck>(), ahead = List<Wall>()
   for ring in rings {
     for at, wall in walls_of(ring, curls) {
-      tree.each_near(
-        bounds => wall.may_face(bounds, widest),
-        other => if wall.neck_to(other) is some(neck) and neck.width <= F64(widest) {
-          is_repeat = found.last() is some(last)
-            and (neck.x - last.x).hypot(neck.y - last.y) <= last.width / 4.0
+      wall.find_ahead(tree, widest, edit ahead)
+      for other in ahead {
+        neck = wall.neck_to(other) else continue
+        if neck.width > F64(widest) { continue }
 
-          is_flaw = neck.width <= narrow
-            and (wall.is_curl or other.is_curl or neck.is_nick(ring.corners, at, other))
+        is_repeat = found.last() is some(last)
+          and (neck.x - last.x).hypot(neck.y - last.y) <= last.width / 4.0
 
-          if not is_repeat and not is_flaw and neck.is_clear(tree) { found.push(neck) }
-        },
-      )
+        is_flaw = neck.width <= narrow
+          and (wall.is_curl or other.is_curl or neck.is_nick(ring.corners, at, other))
+
+        if not is_repeat and not is_flaw and neck.is_clear(tree) { found.push(neck) }
+      }
     }
   }
 
@@ -76,6 +78,48 @@ fn Wall.may_face(self, bounds: Bounds, widest: Int) -> Bool {
   })
 }
 
+// It's quicker to try this many walls than to rule them out.
+const few_walls = 32
+
+// Replaces `ahead` with the walls that a neck from this one's first corner could end on. In a
+// crowd, that's only those that are nearby, though thousands may be within a pen's width.
+fn Wall.find_ahead(self, tree: boxes.Tree<Wall>, widest: Int, edit ahead: List<Wall>) {
+  ahead.clear()
+  has_many = tree.any_near(
+    bounds => @may_face(bounds, widest),
+    other => {
+      ahead.push(other)
+      ahead.size > few_walls
+    },
+  )
+
+  if not has_many { return }
+
+  var range = widest
+  while @is_hemmed_in(range / 2, tree) { range /= 2 }
+  ahead.clear()
+  tree.each_near(bounds => @may_face(bounds, range), other => ahead.push(other))
+}
+
+// Whether another corner is in the way of every neck from the wall's first corner that's at least
+// this wide.
+fn Wall.is_hemmed_in(self, width: Int, tree: boxes.Tree<Wall>) -> Bool {
+  if not @juts() { return false }
+
+  // What's inside both of the circles that are square to the corner's sides is inside all those
+  // between them, and all larger ones.
+  circles = arrays.map([(@before, @from), (@from, @to)], ((start, end)) => {
+    @neck_across(F64(width), F64(end.x - start.x).atan2(F64(start.y - end.y)))
+  })
+
+  radius = F64(width) / 2.0 - 2.0
+  tree.any_near(
+    bounds => circles.all(circle => circle.distance_to_box(bounds) < radius),
+    wall => not wall.is_curl
+      and circles.all(circle => circle.distance_to_box(Bounds.at(wall.from)) < radius),
+  )
+}
+
 // Returns the neck from this wall's first corner to the other wall, if they face each other. The
 // other's last corner is left to the wall that starts there.
 fn Wall.neck_to(self, other: Wall) -> Neck? {
@@ -104,11 +148,7 @@ fn Wall.neck_across(self, width: F64, angle: F64) -> Neck {
 fn Neck.is_clear(self, tree: boxes.Tree<Wall>) -> Bool {
   radius = @width / 2.0 - 1.0
   not tree.any_near(
-    bounds => {
-      x = @x.clamp(F64(bounds.low.x), F64(bounds.high.x))
-      y = @y.clamp(F64(bounds.low.y), F64(bounds.high.y))
-      (x - @x).hypot(y - @y) < radius
-    },
+    bounds => @distance_to_box(bounds) < radius,
     wall => not wall.is_curl and @distance_to(wall) < radius,
   )
 }
@@ -134,6 +174,12 @@ fn Neck.is_nick(self, ring: [Point], at: Size, other: Wall) -> Bool {
 
     false
   })
+}
+
+fn Neck.distance_to_box(self, bounds: Bounds) -> F64 {
+  x = @x.clamp(F64(bounds.low.x), F64(bounds.high.x))
+  y = @y.clamp(F64(bounds.low.y), F64(bounds.high.y))
+  (x - @x).hypot(y - @y)
 }
 
 fn Neck.distance_to(self, wall: Wall) -> F64 {
