@@ -87,6 +87,7 @@ fn add_sweeps(path: [Point], rims: [Rim], radius: F64, edit angles: [F64]) {
     }
   }
 
+  // allow(deep-input): each call has half of the path.
   add_sweeps(path[..path.size / 2 + 1], crossed, radius, edit angles)
   add_sweeps(path[path.size / 2..], crossed, radius, edit angles)
 }
