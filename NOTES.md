@@ -44,6 +44,8 @@ None.
   spans whole letters may be slow.
 - Bridging a million points with 10,000 islands takes at most about twice as long as offsetting
   them, with any reach, even if the islands share one hole.
+- Growing many small shapes into one takes at most about three times as long as growing them until
+  they touch, unless the distance is many times the whole drawing's width.
 - Results have no points along a straight side. Each outline starts at its leftmost corner, the
   lowest of those if there are several, and pieces and holes come in that order too.
 - Each call rounds afresh, so passing a result back in may move an edge by up to a unit again.

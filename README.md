@@ -123,6 +123,7 @@ than a scorch. If a unit is a micrometer, a square millimeter is 1,000,000, and 
 40,000: `offset(shapes, 100, 1, 40000)`.
 - Give it to the last call before you cut, which is usually the offset. An offset can make new
   pinholes and crumbs, and so can `bridge`, which takes no least area.
+- Give it to the call before `bridge` too. Otherwise each crumb gets a whole bridge, and leaves a stub.
 - Keep it well under the smallest hole or piece that you want, as that is *after* the offset. With
   that kerf, a round hole of 0.5 mm is cut along a circle of 0.3 mm, whose area is about 70,000.
 - Only area counts. A long, narrow slit may stay where a short, wide one goes, and a hairline frame
@@ -199,6 +200,7 @@ the sweep finds next to each other. If one of those checks or any other ever fai
 - joining edges into outlines that don't touch themselves, their order, and which piece a hole is in
 - all that a slack does, apart from being refused
 - the offsets' distances, and all that's said of marks
+- that the shortcuts for crowds of shapes change no outline and no mark
 - that each call applies its least area last, to pieces before holes, and never to marks
 - all that bridging does, apart from being refused: where bridges go, what they add, which are weak,
   and which pieces are loose
@@ -206,23 +208,31 @@ the sweep finds next to each other. If one of those checks or any other ever fai
 
 The tests compare results with a slow, plain model, on generated drawings that are full of shared
 edges, near misses and self-crossings. Floating point is used only to choose the corners of the
-offset's circle and of a bridge, to measure a gap against the slack, to measure a bridge's length
-and its rims, and to choose and place marks. Where a bridge meets an edge, it's also a quick first try at which
-side of a line a point is on, and exact arithmetic settles any doubt.
+offset's circle and of a bridge, to tell what's deep inside an offset, to measure a gap against the
+slack, to measure a bridge's length and its rims, and to choose and place marks. Where a bridge meets
+an edge, it's also a quick first try at which side of a line a point is on, and exact arithmetic
+settles any doubt.
 
 ## Speed
 `dist/large_test 10` times large drawings. On one core, a million points take about 2 s to weld or
 subtract, and 10 s to offset by a kerf. If all of them vanish, it's 30 s and 2 GB. A slack of 2
 takes about 1.5 times as long as none if few edges are near misses, and 2 to 3.5 times if all are.
 Bridging 10,000 islands takes 0.5 to 1.2 times as long as offsetting them by a kerf, with any reach.
-A least area usually adds under a tenth, and up to 40% to an offset if it removes nearly everything.
+A least area usually adds under a tenth, and up to half to an offset that has to mark nearly
+everything. Growing 10,000 dots into one backing plate, by 20 times their spacing, takes about 7 s and
+0.2 GB, which is little more than growing them until they touch.
+
 These are known to be slower than their size suggests:
 - A slack that spans many curved shapes, since every edge then shares with many others. With one that
   spans the drawing, four round letters of 100 points take 5 s, six take 30 s, and nine need more than
   12 GB. With one that only spans a letter, each takes about 0.4 s.
 - Offsetting by about half a part's width, when its points are only a few units apart. Shrinking a
   circle of 100,000 points, 3 units apart, by 99% takes 9 s, and three times as many take minutes.
-- Welding thousands of shapes that all overlap along one line. 3,000 take 9 s and 2 GB.
+- Welding thousands of shapes that all overlap along one line. 3,000 take 9 s and 2 GB. If the line
+  slants, 1,000 take 10 s and 3.3 GB.
+- Offsetting a great many separate shapes with square corners. 250,000 squares take about 40 s.
+- Growing a crowd by many times its whole width. Those 10,000 dots take 15 s at 5 times, and a minute
+  and 2 GB at 20 times.
 - Offsetting thousands of long slanting strips that lie side by side. 5,000 take 4 s.
 - Bridging between two curves that are the same distance apart all round, when their points are only
   a few units apart. Two circles of 500,000 points take 37 s, which is three times their offset.
