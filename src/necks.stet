@@ -3,7 +3,6 @@
 // A piece only breaks in two, and a gap only seals, at a neck. If the neck is short, hardly any
 // area is lost there, so it has to be looked for directly.
 
-import arrays
 import ./boxes { Bounds }
 import ./corners { nick }
 import ./grid { Point, along }
@@ -108,9 +107,10 @@ fn Wall.is_hemmed_in(self, width: Int, tree: boxes.Tree<Wall>) -> Bool {
 
   // What's inside both of the circles that are square to the corner's sides is inside all those
   // between them, and all larger ones.
-  circles = arrays.map([(@before, @from), (@from, @to)], ((start, end)) => {
-    @neck_across(F64(width), F64(end.x - start.x).atan2(F64(start.y - end.y)))
-  })
+  circles = [
+    @neck_across(F64(width), F64(@from.x - @before.x).atan2(F64(@before.y - @from.y))),
+    @neck_across(F64(width), F64(@to.x - @from.x).atan2(F64(@from.y - @to.y))),
+  ]
 
   radius = F64(width) / 2.0 - 2.0
   tree.any_near(

@@ -4,7 +4,6 @@
 // while they're outside the circle adds up to the part of the rim that the piece covers. That needs
 // no case of its own for a side that grazes the rim, or for a rim that meets no side at all.
 
-import arrays
 import ./boxes { Bounds }
 import ./gaps
 import ./grid { Point }
@@ -104,10 +103,13 @@ fn sweep_outside(center: Point, radius: F64, from: Point, to: Point) -> F64 {
   height = F64(grid.turn(center, from, to)) / length
   half_chord = max(radius * radius - height * height, 0.0).sqrt()
 
-  [start, end] = arrays.map([from, to], corner => {
-    place = F64(grid.along(center, corner, run, rise)) / length
-    place.atan2(height.abs()) - place.clamp(-half_chord, half_chord).atan2(height.abs())
-  })
+  start = F64(grid.along(center, from, run, rise)) / length
+  end = F64(grid.along(center, to, run, rise)) / length
+  swept = past_chord(end, half_chord, height.abs()) - past_chord(start, half_chord, height.abs())
+  if height < 0.0 { -swept } else { swept }
+}
 
-  if height < 0.0 { start - end } else { end - start }
+// Returns the angle from the nearest place on a chord to a place on its line, at that height.
+fn past_chord(place: F64, half_chord: F64, height: F64) -> F64 {
+  place.atan2(height) - place.clamp(-half_chord, half_chord).atan2(height)
 }
