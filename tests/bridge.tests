@@ -296,3 +296,16 @@ test "a bridge of no length is judged on each of its two pieces" {
   expect result.bridges == [line((2000, 5000), (2000, 5000))]
   expect result.weak.size == Int(half == 900)
 }
+
+test "a bridge may be firm, though it starts on a weakly held island" {
+  triangle = shape(outline([(2500, 5000), (4000, 4500), (4000, 5500)]))
+  result = bridge([frame(), triangle, block(4600, 4000, 6000, 6000)], 400, 5000)
+  expect result.bridges == [line((2000, 5000), (2500, 5000)), line((4000, 5000), (4600, 5000))]
+  expect result.weak == [0] and result.loose.is_empty()
+}
+
+test "a bridge that lands on a knob is firm, however thin the knob's stalk is" {
+  (stalk, knob) = (block(2000, 5000, 3000, 5002), block(3000, 4700, 3600, 5300))
+  result = bridge([frame(), stalk, knob, island()], 400, 5000)
+  expect result.bridges == [line((3600, 5000), (4000, 5000))] and result.weak.is_empty()
+}

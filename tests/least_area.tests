@@ -1,4 +1,4 @@
-import outlines { Piece, Shape, offset, subtract, weld }
+import outlines { Offset, Piece, Shape, offset, subtract, weld }
 import ./model { outline, rectangle, rectangular_hole, shape, solid }
 
 fn panel() -> Shape { shape(rectangle(0, 0, 10_000, 10_000)) }
@@ -100,4 +100,28 @@ test "a piece that an offset's least area leaves out is marked, even with no dis
     rectangle(distance, distance, side - distance, side - distance),
     result.vanished,
   )
+}
+
+test "a curl is marked if a least area takes it" {
+  (body, curl) = (rectangle(-900, -900, 0, 0), rectangle(0, 0, 2, 2))
+  expect offset([shape(body), shape(curl)], 0, least_area: 4)
+    == Offset { pieces: [solid(body), solid(curl)], vanished: [] }
+  expect offset([shape(body), shape(curl)], 0, least_area: 5)
+    == Offset { pieces: [solid(body)], vanished: [solid(curl)] }
+}
+
+test "the mark for a filled moat leaves out its island" {
+  (outer, moat) = (rectangle(0, 0, 1_000, 1_000), rectangle(200, 200, 800, 800))
+  drawing = Shape { outlines: [outer, moat, rectangle(210, 210, 790, 790)] }
+  expect offset([drawing], 0, least_area: 40_000) == Offset {
+    pieces: [solid(outer)],
+    vanished: [Piece { outer: moat, holes: [rectangular_hole(210, 210, 790, 790)] }],
+  }
+}
+
+test "a sliver of a hole has its whole feature marked, even if it only goes with its piece" {
+  // The slot is left 4 wide, and the piece is too small to keep.
+  slot = rectangle(100, 100, 900, 304)
+  result = offset([Shape { outlines: [rectangle(0, 0, 1_000, 404), slot] }], 100, 1, 1_000_000)
+  expect result.pieces.is_empty() and result.vanished.map(mark => mark.holes.size) == [0]
 }

@@ -169,3 +169,14 @@ test "a curl is marked along with the hair or the fin that it hangs on" {
   marks = offset([shape(body), shape(fin), shape(curl)], -100).vanished
   expect marks.size == 1 and is_covered(marks, 903, 23)
 }
+
+// This is one of the limits that README.md gives.
+test "several specks at one place can hide a mark" {
+  left = [(2, -2), (0, -2), (1, -2), (-2, 2), (-2_141, 2_101), (-4_242, -40), (-2_101, -2_141)]
+  right = [(-2, 0), (-1, 0), (-1, 1), (1, -1), (2_141, -2_101), (4_242, 40), (2_101, 2_141)]
+  drawing = [shape(outline(left)), shape(outline(right))]
+  expect weld(drawing).count(piece => model.twice_material(piece) > 1_000_000) == 2
+
+  result = offset(drawing, 100)
+  expect result.pieces.size == 1 and result.vanished.is_empty()
+}

@@ -152,3 +152,13 @@ test "a bad distance or tolerance is refused" {
   expect offset([], 5, each(0, -1)) fails :tolerance_too_small
   expect offset([shape(rectangle(0, 0, Int.max_value(), 1))], 5) fails :shape_off_grid(_)
 }
+
+test "an offset may go beyond the largest coordinate, and the next call refuses that" {
+  grown = offset([shape(rectangle(0, 0, max_coordinate, 1_000))], 100).pieces
+  expect grown.size == 1
+
+  (xs, ys) = (grown[0].outer.map(corner => corner.x), grown[0].outer.map(corner => corner.y))
+  expect xs.min() == -100 and xs.max() == 100_000_000_100
+  expect ys.min() == -100 and ys.max() == 1_100
+  expect weld(grown.map(model.as_shape)) fails :shape_off_grid(_)
+}

@@ -89,6 +89,15 @@ test "a gap is closed if it's no wider than the slack" {
     == if extra == 0 { [solid(rectangle(0, 0, 2_000, 1_000))] } else { [solid(left), solid(right)] }
 }
 
+test "a gap is measured to the nearest unit" {
+  // These are 2.4 and 3 units from the upper triangle.
+  (left, count) = each((4, 1), (5, 2))
+  upper = outline([(0, 0), (4_000, 3_000), (0, 3_000)])
+  lower = outline([(left, 0), (left + 4_000, 0), (left + 4_000, 3_000)])
+  expect weld([shape(upper), shape(lower)], 2).map(piece => piece.holes.size)
+    == List.filled(count, 0)
+}
+
 test "a gap is closed whether its edges are parallel, meet or cross" {
   (left, right) = (each(-9..=9), each(-9, -1, 0, 4, 9))
   tab = shape(outline([(100, left), (900, right), (900, 500), (100, 500)]))

@@ -72,3 +72,9 @@ test "a point off the grid is refused, and named" {
   drawn = Shape { outlines: [[], [], [Point { x: 0, y: 0 }, stray]] }
   expect weld([drawn]) fails :shape_off_grid(outlines.Place { shape: 0, outline: 2, point: 1 })
 }
+
+test "of two numbers that are out of range, the earlier argument is named" {
+  expect weld([shape(rectangle(0, 0, max_coordinate + 1, 1))], -1) fails :shape_off_grid(_)
+  expect outlines.offset([], max_coordinate + 1, 0) fails :distance_too_large
+  expect outlines.bridge([], 9, -1) fails :width_out_of_range
+}
