@@ -3,11 +3,10 @@
 import math { pi }
 import ./boxes { Bounds }
 import ./carving
-import ./gaps
 import ./grid { Edge, Point }
 import ./lines { Line }
+import ./measures { nearest }
 import ./offsets
-import ./pen { nearest }
 import ./regions
 import ./rings { Nest, Ring }
 import ./routes { Route }
@@ -69,7 +68,7 @@ fn strip(line: Line, radius: Int) -> List<Point> {
     (line.to.x - line.from.x, line.to.y - line.from.y)
   }
 
-  length = gaps.length(run, rise)
+  length = measures.length(run, rise)
   (ahead_x, ahead_y) = (F64(run) / length * F64(radius), F64(rise) / length * F64(radius))
 
   // Carving can only widen a strip, so its sides are rounded inward.

@@ -1,6 +1,6 @@
 import random
 import ./drawings { outline, rectangle }
-import ./gaps
+import ./measures
 import ./rings
 
 fn region_of(outlines: [List<Point>]) -> List<Edge> {
@@ -25,7 +25,7 @@ fn winding(region: [Edge], point: Point) -> Int {
 }
 
 fn is_near(region: [Edge], point: Point, units: F64) -> Bool {
-  region.any(edge => gaps.distance(edge, point) < units * F64(zoom))
+  region.any(edge => measures.distance_to_edge(edge, point) < units * F64(zoom))
 }
 
 fn expect_carved_well(seed: u64) {

@@ -4,8 +4,8 @@
 // Such a side may point anywhere, so it says nothing about the corner that it's on.
 
 import ./boxes { Bounds }
-import ./gaps
 import ./grid { Edge, Point }
+import ./measures { distance, distance_to_edge }
 import ./rings { Ring }
 
 // A step or a nick is up to 2 units in x and in y, and so isn't quite this long.
@@ -30,8 +30,6 @@ pub fn is_sharp(ring: [Point], at: Size, lost_length: F64) -> Bool {
 
 // Any position will do, since a ring has no ends.
 pub fn corner_at(ring: [Point], at: Int) -> Point { ring[at.floor_mod(ring.size)] }
-
-pub fn distance(from: Point, to: Point) -> F64 { gaps.length(to.x - from.x, to.y - from.y) }
 
 // Goes from a corner, forward or backward, for as long as the corners are that close to it.
 fn last_within(ring: [Point], at: Size, step: Int, radius: F64) -> Int {
@@ -76,7 +74,7 @@ fn arm(ring: [Point], start: Int, step: Int) -> List<Point> {
 
 fn is_straight(path: [Point]) -> Bool {
   chord = Edge.from_step(path[0], path[path.size - 1])
-  path.all(corner => gaps.distance(chord, corner) < nick)
+  path.all(corner => distance_to_edge(chord, corner) < nick)
 }
 
 type Heading { x: F64, y: F64 }

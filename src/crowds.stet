@@ -6,9 +6,8 @@
 // nothing is rounded twice, so the result is the same.
 
 import ./boxes { Bounds }
-import ./gaps
 import ./grid { Edge, Point }
-import ./pen { Pen, nearest }
+import ./measures { nearest }
 
 // Its nodes are at the multiples of `spacing`. A node is deep if it's within `reach` of a corner in
 // the crowd, and then the pen covers all four of the lattice's cells round it.
@@ -27,9 +26,9 @@ pub type Lattice {
 // many dots would.
 const least_crowd = 4
 
-// Returns a lattice for the places where the outlines are crowded, if there are any.
-pub fn Lattice.under(outlines: [List<Point>], pen: Pen) -> Lattice? {
-  radius = pen.radius()
+// Returns a lattice for the places where the outlines are crowded, if there are any. `radius` is
+// the pen's, and `error` is how far it may fall short of that.
+pub fn Lattice.under(outlines: [List<Point>], radius: Int, error: Int) -> Lattice? {
   squares = outlines
     .flat_map(corners => quarter_turns(corners))
     .group_by(corner => (corner.x.floor_div(radius), corner.y.floor_div(radius)))
@@ -47,7 +46,7 @@ pub fn Lattice.under(outlines: [List<Point>], pen: Pen) -> Lattice? {
   // result.
   Lattice {
     spacing,
-    reach: F64(radius - pen.error().radius() - 2) - 1.42 * F64(spacing),
+    reach: F64(radius - error - 2) - 1.42 * F64(spacing),
     crowd: boxes.Tree<Point>.new(squares.flat_map(turns => turns), corner => Bounds.at(corner)),
   }
 }
@@ -100,7 +99,7 @@ fn Lattice.is_deep(edit self, node: Point) -> Bool {
 
   is_deep = @crowd.any_near(
     bounds => bounds.least_distance(Bounds.at(node)) <= @reach,
-    corner => gaps.length(corner.x - node.x, corner.y - node.y) <= @reach,
+    corner => measures.distance(node, corner) <= @reach,
   )
 
   @depths[node] = is_deep

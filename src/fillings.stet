@@ -6,6 +6,7 @@
 
 import ./gaps { Filler }
 import ./grid { Edge, Point }
+import ./measures
 import ./regions
 import ./rings { Ring }
 import ./snap
@@ -66,7 +67,9 @@ fn Filling.is_pocket(self, ring: Ring, region: [Edge]) -> Bool {
   ring.edges.any(edge => {
     corner = rings.tail(region[edge])
     @has_corner(corner)
-      and ring.edges.all(other => gaps.distance(region[other], corner) <= F64(@slack + 1))
+      and ring.edges.all(
+        other => measures.distance_to_edge(region[other], corner) <= F64(@slack + 1)
+      )
   })
 }
 

@@ -1,9 +1,9 @@
 // Trees of sides, which tell how close two groups of sides could be without looking at each one.
 
 import ./boxes { Bounds }
-import ./gaps
 import ./grid { Edge, Point }
 import ./lines { Direction }
+import ./measures { distance_to_edge }
 
 // The side that leaves one of a ring's corners.
 pub data Side { edge: Edge, ring: Size, corner: Size }
@@ -18,9 +18,7 @@ fn Cover.joined(self, other: Cover) -> Cover {
   var spine = if span(@spine) >= span(other.spine) { @spine } else { other.spine }
   for from in [@spine.start, @spine.end] {
     for to in [other.spine.start, other.spine.end] {
-      if gaps.length(to.x - from.x, to.y - from.y) > span(spine) {
-        spine = Edge.from_step(from, to)
-      }
+      if measures.distance(from, to) > span(spine) { spine = Edge.from_step(from, to) }
     }
   }
 
@@ -28,12 +26,10 @@ fn Cover.joined(self, other: Cover) -> Cover {
   Cover { bounds: @bounds.joined(other.bounds), spine, radius }
 }
 
-fn span(edge: Edge) -> F64 {
-  gaps.length(edge.end.x - edge.start.x, edge.end.y - edge.start.y)
-}
+fn span(edge: Edge) -> F64 { measures.distance(edge.start, edge.end) }
 
 fn Cover.radius_around(self, spine: Edge) -> F64 {
-  max(gaps.distance(spine, @spine.start), gaps.distance(spine, @spine.end)) + @radius
+  max(distance_to_edge(spine, @spine.start), distance_to_edge(spine, @spine.end)) + @radius
 }
 
 pub fn Cover.extent(self) -> Int { @bounds.width() + @bounds.height() }
@@ -50,13 +46,13 @@ pub fn Cover.least_gap(self, other: Cover, direction: Direction) -> F64? {
   if (direction is :upright and run > 0) or (direction is :level and rise > 0) { return none }
 
   between_spines = distance_between(@spine, other.spine)
-  max(gaps.length(run, rise), between_spines - @radius - other.radius - float_margin)
+  max(measures.length(run, rise), between_spines - @radius - other.radius - float_margin)
 }
 
 fn distance_between(a: Edge, b: Edge) -> F64 {
   if a.crosses(b) { return 0.0 }
-  to_a = min(gaps.distance(a, b.start), gaps.distance(a, b.end))
-  min(to_a, min(gaps.distance(b, a.start), gaps.distance(b, a.end)))
+  to_a = min(distance_to_edge(a, b.start), distance_to_edge(a, b.end))
+  min(to_a, min(distance_to_edge(b, a.start), distance_to_edge(b, a.end)))
 }
 
 pub type Content = leaf(Side) | fork(Size, Size)

@@ -5,6 +5,7 @@
 
 import ./boxes { Bounds }
 import ./grid { Edge, Point }
+import ./measures { distance_to_edge }
 import ./snap { Span }
 
 // An edge as it was drawn, and the position of its shape, which is none if several shapes have it.
@@ -102,7 +103,7 @@ fn way(first: Edge, second: Edge) -> Int {
 fn faces(edge: Edge, point: Point, slack: Size) -> Bool {
   is_square_to(edge, Bounds.at(point))
     and edge.side(point) != 0
-    and is_near(distance(edge, point), slack)
+    and is_near(distance_to_edge(edge, point), slack)
 }
 
 fn may_face(edge: Edge, bounds: Bounds, slack: Size) -> Bool {
@@ -122,19 +123,6 @@ fn is_square_to(edge: Edge, bounds: Bounds) -> Bool {
 // slack.
 fn is_near(distance: F64, slack: Size) -> Bool { distance < F64(slack) + 0.5 }
 
-pub fn distance(edge: Edge, point: Point) -> F64 {
-  (run, rise) = (edge.end.x - edge.start.x, edge.end.y - edge.start.y)
-  if grid.along(edge.start, point, run, rise) <= 0 {
-    length(point.x - edge.start.x, point.y - edge.start.y)
-  } else if grid.along(edge.end, point, run, rise) >= 0 {
-    length(point.x - edge.end.x, point.y - edge.end.y)
-  } else {
-    F64(edge.side(point).abs()) / length(run, rise)
-  }
-}
-
-pub fn length(run: Int, rise: Int) -> F64 { (F64(run) * F64(run) + F64(rise) * F64(rise)).sqrt() }
-
 // The way across a gap at one of its ends, from a corner of either edge to the nearest place on the
 // other. `side` is 1 if the second edge is to the left of the first there, and -1 if it's to the
 // right.
@@ -143,7 +131,7 @@ type Rung { on_first: Point, on_second: Point, length: F64, side: Int }
 // Takes a corner of each edge, at the same end of both. The one that's nearer to the other edge is
 // where they start or stop running side by side.
 fn Rung.new(first: Edge, a: Point, second: Edge, b: Point) -> Rung {
-  (from_a, from_b) = (distance(second, a), distance(first, b))
+  (from_a, from_b) = (distance_to_edge(second, a), distance_to_edge(first, b))
   if from_a <= from_b {
     side = -way(first, second) * Int(second.side(a).sign())
     Rung { on_first: a, on_second: second.nearest_to(a), length: from_a, side }

@@ -2,8 +2,8 @@
 //
 // A side is an edge from one corner of a ring to the next. Sides may touch, but never cross.
 
-import ./gaps
 import ./grid { Edge, Fraction, Point }
+import ./measures
 
 // Which way a bridge may run. An upright one keeps its x, and a level one its y.
 pub type Direction = any | upright | level
@@ -32,9 +32,9 @@ fn line_to(side: Edge, corner: Point) -> Line {
 
   // On a level or upright side nothing was rounded, and measuring this way keeps the length exact.
   length = if side.start.x == side.end.x or side.start.y == side.end.y {
-    gaps.length(to.x - corner.x, to.y - corner.y)
+    measures.distance(corner, to)
   } else {
-    gaps.distance(side, corner)
+    measures.distance_to_edge(side, corner)
   }
 
   Line { from: corner, to, length }
@@ -89,7 +89,7 @@ fn Axis.along(side: Edge) -> Axis {
   Axis { run: side.end.x - side.start.x, rise: side.end.y - side.start.y }
 }
 
-fn Axis.length(self) -> F64 { gaps.length(@run, @rise) }
+fn Axis.length(self) -> F64 { measures.length(@run, @rise) }
 
 // A grid point's position is always even, so there's a whole number halfway between any two.
 fn Axis.position(self, point: Point) -> i128 { 2 * (i128(point.x) * @run + i128(point.y) * @rise) }

@@ -6,9 +6,10 @@ import math { pi }
 import ./boxes { Bounds }
 import ./corners
 import ./grid { Edge, Point }
+import ./measures { nearest }
 import ./necks { Neck }
 import ./offsets
-import ./pen { Pen, nearest }
+import ./pen { Pen }
 import ./regions
 import ./rings { Ring }
 import ./snap

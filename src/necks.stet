@@ -6,6 +6,7 @@
 import ./boxes { Bounds }
 import ./corners { nick }
 import ./grid { Point, along }
+import ./measures
 import ./rings { Ring }
 
 // A circle that fits between the two walls, and touches both.
@@ -163,7 +164,7 @@ fn Neck.is_nick(self, ring: [Point], at: Size, other: Wall) -> Bool {
   [(1, other.from), (-1, other.to)].any(((step, last)) => {
     for count in 1..ring.size {
       next = corners.corner_at(ring, at + step * count)
-      away = corners.distance(ring[at], next)
+      away = measures.distance(ring[at], next)
       across = (F64(next.x - ring[at].x) * run + F64(next.y - ring[at].y) * rise) / (@width / 2.0)
       is_closing = 0.5 < across < @width + nick and away < 2.0 * (@width + nick)
 

@@ -8,6 +8,7 @@ import math { pi }
 import ./boxes { Bounds }
 import ./crowds { Lattice }
 import ./grid { Edge, Point }
+import ./measures { nearest }
 import ./rings { Ring }
 
 // The corners run counterclockwise round the origin. The first quarter of them go from the right
@@ -78,7 +79,7 @@ fn Pen.from_quarter(take corners: List<Point>) -> Pen {
 // is right because the pen fills them in. Deep inside a crowd, it's only sure to be positive.
 pub fn Pen.spread(self, rings: [Ring]) -> List<Edge> {
   outlines = rings.filter_map(ring => @felt(ring.corners, ring.is_hole))
-  var lattice = Lattice.under(outlines, self), edges = List<Edge>()
+  var lattice = Lattice.under(outlines, @radius(), @error().radius()), edges = List<Edge>()
   for outline in outlines {
     var curve = grid.edges_around(@curve_around(outline))
     if edit lattice is some(deep) { curve.retain(edge => not deep.absorbs(edge)) }
@@ -188,8 +189,4 @@ fn Pen.rightmost_corner(self, from: Point, to: Point) -> Int {
   }
 
   turns * quarter + low
-}
-
-pub fn nearest(number: F64) -> Int {
-  number.round().to_int() else panic("the number is within reach")
 }

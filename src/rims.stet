@@ -5,8 +5,8 @@
 // no case of its own for a side that grazes the rim, or for a rim that meets no side at all.
 
 import ./boxes { Bounds }
-import ./gaps
 import ./grid { Point }
+import ./measures
 import ./rings { Nest }
 import ./routes { Route }
 
@@ -99,7 +99,7 @@ fn sweep(center: Point, from: Point, to: Point) -> F64 {
 fn sweep_outside(center: Point, radius: F64, from: Point, to: Point) -> F64 {
   // Places on the side's line are measured from the one that's nearest to the center.
   (run, rise) = (to.x - from.x, to.y - from.y)
-  length = gaps.length(run, rise)
+  length = measures.length(run, rise)
   height = F64(grid.turn(center, from, to)) / length
   half_chord = max(radius * radius - height * height, 0.0).sqrt()
 

@@ -3,7 +3,7 @@
 import big { Integer }
 import ./boxes { Bounds }
 import ./grid { Edge, Fraction, Point }
-import ./pen { nearest }
+import ./measures { nearest }
 
 // The place (x / scale, y / scale). The floats are within a thousandth of a unit of it.
 pub type Spot { x: i128, y: i128, scale: grid.Share, rough_x: F64, rough_y: F64 }

@@ -1,5 +1,5 @@
 import ./drawings { outline }
-import ./gaps
+import ./measures
 
 fn pegs_at(points: [Point]) -> boxes.Tree<Point> {
   boxes.Tree<Point>.new(points, point => Bounds.at(point))
@@ -29,7 +29,7 @@ test "a shortcut stays inside its corner and close to it" (seed: u64) {
     for point in path {
       expect wall.side(point).sign() != -wall.side(other.end).sign()
       expect other.side(point).sign() != -other.side(wall.start).sign()
-      (a, b) = (gaps.distance(wall, point), gaps.distance(other, point))
+      (a, b) = (measures.distance_to_edge(wall, point), measures.distance_to_edge(other, point))
       expect min(a, b) < 1.0 and max(a, b) < 1.5
     }
   }
