@@ -17,6 +17,12 @@ pub fn Bounds.around<T>(items: [T], bounds_of: fn(T) -> Bounds) -> Bounds {
   bounds
 }
 
+pub fn Bounds.of_points(points: [Point]) -> Bounds {
+  require not points.is_empty()
+
+  Bounds.around(points, point => Bounds.at(point))
+}
+
 pub fn Bounds.width(self) -> Int { @high.x - @low.x }
 pub fn Bounds.height(self) -> Int { @high.y - @low.y }
 
@@ -72,6 +78,10 @@ pub fn Tree.new(take items: List<T>, bounds_of: fn(T) -> Bounds) -> Tree<T> {
   var nodes = List<Bounds>()
   if not items.is_empty() { arrange(edit items, edit nodes, 1, bounds_of) }
   Tree { items, nodes }
+}
+
+pub fn point_tree(take points: List<Point>) -> Tree<Point> {
+  Tree<Point>.new(points, point => Bounds.at(point))
 }
 
 fn arrange<T: Plain>(

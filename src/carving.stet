@@ -16,25 +16,19 @@ import ./sweep_line { SweepLine }
 // Returns a region that's wholly in `space` and outside `cutter`, and lacks only slivers of that.
 pub fn carved(space: [Edge], cutter: [Edge]) -> List<Edge> {
   var points = space.map(rings.tail) + cutter.map(rings.tail)
-  corners = tree_of(points)
+  corners = boxes.point_tree(grid.distinct(points))
   var outlines = exact_difference(split_at(space, corners), split_at(cutter, corners))
   for crossing in outlines.crossings {
     (before, after) = crossing.neighbors()
     points.append(spots.stays(outlines.spot_of(before), crossing.spot, outlines.spot_of(after)))
   }
 
-  pegs = tree_of(points)
+  pegs = boxes.point_tree(grid.distinct(points))
   for index in 0..outlines.crossings.size { outlines.round(index, pegs) }
 
   // A shortcut may touch another edge, run back along one, or pass where another ring touches.
   touches = outlines.edges.map(rings.tail) + space.map(rings.tail)
-  split_at(outlines.edges, tree_of(touches))
-}
-
-fn tree_of(take points: List<Point>) -> boxes.Tree<Point> {
-  points.sort_with((a, b) => a.is_before(b))
-  points.dedup()
-  boxes.Tree<Point>.new(points, point => Bounds.at(point))
+  split_at(outlines.edges, boxes.point_tree(grid.distinct(touches)))
 }
 
 // Splits each edge at the points that are exactly on it, and merges the fragments.

@@ -115,6 +115,6 @@ pub fn curls(region: [Edge], outlines: [Ring]) -> Set<Size> {
 
 // Rounding the crossing can make a curl a little larger than the overshoot.
 fn is_speck(ring: Ring) -> Bool {
-  bounds = Bounds.around(ring.corners, corner => Bounds.at(corner))
+  bounds = Bounds.of_points(ring.corners)
   max(bounds.width(), bounds.height()) <= 4 and ring.twice_area() <= 12
 }

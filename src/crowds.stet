@@ -47,7 +47,7 @@ pub fn Lattice.under(outlines: [List<Point>], radius: Int, error: Int) -> Lattic
   Lattice {
     spacing,
     reach: F64(radius - error - 2) - 1.42 * F64(spacing),
-    crowd: boxes.Tree<Point>.new(squares.flat_map(turns => turns), corner => Bounds.at(corner)),
+    crowd: boxes.point_tree(squares.flat_map(turns => turns)),
   }
 }
 

@@ -23,8 +23,7 @@ pub fn Filling.new(filler: Filler, rungs: [Edge], walls: [Edge]) -> Filling {
   var corners = List<Point>()
   for wall in filler.walls { corners.extend([wall.from, wall.to]) }
   for rung in rungs { corners.extend([rung.start, rung.end]) }
-  corners.sort_with((a, b) => a.is_before(b))
-  corners.dedup()
+  corners = grid.distinct(corners)
 
   Filling { region: regions.region(edges, :positive), corners, slack: filler.slack }
 }

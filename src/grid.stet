@@ -17,6 +17,13 @@ pub fn Point.is_before(self, other: Point) -> Bool {
   @x < other.x or (@x == other.x and @y < other.y)
 }
 
+// Puts points in sweep order, and keeps one of each.
+pub fn distinct(take points: List<Point>) -> List<Point> {
+  points.sort_with((a, b) => a.is_before(b))
+  points.dedup()
+  points
+}
+
 // Returns twice the area of the triangle. It's positive if the path a, b, c turns left, negative
 // if it turns right, and zero if the points are on one line.
 pub fn turn(a: Point, b: Point, c: Point) -> i128 {

@@ -64,7 +64,7 @@ fn beside(patches: [Edge], specks: [Ring]) -> List<Ring> {
 
   tree = boxes.Tree<Edge>.new(patches, edge => Bounds.spanning(edge.start, edge.end))
   specks.filter(speck => {
-    around = Bounds.around(speck.corners, corner => Bounds.at(corner)).grown(rounding_margin)
+    around = Bounds.of_points(speck.corners).grown(rounding_margin)
     tree.any_near(bounds => bounds.overlaps(around), edge => snap.enters(edge, around))
   })
 }

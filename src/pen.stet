@@ -108,7 +108,7 @@ fn Pen.felt(self, corners: [Point], is_hole: Bool) -> List<Point>? {
 //
 // A dent is only filled if no other corner is in it, so the ring still never touches itself.
 fn Pen.bridged(self, ring: [Point]) -> List<Point> {
-  tree = boxes.Tree<Point>.new(ring, corner => Bounds.at(corner))
+  tree = boxes.point_tree(ring)
   var kept = List<Point>()
   for corner in ring {
     while kept is [.., a, b] and @skips(a, b, corner) and is_empty(a, b, corner, tree) {
@@ -132,7 +132,7 @@ fn Pen.skips(self, a: Point, b: Point, c: Point) -> Bool {
 
 // Whether a clockwise triangle has no other corner inside it or on its sides.
 fn is_empty(a: Point, b: Point, c: Point, corners: boxes.Tree<Point>) -> Bool {
-  around = Bounds.around([a, b, c], corner => Bounds.at(corner))
+  around = Bounds.of_points([a, b, c])
   not corners.any_near(
     bounds => bounds.overlaps(around),
     corner => not [a, b, c].has(corner)
@@ -142,7 +142,7 @@ fn is_empty(a: Point, b: Point, c: Point, corners: boxes.Tree<Point>) -> Bool {
 
 // Whether an outline is too narrow or too low for the pen to move inside it.
 fn Pen.is_wider_than(self, corners: [Point]) -> Bool {
-  bounds = Bounds.around(corners, corner => Bounds.at(corner))
+  bounds = Bounds.of_points(corners)
   min(bounds.width(), bounds.height()) <= 2 * @radius()
 }
 

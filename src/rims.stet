@@ -48,7 +48,7 @@ fn covered(outlines: [List<Point>], centers: [Point], radius: Int) -> List<F64> 
   // An outline that's clear of a circle sweeps back as far as it sweeps forward.
   var angles = List.filled(centers.size, 0.0)
   for corners in outlines {
-    around = Bounds.around(corners, corner => Bounds.at(corner))
+    around = Bounds.of_points(corners)
     var near = List<Rim>()
     tree.each_near(
       bounds => bounds.least_distance(around) <= F64(radius) <= bounds.greatest_distance(around),
@@ -76,7 +76,7 @@ fn add_sweeps(path: [Point], rims: [Rim], radius: F64, edit angles: [F64]) {
     return
   }
 
-  around = Bounds.around(path, corner => Bounds.at(corner))
+  around = Bounds.of_points(path)
   var crossed = List<Rim>()
   for rim in rims {
     if around.least_distance(Bounds.at(rim.center)) > radius {

@@ -107,9 +107,7 @@ fn hot_pixels(layers: [List<Edge>], spans: [List<Span>] = []) -> boxes.Tree<Poin
     }
   }
 
-  points.sort_with((a, b) => a.is_before(b))
-  points.dedup()
-  boxes.Tree<Point>.new(points, point => Bounds.at(point))
+  boxes.point_tree(grid.distinct(points))
 }
 
 fn bent(edges: [Edge], pixels: boxes.Tree<Point>) -> List<Edge> {

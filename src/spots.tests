@@ -1,10 +1,6 @@
 import ./drawings { outline }
 import ./measures
 
-fn pegs_at(points: [Point]) -> boxes.Tree<Point> {
-  boxes.Tree<Point>.new(points, point => Bounds.at(point))
-}
-
 fn crossing_pairs(seed: u64) -> List<(Edge, Edge, Spot)> {
   edges = drawings.awkward_edges(seed)
   all = edges.flat_map(
@@ -25,7 +21,7 @@ test "a crossing is exactly on both edges, and between their ends" (seed: u64) {
 
 test "a shortcut stays inside its corner and close to it" (seed: u64) {
   for (wall, other, corner) in crossing_pairs(seed) {
-    path = shortcut(Spot.at(wall.start), corner, Spot.at(other.end), pegs_at([]))
+    path = shortcut(Spot.at(wall.start), corner, Spot.at(other.end), boxes.point_tree([]))
     for point in path {
       expect wall.side(point).sign() != -wall.side(other.end).sign()
       expect other.side(point).sign() != -other.side(wall.start).sign()
@@ -40,7 +36,7 @@ test "a shortcut goes round a peg that's in its way" {
   floor = Edge.from_step(Point { x: -10, y: 0 }, Point { x: 10, y: 0 })
   corner = Spot.along(floor, Fraction { part: 21, whole: 40 })
   (from, to) = (Spot.at(floor.end), Spot.at(Point { x: 11, y: 105 }))
-  expect shortcut(from, corner, to, pegs_at([])) == outline([(1, 0)])
-  expect shortcut(from, corner, to, pegs_at(outline([(2, 14), (2, 16), (2, 9)])))
+  expect shortcut(from, corner, to, boxes.point_tree([])) == outline([(1, 0)])
+  expect shortcut(from, corner, to, boxes.point_tree(outline([(2, 14), (2, 16), (2, 9)])))
     == outline([(1, 0), (2, 14)])
 }
