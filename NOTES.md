@@ -7,7 +7,7 @@ None.
 1. **Material is material, and a hole is a hole,** however deeply they nest and whichever way I
    drew them. Each hole comes back with the piece that it's a hole in.
 2. **Shapes that share an edge weld into one,** with no line left for the laser to slice through.
-   So do edges that are within my slack of each other, and they leave no hair across a notch, at any
+   So do edges that are within my slack of each other, and they leave no shaving across a notch, at any
    angle.
 3. **Every outline closes, and never crosses itself or another,** even after rounding, and with any
    slack or bridges.
@@ -39,7 +39,7 @@ None.
   of the corners where it meets that gap. A crumb of material beside a cutter goes in the same way. A
   larger one stays, as it may where six wide gaps meet.
 - A piece or a hole of up to 2 square units that touches a corner of a filled gap is dropped, as a
-  speck that rounding pinched off. A larger speck is very rare, and stays.
+  chip that rounding pinched off. A larger chip is very rare, and stays.
 - On a million points, a slack of 2 takes at most about three times as long as none. A slack that
   spans whole letters may be slow.
 - Bridging a million points with 10,000 islands takes at most about twice as long as offsetting

@@ -6,7 +6,7 @@ pub module
 
 import ./src/bridges
 import ./src/fillings { Filling }
-import ./src/gaps { Filler, Pair, Side }
+import ./src/gaps { Filler, SidePair, DrawnSide }
 import ./src/grid { Edge }
 import ./src/lines
 import ./src/marks
@@ -124,7 +124,7 @@ export fn weld(shapes: [Shape], slack: Int = 0, least_area: Int = 0) -> List<Pie
 
   sides = if slack > 0 { sides_of(shapes, []) } else { [] }
   (layers, filled) = regions_of(shapes, [gaps.filler(sides, gaps.near_pairs(sides, slack), slack)])
-  pieces_of(fillings.without_specks(filled[0].joined_with(layers), filled), least_area)
+  pieces_of(fillings.without_chips(filled[0].joined_with(layers), filled), least_area)
 }
 
 // Returns the material that's in any of the shapes, and in none of the cutters. The shapes are
@@ -156,18 +156,18 @@ export fn subtract(
   // A gap between two shapes is filled, and one beside a cutter is cut away with it.
   all = shapes + cutters
   sides = if slack > 0 { sides_of(shapes, cutters) } else { [] }
-  var seams = List<Pair>(), hairs = List<Pair>()
+  var seams = List<SidePair>(), shavings = List<SidePair>()
   for pair in gaps.near_pairs(sides, slack) {
     has_cutter = sides[pair.first].is_cutter or sides[pair.second].is_cutter
-    if has_cutter { hairs.push(pair) } else { seams.push(pair) }
+    if has_cutter { shavings.push(pair) } else { seams.push(pair) }
   }
 
-  fillers = [gaps.filler(sides, seams, slack), gaps.filler(sides, hairs, slack)]
+  fillers = [gaps.filler(sides, seams, slack), gaps.filler(sides, shavings, slack)]
   (layers, filled) = regions_of(all, fillers)
   kept = filled[0].joined_with(layers[..shapes.size])
   removed = filled[1].joined_with(layers[shapes.size..])
   left = filled[1].without_crumbs(regions.difference(kept, removed))
-  pieces_of(fillings.without_specks(left, filled), least_area)
+  pieces_of(fillings.without_chips(left, filled), least_area)
 }
 
 // Welds the shapes, and then moves every edge outward by `distance`, or inward if that's negative.
@@ -252,7 +252,9 @@ export fn bridge(shapes: [Shape], width: Int, reach: Int, direction: Direction =
   taken = routes.routes(nest, reach, direction)
   radius = width.ceil_div(2)
   weak = rims.weak_routes(nest, taken, radius)
-  if not taken.is_empty() { nest = Nest(bridges.bridged(welded, nest, taken, radius)) }
+  if not taken.is_empty() {
+    nest = Nest(bridges.with_strips(welded, nest, taken, radius))
+  }
 
   // A strip may have caught an island that no line reached, so this goes by the result.
   loose = nest.island_pieces()
@@ -332,8 +334,8 @@ fn edges_around(outline: [Point]) -> List<Edge> {
 
 // Returns the edges that could be shared. An outline that's flat, or only goes back the way it
 // came, has none.
-fn sides_of(shapes: [Shape], cutters: [Shape]) -> List<Side> {
-  var sides = List<Side>()
+fn sides_of(shapes: [Shape], cutters: [Shape]) -> List<DrawnSide> {
+  var sides = List<DrawnSide>()
   for shape, drawn in shapes + cutters {
     var edges = List<Edge>()
     for outline in drawn.outlines {
@@ -343,7 +345,7 @@ fn sides_of(shapes: [Shape], cutters: [Shape]) -> List<Side> {
 
     snap.merge(edit edges)
     for edge in edges {
-      sides.push(Side { edge, shape, is_cutter: shape >= shapes.size })
+      sides.push(DrawnSide { edge, shape, is_cutter: shape >= shapes.size })
     }
   }
 

@@ -150,10 +150,10 @@ static void test_loose_tiles(int64_t side) {
 static void test_fine_seam(int sides) {
   Shapes disc{{{circle(0, 0, sides / 2.0, sides)}}}, cutter{{{circle(0, 0, sides / 2.0, sides - 7)}}};
   Shapes both{disc[0], cutter[0]};
-  Pieces hairs = timed("subtract along a fine seam", both, [&](const Shapes &) { return subtract(disc, cutter); });
-  expect(!hairs.empty(), "rounding leaves hairs");
-  hairs = timed("  with a slack of 2", both, [&](const Shapes &) { return subtract(disc, cutter, 2); });
-  expect(hairs.empty(), "a slack leaves no hair");
+  Pieces shavings = timed("subtract along a fine seam", both, [&](const Shapes &) { return subtract(disc, cutter); });
+  expect(!shavings.empty(), "rounding leaves shavings");
+  shavings = timed("  with a slack of 2", both, [&](const Shapes &) { return subtract(disc, cutter, 2); });
+  expect(shavings.empty(), "a slack leaves none");
 }
 
 static void test_lattice(int64_t bars) {

@@ -14,7 +14,7 @@ import ./snap
 
 // Returns the region with everything that's within `radius` of a route, and is empty space in that
 // route's hole.
-pub fn bridged(region: [Edge], nest: Nest, routes: [Route], radius: Int) -> List<Edge> {
+pub fn with_strips(region: [Edge], nest: Nest, routes: [Route], radius: Int) -> List<Edge> {
   islands = nest.children()
   var walls = List<Edge>(), replaced = List<Ring>()
   for hole, in_hole in routes.group_by(route => route.hole) {

@@ -16,7 +16,7 @@ pub fn rounded_crossings(edges: [Edge]) -> List<Point> {
     if edge.start.x == edge.end.x { sweep.cross_vertical(edge) } else { sweep.insert(index) }
   }
 
-  sweep.advance_to(Point { x: grid.reach, y: grid.reach })
+  sweep.advance_to(Point { x: grid.limit, y: grid.limit })
   take sweep.found
 }
 

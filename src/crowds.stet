@@ -9,11 +9,11 @@ import ./boxes { Bounds }
 import ./grid { Edge, Point }
 import ./measures { nearest }
 
-// Its nodes are at the multiples of `spacing`. A node is deep if it's within `reach` of a corner in
-// the crowd, and then the pen covers all four of the lattice's cells round it.
+// Its nodes are at the multiples of `spacing`. A node is deep if a corner in the crowd is no
+// further than `deep_within`, and then the pen covers all four of the lattice's cells round it.
 pub type Lattice {
   spacing: Int,
-  reach: F64,
+  deep_within: F64,
   crowd: boxes.Tree<Point>,
   depths: Map<Point, Bool> = Map(),
   // The weight of each edge that it has taken on, by its ends.
@@ -46,7 +46,7 @@ pub fn Lattice.under(outlines: [List<Point>], radius: Int, error: Int) -> Lattic
   // result.
   Lattice {
     spacing,
-    reach: F64(radius - error - 2) - 1.42 * F64(spacing),
+    deep_within: F64(radius - error - 2) - 1.42 * F64(spacing),
     crowd: boxes.point_tree(squares.flat_map(turns => turns)),
   }
 }
@@ -98,8 +98,8 @@ fn Lattice.is_deep(edit self, node: Point) -> Bool {
   if @depths.get(node) is some(is_deep) { return is_deep }
 
   is_deep = @crowd.any_near(
-    bounds => bounds.least_distance(Bounds.at(node)) <= @reach,
-    corner => measures.distance(node, corner) <= @reach,
+    bounds => bounds.least_distance(Bounds.at(node)) <= @deep_within,
+    corner => measures.distance(node, corner) <= @deep_within,
   )
 
   @depths[node] = is_deep

@@ -72,20 +72,20 @@ fn Filling.is_pocket(self, ring: Ring, region: [Edge]) -> Bool {
   })
 }
 
-// The end of a rung can bend a sharp tip that passes close by, and pinch a speck off it. Returns
-// the region without the pieces and holes that are such specks.
-pub fn without_specks(take region: List<Edge>, fillings: [Filling]) -> List<Edge> {
+// The end of a rung can bend a sharp tip that passes close by, and pinch a chip off it. Returns
+// the region without the pieces and holes that are such chips.
+pub fn without_chips(take region: List<Edge>, fillings: [Filling]) -> List<Edge> {
   if fillings.all(filling => filling.corners.is_empty()) { return region }
 
-  specks = rings.rings(region).filter(ring => fillings.any(filling => filling.is_speck(ring)))
-  without(region, specks)
+  chips = rings.rings(region).filter(ring => fillings.any(filling => filling.is_chip(ring)))
+  without(region, chips)
 }
 
 // In square units. The least that a filled gap and the shapes beside it can cover is about 3.
-const largest_speck = 2
+const largest_chip = 2
 
-fn Filling.is_speck(self, ring: Ring) -> Bool {
-  ring.twice_area() <= 2 * largest_speck and ring.corners.any(corner => @has_corner(corner))
+fn Filling.is_chip(self, ring: Ring) -> Bool {
+  ring.twice_area() <= 2 * largest_chip and ring.corners.any(corner => @has_corner(corner))
 }
 
 fn Filling.has_corner(self, point: Point) -> Bool {

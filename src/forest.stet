@@ -6,9 +6,9 @@ import ./lines { Direction }
 import ./measures { distance_to_edge }
 
 // The side that leaves one of a ring's corners.
-pub data Side { edge: Edge, ring: Size, corner: Size }
+pub data RingSide { edge: Edge, ring: Size, corner: Size }
 
-fn Side.bounds(self) -> Bounds { Bounds.spanning(@edge.start, @edge.end) }
+fn RingSide.bounds(self) -> Bounds { Bounds.spanning(@edge.start, @edge.end) }
 
 // Some sides are inside the bounds, and also within `radius` of the spine. A box alone would fit
 // badly round a long slanting side or a stretch of a curve.
@@ -55,7 +55,7 @@ fn distance_between(a: Edge, b: Edge) -> F64 {
   min(to_a, min(distance_to_edge(b, a.start), distance_to_edge(b, a.end)))
 }
 
-pub type Content = leaf(Side) | fork(Size, Size)
+pub type Content = leaf(RingSide) | fork(Size, Size)
 
 // The cover is round the sides that haven't been removed, and is none once they all have.
 pub data Node { content: Content, cover: Cover? }
@@ -66,7 +66,7 @@ pub type Forest { pub readonly nodes: List<Node> }
 pub fn Forest.new() -> Forest { Forest { nodes: [] } }
 
 // Adds a tree of the sides, and returns its root.
-pub fn Forest.plant(edit self, edit sides: [Side]) -> Size {
+pub fn Forest.plant(edit self, edit sides: [RingSide]) -> Size {
   require not sides.is_empty()
   decreases sides.size
 

@@ -2,7 +2,7 @@ import random
 import ./drawings
 
 fn planted(edit forest: Forest, edges: [Edge]) -> Size {
-  var sides = edges.map(edge => Side { edge, ring: 0, corner: 0 })
+  var sides = edges.map(edge => RingSide { edge, ring: 0, corner: 0 })
   forest.plant(edit sides)
 }
 

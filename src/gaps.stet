@@ -9,14 +9,14 @@ import ./measures { distance_to_edge }
 import ./snap { Span }
 
 // An edge as it was drawn, and the position of its shape, which is none if several shapes have it.
-pub data Side { edge: Edge, shape: Size?, is_cutter: Bool }
+pub data DrawnSide { edge: Edge, shape: Size?, is_cutter: Bool }
 
 // Puts sides in sweep order, and keeps one of each. Otherwise a floor of tiles would have every gap
 // four times.
-pub fn distinct(take sides: List<Side>) -> List<Side> {
+pub fn distinct(take sides: List<DrawnSide>) -> List<DrawnSide> {
   sides.sort_with((a, b) => a.edge.is_before(b.edge))
 
-  var kept = List<Side>()
+  var kept = List<DrawnSide>()
   for side in sides {
     if edit kept.last() is some(last)
         and last.edge.has_same_ends(side.edge)
@@ -31,7 +31,7 @@ pub fn distinct(take sides: List<Side>) -> List<Side> {
 }
 
 // The positions of two sides.
-pub data Pair { first: Size, second: Size } where first < second
+pub data SidePair { first: Size, second: Size } where first < second
 
 type End { point: Point, side: Size }
 
@@ -51,7 +51,7 @@ fn corners_of(ends: [End]) -> boxes.Tree<Corner> {
 
 // Returns the sides of different shapes where a corner of one is square to the other, and is near
 // it but not on it. Two edges with a gap along them have such a corner where they part.
-pub fn near_pairs(sides: [Side], slack: Size) -> List<Pair> {
+pub fn near_pairs(sides: [DrawnSide], slack: Size) -> List<SidePair> {
   var ends = List<End>()
   for index, side in sides {
     for point in [side.edge.start, side.edge.end] { ends.push(End { point, side: index }) }
@@ -60,7 +60,7 @@ pub fn near_pairs(sides: [Side], slack: Size) -> List<Pair> {
   ends.sort_with((a, b) => a.point.is_before(b.point))
   corners = corners_of(ends)
 
-  var pairs = List<Pair>(), found = List<Size>()
+  var pairs = List<SidePair>(), found = List<Size>()
   for index, side in sides {
     edge = side.edge
     around = Bounds.spanning(edge.start, edge.end).grown(slack + 1)
@@ -79,9 +79,9 @@ pub fn near_pairs(sides: [Side], slack: Size) -> List<Pair> {
     found.dedup()
     for other in found {
       if index < other {
-        pairs.push(Pair { first: index, second: other })
+        pairs.push(SidePair { first: index, second: other })
       } else if not [edge.start, edge.end].any(end => faces(sides[other].edge, end, slack)) {
-        pairs.push(Pair { first: other, second: index })
+        pairs.push(SidePair { first: other, second: index })
       }
     }
   }
@@ -89,7 +89,7 @@ pub fn near_pairs(sides: [Side], slack: Size) -> List<Pair> {
   pairs
 }
 
-fn Side.may_share(self, other: Side) -> Bool {
+fn DrawnSide.may_share(self, other: DrawnSide) -> Bool {
   (@shape is none or @shape != other.shape) and way(@edge, other.edge) != 0
 }
 
@@ -149,7 +149,7 @@ type Step { side: Size, point: Point, weight: Int }
 
 // Returns a filler for the pairs that are within the slack all along. Where one gap continues
 // another, their rungs cancel, so a seam along a fine curve costs no more than its two walls.
-pub fn filler(sides: [Side], pairs: [Pair], slack: Size) -> Filler {
+pub fn filler(sides: [DrawnSide], pairs: [SidePair], slack: Size) -> Filler {
   var rungs = List<Edge>(), steps = List<Step>()
   for pair in pairs {
     for (rung, weight) in rungs_between(sides[pair.first].edge, sides[pair.second].edge, slack) {
@@ -189,7 +189,7 @@ fn rungs_between(first: Edge, second: Edge, slack: Size) -> List<(Rung, Int)> {
   if side == 0 { [] } else { [(near, side), (far, -side)] }
 }
 
-fn walls(sides: [Side], take steps: List<Step>) -> List<Span> {
+fn walls(sides: [DrawnSide], take steps: List<Step>) -> List<Span> {
   steps.sort_by_int(step => step.side)
 
   var spans = List<Span>(), start = 0

@@ -5,9 +5,9 @@ must not panic
 
 // The largest coordinate at which a product of three differences still fits in an i128, with room
 // to spare. It's ten times what a caller may pass, since an offset works outside the drawing.
-pub const reach = 1_000_000_000_000
+pub const limit = 1_000_000_000_000
 
-pub type Coordinate = Int where -reach <= it <= reach
+pub type Coordinate = Int where -limit <= it <= limit
 
 pub data Point { x: Coordinate, y: Coordinate }
 
@@ -70,7 +70,7 @@ fn are_opposite(a: i128, b: i128) -> Bool { (a < 0 and b > 0) or (a > 0 and b < 
 // A point between two grid points, at `part / whole` of the way along an edge.
 pub data Fraction { part: Share, whole: Share } where part < whole
 
-pub type Share = i128 where 0 < it <= 16_000_000_000_000_000_000_000_000  // 16 * reach * reach
+pub type Share = i128 where 0 < it <= 16_000_000_000_000_000_000_000_000  // 16 * limit * limit
 
 // Returns how far along this edge `other` crosses it.
 pub fn Edge.crossing(self, other: Edge) -> Fraction? {

@@ -16,9 +16,9 @@ test "a crossing halfway between grid points rounds up, on both sides of zero" {
 }
 
 test "nearly parallel edges as long as the grid cross in the right place" {
-  a = edge(-reach, -reach, reach, reach)
-  b = edge(-reach, -reach + 1, reach, reach - 3)
-  expect rounded_crossing(a, b) == Point { x: -reach / 2, y: -reach / 2 }
+  a = edge(-limit, -limit, limit, limit)
+  b = edge(-limit, -limit + 1, limit, limit - 3)
+  expect rounded_crossing(a, b) == Point { x: -limit / 2, y: -limit / 2 }
 }
 
 test "either edge gives the same crossing" (a: Edge, b: Edge) {

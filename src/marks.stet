@@ -34,14 +34,14 @@ pub fn over_thin(before: [Edge], offset: [Edge], dropped: [Ring], pen: Pen) -> L
   for neck in broken { patches.append(grid.edges_around(round_patch(neck))) }
 
   // Rounding can flatten a step on even an ordinary corner, so a hair has to be longer than that.
-  loss = out_of_reach(rings.without(before, gone), after, pen)
+  loss = loss_between(rings.without(before, gone), after, pen)
   for ends in loss.hairs {
     if length_of(ends) > corners.nick { patches.append(unit_pen.spread_ring(ends, is_hole: false)) }
   }
 
   // The pen can't reach into any corner, so those are always lost. But what an ordinary corner
   // loses is shorter than the pen is wide. So a short loss only counts if it's at a sharp tip, or
-  // at a neck, as the middle of a bridge is.
+  // at a neck, as the middle of a thin link is.
   pen_width = F64(2 * pen.radius())
   tips = sharp_tips(outlines, curls, loss.pieces, pen_width)
   near_necks = boxes.Tree<Neck>.new(broken, surroundings)
@@ -129,7 +129,7 @@ const rounding_margin = 2
 type Loss { pieces: List<rings.Piece>, hairs: List<[Point; 2]> }
 
 // Returns the part of `before` that doesn't come back when `after` is grown again.
-fn out_of_reach(before: [Edge], after: [Edge], pen: Pen) -> Loss {
+fn loss_between(before: [Edge], after: [Edge], pen: Pen) -> Loss {
   // What comes back counts twice, so that the winding number is 0 only outside both. A line that's
   // stranded there is a hair, and not a crack or something that came back.
   regrown = pen.widened(rounding_margin).spread(rings.rings(after))
@@ -149,7 +149,7 @@ fn out_of_reach(before: [Edge], after: [Edge], pen: Pen) -> Loss {
 
 fn clockwise_frame() -> List<Edge> {
   corners = [(-1, -1), (-1, 1), (1, 1), (1, -1)]
-  grid.edges_around(corners.map(((x, y)) => Point { x: x * grid.reach, y: y * grid.reach }))
+  grid.edges_around(corners.map(((x, y)) => Point { x: x * grid.limit, y: y * grid.limit }))
 }
 
 // The patch for a neck reaches a little past the neck's circle. So it has some area even if the

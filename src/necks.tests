@@ -11,7 +11,7 @@ test "no clear neck is as wide as the width that hems its corner in" (seed: u64,
 
   for wall in walls {
     for neck in walls.filter_map(other => wall.neck_to(other)) {
-      width = neck.width.floor().to_int() else panic("a neck is within reach")
+      width = neck.width.floor().to_int() else panic("a neck's width fits in an Int")
       if wall.is_hemmed_in(width, tree) { expect not neck.is_clear(tree) }
     }
   }

@@ -2,7 +2,7 @@
 //
 // Choosing its corners takes floating point. From then on an offset is exact: it fills the tiniest
 // dents, and takes the Minkowski sum with that polygon. So an error in a float can't put a crack or
-// a speck in the material.
+// a crumb in the material.
 
 import math { pi }
 import ./boxes { Bounds }
@@ -98,7 +98,7 @@ pub fn Pen.spread_ring(self, corners: [Point], is_hole: Bool) -> List<Edge> {
 
 // Returns a ring as the pen feels it, unless it's a hole that the pen can't get into.
 fn Pen.felt(self, corners: [Point], is_hole: Bool) -> List<Point>? {
-  ring = @bridged(corners)
+  ring = @without_dents(corners)
   if is_hole and @is_wider_than(ring) { none } else { ring }
 }
 
@@ -107,7 +107,7 @@ fn Pen.felt(self, corners: [Point], is_hole: Bool) -> List<Point>? {
 // crosses all the others near it.
 //
 // A dent is only filled if no other corner is in it, so the ring still never touches itself.
-fn Pen.bridged(self, ring: [Point]) -> List<Point> {
+fn Pen.without_dents(self, ring: [Point]) -> List<Point> {
   tree = boxes.point_tree(ring)
   var kept = List<Point>()
   for corner in ring {

@@ -32,15 +32,15 @@ test "a pen's error covers its shortfall and rounding, with little to spare" {
   for radius in radii() {
     for tolerance in [1 + radius / 100_000, 3 + radius / 1_000, Int.max_value()] {
       pen = Pen(radius, tolerance)
-      needed = F64(radius) - narrowest_reach(pen) + 0.71
-      expect narrowest_reach(pen.error()) >= needed
+      needed = F64(radius) - inner_radius(pen) + 0.71
+      expect inner_radius(pen.error()) >= needed
       expect F64(pen.error().radius()) <= 1.02 * needed + 2.0
     }
   }
 }
 
 // The distance from the center to the nearest side.
-fn narrowest_reach(pen: Pen) -> F64 {
+fn inner_radius(pen: Pen) -> F64 {
   heights = grid.edges_around(pen.corners).map(side => {
     length = F64(side.end.x - side.start.x).hypot(F64(side.end.y - side.start.y))
     F64(drawings.area([Point { x: 0, y: 0 }, side.start, side.end]).abs()) / length
@@ -90,7 +90,7 @@ test "a ring whose dents are filled still doesn't touch itself" (seed: u64) {
   region = offsets.covered_by(drawings.awkward_edges(seed))
   pen = Pen(each(50, 1_000_000), 1_000)
   for ring in rings.rings(region) + rings.rings(regions.reversed(region)) {
-    corners = pen.bridged(ring.corners)
+    corners = pen.without_dents(ring.corners)
     if ring.is_hole and corners.size == 2 { continue }  // It has been filled in.
 
     sides = grid.edges_around(corners)

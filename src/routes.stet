@@ -4,7 +4,7 @@
 // searched apart from the others. Nothing has to test that a line is clear: if it crossed a piece,
 // held or not, then part of it would be a shorter line.
 
-import ./forest { Forest, Side }
+import ./forest { Forest, RingSide }
 import ./grid { Edge, Point }
 import ./lines { Direction, Line }
 import ./rings { Nest }
@@ -47,10 +47,10 @@ pub fn routes(nest: Nest, reach: Size, direction: Direction) -> List<Route> {
 
 // Two nodes of the forest, one of held sides and one of loose ones. No line between them is shorter
 // than the gap, and if both are leaves, one is just that long.
-type Pair { gap: F64, held: Size, loose: Size }
+type NodePair { gap: F64, held: Size, loose: Size }
 
 // In a tie, the piece that was held first wins, which keeps chains of islands short.
-fn is_closer(a: Pair, b: Pair) -> Bool {
+fn is_closer(a: NodePair, b: NodePair) -> Bool {
   if a.gap != b.gap { a.gap < b.gap } else { (a.held, a.loose) < (b.held, b.loose) }
 }
 
@@ -66,7 +66,7 @@ type Search {
   loose_trees: Map<Size, Size> = Map(),
   // For each island's ring, its leaves in that tree.
   leaves: List<List<Size>>,
-  pairs: Heap<Pair> = Heap(),
+  pairs: Heap<NodePair> = Heap(),
   // How many pairs were left after the last time that the spent ones were dropped.
   tidy_size: Size = 0,
 }
@@ -111,7 +111,7 @@ fn Search.look_from(edit self, ring: Size, loose: Size) {
 }
 
 // Returns the sides that the shortest line joins, with the held one first.
-fn Search.nearest_sides(edit self) -> (Side, Side)? {
+fn Search.nearest_sides(edit self) -> (RingSide, RingSide)? {
   while @pairs.pop(is_closer) is some(pair) {
     (held, loose) = (@forest.nodes[pair.held], @forest.nodes[pair.loose])
     loose_cover = loose.cover else continue
@@ -132,7 +132,7 @@ fn Search.nearest_sides(edit self) -> (Side, Side)? {
 
 fn Search.offer(edit self, held: Size, loose: Size) {
   gap = @gap_between(@forest.nodes[held], @forest.nodes[loose]) else return
-  if gap <= @reach { @pairs.push(Pair { gap, held, loose }, is_closer) }
+  if gap <= @reach { @pairs.push(NodePair { gap, held, loose }, is_closer) }
 }
 
 fn Search.gap_between(self, held: forest.Node, loose: forest.Node) -> F64? {
@@ -144,9 +144,13 @@ fn Search.gap_between(self, held: forest.Node, loose: forest.Node) -> F64? {
   }
 }
 
-fn sides_of(nest: Nest, ring: Size) -> List<Side> {
+fn sides_of(nest: Nest, ring: Size) -> List<RingSide> {
   corners = nest.rings[ring].corners
-  List.filled_by(corners.size, corner => Side { edge: edge_from(corners, corner), ring, corner })
+  List.filled_by(corners.size, corner => RingSide {
+    edge: edge_from(corners, corner),
+    ring,
+    corner,
+  })
 }
 
 fn edge_from(corners: [Point], corner: Int) -> Edge {
@@ -154,7 +158,7 @@ fn edge_from(corners: [Point], corner: Int) -> Edge {
 }
 
 // Returns the side, and its neighbor too if the point is the corner between them.
-fn sides_at(nest: Nest, side: Side, point: Point) -> List<Edge> {
+fn sides_at(nest: Nest, side: RingSide, point: Point) -> List<Edge> {
   [-1, 0, 1]
     .map(step => edge_from(nest.rings[side.ring].corners, side.corner + step))
     .filter(edge => edge == side.edge or edge.start == point or edge.end == point)

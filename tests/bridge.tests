@@ -207,12 +207,12 @@ test "a round end shows beyond a small island, and falls short by under a hundre
 }
 
 test "a crowd of overlapping strips keeps to half the width" {
-  specks = List.filled_by(200, at => {
+  crumbs = List.filled_by(200, at => {
     (x, y) = (2010 + at % 20 * 17, 5000 + at / 20 * 19 + at % 7)
     block(x, y, x + 5, y + 5)
   })
 
-  result = bridge(all_turned([frame()] + specks, u16(each(0..6) * 7001)), 3000, 50)
+  result = bridge(all_turned([frame()] + crumbs, u16(each(0..6) * 7001)), 3000, 50)
   expect result.bridges.size == 200 and hole_counts(result.pieces) == [1]
 
   lines = result.bridges.map(taken => model.Side { from: taken.from, to: taken.to })

@@ -125,7 +125,7 @@ test "an outline that was lost far from all that's left is marked, however thin 
   }
 }
 
-test "a bridge that breaks gets one mark, however short it is" (turn: u8, is_cut_out: Bool) {
+test "a thin link that breaks gets one mark, however short it is" (turn: u8, is_cut_out: Bool) {
   (half_length, half_width) = (each(1, 30, 600), each(5, 95))
   parts = [
     rectangle(-2_000, -500, -half_length, 500),
@@ -177,22 +177,22 @@ test "if nothing is marked, no piece or hole has come or gone" (seed: u64, dista
   }
 }
 
-// Two panels, 2 units apart, and what joins them.
-fn bridged(bridges: [List<Point>]) -> List<Shape> {
+// Two panels, 2 units apart, and the necks that join them.
+fn necked_panels(necks: [List<Point>]) -> List<Shape> {
   panels = [rectangle(-2_000, -5_000, -1, 5_000), rectangle(1, -5_000, 2_000, 5_000)]
-  (panels + bridges).map(shape)
+  (panels + necks).map(shape)
 }
 
 test "a neck is marked up to 3 units wider than twice the distance" (is_cut_out: Bool) {
   width = each(199..=205)
-  marks = marks_for(bridged([rectangle(-1, 0, 1, width)]), is_cut_out)
+  marks = marks_for(necked_panels([rectangle(-1, 0, 1, width)]), is_cut_out)
   expect marks.size == Int(width <= 203)
 }
 
 test "each of several necks is marked, however close they are" (turn: u8, is_cut_out: Bool) {
   (width, gap) = (each(10, 150), each(5, 400))
   bottoms = List.filled_by(3, index => index * (width + gap))
-  drawing = bridged(bottoms.map(bottom => rectangle(-9, bottom, 9, bottom + width)))
+  drawing = necked_panels(bottoms.map(bottom => rectangle(-9, bottom, 9, bottom + width)))
   marks = marks_for(drawing.map(part => shape(turned(part.outlines[0], turn))), is_cut_out)
   expect bottoms.all(bottom => is_marked(marks, turned_point(0, bottom + width / 2, turn)))
 }
@@ -330,7 +330,7 @@ test "a low tab isn't a neck, though it's narrower than twice the distance" (
 }
 
 test "a neck's mark spans the neck, and stops a few units beyond it" (is_cut_out: Bool) {
-  marks = marks_for(bridged([rectangle(-1, -100, 1, 100)]), is_cut_out)
+  marks = marks_for(necked_panels([rectangle(-1, -100, 1, 100)]), is_cut_out)
   for turn in 0..256 by 8 {
     expect is_marked(marks, turned_point(100, 0, u8(turn)))
     expect not is_marked(marks, turned_point(112, 0, u8(turn)))

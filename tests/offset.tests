@@ -11,9 +11,9 @@ fn expect_true_offset(shapes: [Shape], distance: Int, tolerance: Int, seed: u64)
   after = offset(shapes, distance, tolerance).pieces
   model.expect_clean(after)
 
-  // Every new edge is at the right distance, so there's no crack or speck anywhere.
-  reach = F64(distance.abs())
-  (nearest, furthest) = (reach - F64(tolerance) - 1.5, reach + 1.5)
+  // Every new edge is at the right distance, so there's no crack or crumb anywhere.
+  radius = F64(distance.abs())
+  (nearest, furthest) = (radius - F64(tolerance) - 1.5, radius + 1.5)
   for side in model.sides_of(after.map(model.as_shape)) {
     expect nearest <= model.distance_to(sides, side.from) <= furthest
   }
@@ -27,7 +27,7 @@ fn expect_true_offset(shapes: [Shape], distance: Int, tolerance: Int, seed: u64)
 
   var rng = random.new(seed)
   for start in model.probes(sides, seed, 100) {
-    point = model.moved(start, 1.5 * reach * rng.float(), tau * rng.float())
+    point = model.moved(start, 1.5 * radius * rng.float(), tau * rng.float())
     gap = model.distance_to(sides, point)
     if gap < nearest { expect model.cover(after, point) == Int(distance > 0) }
     if gap > furthest {

@@ -154,7 +154,7 @@ test "no crumb is left where the gaps between cutters meet" (turn: u16) {
   }
 }
 
-test "no speck is pinched off a sharp tip at the end of a gap" {
+test "no chip is pinched off a sharp tip at the end of a gap" {
   tips = [
     shape(outline([(-1_678, -3_896), (-2_607, -4_265), (-2_237, -5_194)])),
     shape(outline([(-1_677, -3_896), (-2_238, -5_194), (-1_309, -4_825)])),
@@ -166,7 +166,7 @@ test "no speck is pinched off a sharp tip at the end of a gap" {
   expect subtract([panel], tips, 2).map(piece => piece.holes.size) == [1]
 }
 
-test "the smallest shapes are welded, and aren't taken for specks" {
+test "the smallest shapes are welded, and aren't taken for chips" {
   dots = [
     shape(rectangle(0, 0, 1, 1)),
     shape(rectangle(2, 0, 3, 1)),
