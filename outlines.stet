@@ -5,8 +5,6 @@
 pub module
 
 import ./src/bridges
-import ./src/fillings { Filling }
-import ./src/gaps { Filler, SidePair, DrawnSide }
 import ./src/grid { Edge }
 import ./src/lines
 import ./src/marks
@@ -17,7 +15,7 @@ import ./src/rims
 import ./src/rings { Nest }
 import ./src/routes
 import ./src/sieve
-import ./src/snap
+import ./src/welds { Figure }
 
 // No coordinate, distance, slack, width or reach may be further than this from zero.
 export const max_coordinate = 100_000_000_000
@@ -122,9 +120,7 @@ export fn weld(shapes: [Shape], slack: Int = 0, least_area: Int = 0) -> List<Pie
   if not 0 <= slack <= max_coordinate { fail :slack_out_of_range }
   if not 0 <= least_area <= max_least_area { fail :least_area_out_of_range }
 
-  sides = if slack > 0 { sides_of(shapes, []) } else { [] }
-  (layers, filled) = regions_of(shapes, [gaps.filler(sides, gaps.near_pairs(sides, slack), slack)])
-  pieces_of(fillings.without_chips(filled[0].joined_with(layers), filled), least_area)
+  pieces_of(welds.welded(shapes.map(figure_of), slack), least_area)
 }
 
 // Returns the material that's in any of the shapes, and in none of the cutters. The shapes are
@@ -153,21 +149,7 @@ export fn subtract(
   if not 0 <= slack <= max_coordinate { fail :slack_out_of_range }
   if not 0 <= least_area <= max_least_area { fail :least_area_out_of_range }
 
-  // A gap between two shapes is filled, and one beside a cutter is cut away with it.
-  all = shapes + cutters
-  sides = if slack > 0 { sides_of(shapes, cutters) } else { [] }
-  var seams = List<SidePair>(), shavings = List<SidePair>()
-  for pair in gaps.near_pairs(sides, slack) {
-    has_cutter = sides[pair.first].is_cutter or sides[pair.second].is_cutter
-    if has_cutter { shavings.push(pair) } else { seams.push(pair) }
-  }
-
-  fillers = [gaps.filler(sides, seams, slack), gaps.filler(sides, shavings, slack)]
-  (layers, filled) = regions_of(all, fillers)
-  kept = filled[0].joined_with(layers[..shapes.size])
-  removed = filled[1].joined_with(layers[shapes.size..])
-  left = filled[1].without_crumbs(regions.difference(kept, removed))
-  pieces_of(fillings.without_chips(left, filled), least_area)
+  pieces_of(welds.subtracted(shapes.map(figure_of), cutters.map(figure_of), slack), least_area)
 }
 
 // Welds the shapes, and then moves every edge outward by `distance`, or inward if that's negative.
@@ -198,7 +180,7 @@ export fn offset(shapes: [Shape], distance: Int, tolerance: Int = 1, least_area:
   if tolerance < 1 { fail :tolerance_too_small }
   if not 0 <= least_area <= max_least_area { fail :least_area_out_of_range }
 
-  before = regions.union(regions_of(shapes, []).0)
+  before = welds.welded(shapes.map(figure_of))
   if distance == 0 {
     unmoved = Nest(before)
     return marked(unmoved, sieve.sifted(unmoved, least_area), least_area, [])
@@ -247,7 +229,7 @@ export fn bridge(shapes: [Shape], width: Int, reach: Int, direction: Direction =
   if not min_width <= width <= max_coordinate { fail :width_out_of_range }
   if not 0 <= reach <= max_coordinate { fail :reach_out_of_range }
 
-  welded = regions.union(regions_of(shapes, []).0)
+  welded = welds.welded(shapes.map(figure_of))
   var nest = Nest(welded)
   taken = routes.routes(nest, reach, direction)
   radius = width.ceil_div(2)
@@ -305,52 +287,17 @@ fn is_off_grid(point: Point) -> Bool {
   min(point.x, point.y) < -max_coordinate or max(point.x, point.y) > max_coordinate
 }
 
-// Returns each shape's region, and what each filler fills. They're all rounded together, and only
-// once.
-fn regions_of(shapes: [Shape], fillers: [Filler]) -> (List<List<Edge>>, List<Filling>) {
-  var drawn = shapes.map(edges_of)
-  for filler in fillers { drawn.push(filler.rungs) }
-
-  var layers = snap.snapped(drawn, fillers.map(filler => filler.walls))
-  walls = layers.split_off(shapes.size + fillers.size)
-  rungs = layers.split_off(shapes.size)
-  for index, shape in shapes {
-    layers[index] = match shape.fill {
-      :even_odd => regions.region(layers[index], :odd)
-      :nonzero => regions.region(layers[index], :nonzero)
-    }
+fn figure_of(shape: Shape) -> Figure {
+  Figure {
+    outlines: shape.outlines.map(outline => outline.map(grid_point_of)),
+    rule: match shape.fill {
+      :even_odd => :odd
+      :nonzero => :nonzero
+    },
   }
-
-  (layers, List.filled_by(fillers.size, at => Filling(fillers[at], rungs[at], walls[at])))
 }
 
-fn edges_of(shape: Shape) -> List<Edge> {
-  shape.outlines.flat_map(outline => edges_around(outline))
-}
-
-fn edges_around(outline: [Point]) -> List<Edge> {
-  grid.edges_around(outline.map(point => grid.Point { x: point.x, y: point.y }))
-}
-
-// Returns the edges that could be shared. An outline that's flat, or only goes back the way it
-// came, has none.
-fn sides_of(shapes: [Shape], cutters: [Shape]) -> List<DrawnSide> {
-  var sides = List<DrawnSide>()
-  for shape, drawn in shapes + cutters {
-    var edges = List<Edge>()
-    for outline in drawn.outlines {
-      around = edges_around(outline)
-      if around.any(edge => edge.turn_to(around[0]) != 0) { edges.extend(around) }
-    }
-
-    snap.merge(edit edges)
-    for edge in edges {
-      sides.push(DrawnSide { edge, shape, is_cutter: shape >= shapes.size })
-    }
-  }
-
-  gaps.distinct(sides)
-}
+fn grid_point_of(point: Point) -> grid.Point { grid.Point { x: point.x, y: point.y } }
 
 fn pieces_of(region: [Edge], least_area: Int) -> List<Piece> {
   sieve.sifted(Nest(region), least_area).into_pieces().map(piece_of)
