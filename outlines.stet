@@ -5,16 +5,14 @@
 pub module
 
 import ./src/bridges
-import ./src/grid { Edge }
+import ./src/grid
 import ./src/lines
 import ./src/marks
 import ./src/offsets
-import ./src/pen { Pen }
-import ./src/regions
 import ./src/rims
 import ./src/rings { Nest }
 import ./src/routes
-import ./src/sieve
+import ./src/sieve { Sifting }
 import ./src/welds { Figure }
 
 // No coordinate, distance, slack, width or reach may be further than this from zero.
@@ -120,7 +118,8 @@ export fn weld(shapes: [Shape], slack: Int = 0, least_area: Int = 0) -> List<Pie
   if not 0 <= slack <= max_coordinate { fail :slack_out_of_range }
   if not 0 <= least_area <= max_least_area { fail :least_area_out_of_range }
 
-  pieces_of(welds.welded(shapes.map(figure_of), slack), least_area)
+  welded = welds.welded(shapes.map(figure_of), slack)
+  pieces_of(sieve.sifted(Nest(welded), least_area).kept)
 }
 
 // Returns the material that's in any of the shapes, and in none of the cutters. The shapes are
@@ -149,7 +148,8 @@ export fn subtract(
   if not 0 <= slack <= max_coordinate { fail :slack_out_of_range }
   if not 0 <= least_area <= max_least_area { fail :least_area_out_of_range }
 
-  pieces_of(welds.subtracted(shapes.map(figure_of), cutters.map(figure_of), slack), least_area)
+  left = welds.subtracted(shapes.map(figure_of), cutters.map(figure_of), slack)
+  pieces_of(sieve.sifted(Nest(left), least_area).kept)
 }
 
 // Welds the shapes, and then moves every edge outward by `distance`, or inward if that's negative.
@@ -180,33 +180,10 @@ export fn offset(shapes: [Shape], distance: Int, tolerance: Int = 1, least_area:
   if tolerance < 1 { fail :tolerance_too_small }
   if not 0 <= least_area <= max_least_area { fail :least_area_out_of_range }
 
-  before = welds.welded(shapes.map(figure_of))
-  if distance == 0 {
-    unmoved = Nest(before)
-    return marked(unmoved, sieve.sifted(unmoved, least_area), least_area, [])
-  }
-
-  pen = Pen(distance.abs(), tolerance)
-  after = if distance > 0 { offsets.grown(before, pen) } else { offsets.shrunk(before, pen) }
-  whole = Nest(after)
-  sifted = sieve.sifted(whole, least_area)
-  dropped = sieve.dropped(whole, sifted, is_hole: distance > 0)
-  thin = if distance > 0 {
-    marks.over_thin(regions.reversed(before), regions.reversed(after), dropped, pen)
-  } else {
-    marks.over_thin(before, after, dropped, pen)
-  }
-
-  marked(whole, sifted, least_area, thin)
-}
-
-// Returns the sifted pieces, with marks on what sifting took and wherever the patches are.
-fn marked(whole: Nest, take sifted: Nest, least_area: Int, take patches: List<Edge>) -> Offset {
-  patches.append(marks.over_pieces(sieve.taken(whole, sifted, least_area)))
-  Offset {
-    pieces: sifted.into_pieces().map(piece_of),
-    vanished: pieces_of(offsets.covered_by(patches), least_area: 0),
-  }
+  moved = offsets.moved(welds.welded(shapes.map(figure_of)), distance, tolerance)
+  Sifting { kept, taken } = sieve.sifted(moved.nest, least_area)
+  vanished = marks.over_losses(moved, taken)
+  Offset { pieces: pieces_of(kept), vanished: pieces_of(Nest(vanished)) }
 }
 
 // Welds the shapes, and then joins each island to a piece that's already held, by the shortest line
@@ -241,7 +218,7 @@ export fn bridge(shapes: [Shape], width: Int, reach: Int, direction: Direction =
   // A strip may have caught an island that no line reached, so this goes by the result.
   loose = nest.island_pieces()
   Bridged {
-    pieces: nest.into_pieces().map(piece_of),
+    pieces: pieces_of(nest),
     bridges: taken.map(route => Bridge {
       from: point_of(route.line.from),
       to: point_of(route.line.to),
@@ -299,9 +276,7 @@ fn figure_of(shape: Shape) -> Figure {
 
 fn grid_point_of(point: Point) -> grid.Point { grid.Point { x: point.x, y: point.y } }
 
-fn pieces_of(region: [Edge], least_area: Int) -> List<Piece> {
-  sieve.sifted(Nest(region), least_area).into_pieces().map(piece_of)
-}
+fn pieces_of(take nest: Nest) -> List<Piece> { nest.into_pieces().map(piece_of) }
 
 fn piece_of(piece: rings.Piece) -> Piece {
   Piece { outer: piece.outer.map(point_of), holes: piece.holes.map(hole => hole.map(point_of)) }

@@ -8,20 +8,28 @@ import ./corners
 import ./grid { Edge, Point }
 import ./measures { nearest }
 import ./necks { Neck }
-import ./offsets
+import ./offsets { Moved }
 import ./pen { Pen }
 import ./regions
 import ./rings { Ring }
+import ./slivers
 import ./snap
 
-// Returns patches that cover each place where something thin was lost. `dropped` are the rings of
-// those pieces of `offset` that a least area has taken away.
-//
-// This is about the side of the outlines that shrank. For an inward offset that's the material, and
-// for an outward one it's the gaps, so the caller passes reversed regions.
-pub fn over_thin(before: [Edge], offset: [Edge], dropped: [Ring], pen: Pen) -> List<Edge> {
-  after = if dropped.is_empty() { offset } else { without_slivers(offset, dropped, pen)[..] }
+// Returns the region that marks what an offset lost, given the rings that a least area then took.
+pub fn over_losses(take moved: Moved, taken: [Ring]) -> List<Edge> {
+  var patches = List<Edge>()
+  if edit moved.shrinkage is some(shrinkage) {
+    slivers.remove(edit shrinkage, moved.nest, taken)
+    patches = over_thin(shrinkage.before, shrinkage.after, shrinkage.pen)
+  }
 
+  patches.append(over_pieces(taken))
+  offsets.covered_by(patches)
+}
+
+// Returns patches that cover each place where something thin was lost, as one region shrank to
+// another.
+fn over_thin(before: [Edge], after: [Edge], pen: Pen) -> List<Edge> {
   // A piece with nothing left on it is gone, however small it was. What's left never touches the
   // old edges, since even the smallest pen reaches a unit in x and y, and rounding takes back half.
   outlines = rings.rings(before)
@@ -70,20 +78,8 @@ fn beside(patches: [Edge], specks: [Ring]) -> List<Ring> {
 }
 
 // Returns patches that cover some whole pieces, given all of their rings.
-pub fn over_pieces(outlines: [Ring]) -> List<Edge> {
+fn over_pieces(outlines: [Ring]) -> List<Edge> {
   outlines.flat_map(ring => patch_over(ring.corners, ring.is_hole))
-}
-
-// A thin feature can outlast an offset as a sliver, since the pen is a little inside its circle. So
-// a dropped piece counts as lost if the offset's error could account for all of it. A wider one
-// wasn't thin, and counts as if it were still there.
-fn without_slivers(region: [Edge], dropped: [Ring], pen: Pen) -> List<Edge> {
-  pieces = dropped.flat_map(ring => ring.edges).sorted().map(edge => region[edge])
-  slivers = rings.bare_pieces(pieces, rings.rings(pieces), offsets.shrunk(pieces, pen.error()))
-
-  var kept = rings.without(region, dropped) + rings.without(pieces, slivers)
-  snap.merge(edit kept)
-  kept
 }
 
 const unit_pen: Pen = Pen(1, 1)

@@ -13,6 +13,10 @@ pub type Ring {
   pub readonly edges: List<Size>,
 }
 
+// No two of a region's rings share an edge, so the position of the first one serves as a ring's
+// name. It stays the same if the ring or the whole region is reversed.
+pub fn Ring.name(self) -> Size { @edges[0] }
+
 // Returns the ring with the material on its other side.
 pub fn Ring.reversed(self) -> Ring {
   Ring { ..self, corners: @corners[..1] + @corners[1..].reversed(), is_hole: not @is_hole }

@@ -6,52 +6,38 @@ part proofs/areas
 
 import ./rings { Nest, Ring, twice_inside }
 
+pub data Sifting {
+  // The rings keep their order, and their positions in the region.
+  kept: Nest,
+  // Every other ring. They're round the material of each piece that was left out, and the empty
+  // space of each hole that was filled, and they run as if all of those were pieces.
+  taken: List<Ring>,
+}
+
 // Leaves out each piece that has less material than `least_area`, and then fills each hole that has
-// less empty space. The rings that stay keep their order, and their positions in the region.
-pub fn sifted(take nest: Nest, least_area: Int) -> Nest {
-  claim every ring in result.rings { (old nest).rings.has(ring) }
-  claim if least_area == 0 { result == old nest }
+// less empty space.
+pub fn sifted(take nest: Nest, least_area: Int) -> Sifting {
+  claim every ring in result.kept.rings { (old nest).rings.has(ring) }
+  claim if least_area == 0 { result.kept == old nest and result.taken.is_empty() }
 
   // Nothing that's left is too small. That rests on the nesting, which is only tested.
   claim if is_nested(old nest) {
-    are_large(result, least_area, is_hole: false) and are_large(result, least_area, is_hole: true)
+    are_large(result.kept, least_area, is_hole: false)
+      and are_large(result.kept, least_area, is_hole: true)
   }
 
-  if least_area == 0 { return nest }
+  if least_area == 0 { return Sifting { kept: nest, taken: [] } }
 
-  without_crumbs = without_small(nest, least_area, is_hole: false)
-  without_small(without_crumbs, least_area, is_hole: true)
-}
-
-// Returns the outlines of all that sifting took: the material of each piece that it left out, and
-// the empty space of each hole that it filled. They run as if all of those were pieces.
-pub fn taken(whole: Nest, sifted: Nest, least_area: Int) -> List<Ring> {
-  if whole.rings.size == sifted.rings.size { return [] }
-
-  without_crumbs = without_small(whole, least_area, is_hole: false)
-  dropped(whole, without_crumbs, is_hole: false)
-    + dropped(without_crumbs, sifted, is_hole: true).map(ring => ring.reversed())
-}
-
-// Returns the rings of the pieces, or of the holes, that are in `whole` and not in `sifted`. A
-// piece's rings include its holes, and a hole's include its islands.
-pub fn dropped(whole: Nest, sifted: Nest, is_hole: Bool) -> List<Ring> {
-  kept = Set.of(sifted.rings.map(ring => ring.edges[0]))
-  is_dropped = whole.rings.map(ring => ring.is_hole == is_hole and not kept.has(ring.edges[0]))
-
-  var found = List<Ring>()
-  for index, ring in whole.rings {
-    if is_dropped[index] or (whole.parents[index] is some(around) and is_dropped[around]) {
-      found.push(ring)
-    }
-  }
-
-  found
+  var crumbs = List<Ring>(), pinholes = List<Ring>()
+  without_crumbs = without_small(nest, least_area, is_hole: false, edit crumbs)
+  kept = without_small(without_crumbs, least_area, is_hole: true, edit pinholes)
+  Sifting { kept, taken: crumbs + pinholes.map(ring => ring.reversed()) }
 }
 
 // A small ring takes its children with it, which are a piece's holes or a hole's islands. What's
-// inside those stays, and passes to the ring that was around them all.
-fn without_small(take nest: Nest, least_area: Int, is_hole: Bool) -> Nest {
+// inside those stays, and passes to the ring that was around them all. The rings that go are added
+// to `taken`.
+fn without_small(take nest: Nest, least_area: Int, is_hole: Bool, edit taken: List<Ring>) -> Nest {
   spec whole = old nest
   claim every ring in result.rings { whole.rings.has(ring) }
   claim if is_nested(whole) { is_nested(result) and are_large(result, least_area, is_hole) }
@@ -90,6 +76,7 @@ fn without_small(take nest: Nest, least_area: Int, is_hole: Bool) -> Nest {
     new_parent = if parent is some(around) { heirs[around] } else { none }
     if is_small[index] or (parent is some(around) and is_small[around]) {
       heirs.push(new_parent)
+      taken.push(ring)
     } else {
       heirs.push(kept.rings.size)
       kept.rings.push(ring)

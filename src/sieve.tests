@@ -6,7 +6,7 @@ import ./snap
 
 fn sifted_pieces(outlines: [List<Point>], least_area: Int) -> List<Piece> {
   edges = outlines.flat_map(corners => grid.edges_around(corners))
-  sifted(Nest(regions.region(snap.snapped([edges])[0], :odd)), least_area).into_pieces()
+  sifted(Nest(regions.region(snap.snapped([edges])[0], :odd)), least_area).kept.into_pieces()
 }
 
 fn solid(outer: [Point]) -> Piece { Piece { outer, holes: [] } }
