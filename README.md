@@ -241,7 +241,7 @@ These are known to be slower than their size suggests:
 | Path | What it has |
 |-|-|
 | outlines.stet | The four calls |
-| src/ | Their steps, in order: grid, measures, gaps, crossings, snap, regions, fillings, welds, rings and sieve, then pen, crowds, offsets, marks, slivers, corners and necks, then lines, forest, routes, spots, carving, bridges and rims |
+| src/ | Their steps, in order: grid, measures, gaps, crossings, snap, regions, fillings, welds, rings and sieve, then pen, crowds, offsets, marks, slivers, curls, corners and necks, then lines, forest, routes, spots, carving, bridges and rims |
 | src/proofs/ | The lemmas, and the plain definitions of material and area |
 | tests/ | The plain model, and the calls' tests |
 | cpp/ | The C++ header, the demo and the C++ tests, which test/hosts.sh runs |

@@ -1,12 +1,10 @@
-// Judges corners by looking past their steps, nicks and curls.
+// Judges corners by looking past their steps and nicks.
 //
 // Rounding, a slack or a path that doesn't quite close can leave a side that's a unit or two long.
 // Such a side may point anywhere, so it says nothing about the corner that it's on.
 
-import ./boxes { Bounds }
 import ./grid { Edge, Point }
 import ./measures { distance, distance_to_edge }
-import ./rings { Ring }
 
 // A step or a nick is up to 2 units in x and in y, and so isn't quite this long.
 pub const nick = 2.9
@@ -99,22 +97,3 @@ fn heading(path: [Point]) -> Heading {
 // By least squares, that heading is a weighted mean of the ways that the path runs. This is the
 // total weight of its first part.
 fn weight_up_to(part: F64) -> F64 { part * part * (18.0 - 32.0 * part + 15.0 * part * part) }
-
-// Returns the first edge of each curl. That's a speck of a piece or a hole which touches a larger
-// outline at just one point. A path that overshoots by a unit or two leaves one on its corner.
-pub fn curls(region: [Edge], outlines: [Ring]) -> Set<Size> {
-  specks = outlines.filter(is_speck)
-  if specks.is_empty() { return Set() }
-
-  on_specks = Set.of(specks.flat_map(speck => speck.edges.map(edge => rings.tail(region[edge]))))
-  touches = Set.of(rings.without(region, specks).map(rings.tail).filter(at => on_specks.has(at)))
-  hanging =
-    specks.filter(speck => speck.edges.count(edge => touches.has(rings.tail(region[edge]))) == 1)
-  Set.of(hanging.map(curl => curl.edges[0]))
-}
-
-// Rounding the crossing can make a curl a little larger than the overshoot.
-fn is_speck(ring: Ring) -> Bool {
-  bounds = Bounds.of_points(ring.corners)
-  max(bounds.width(), bounds.height()) <= 4 and ring.twice_area() <= 12
-}

@@ -5,13 +5,14 @@
 import math { pi }
 import ./boxes { Bounds }
 import ./corners
+import ./curls
 import ./grid { Edge, Point }
 import ./measures { nearest }
 import ./necks { Neck }
 import ./offsets { Moved }
 import ./pen { Pen }
 import ./regions
-import ./rings { Ring }
+import ./rings { Piece, Ring }
 import ./slivers
 import ./snap
 
@@ -30,30 +31,53 @@ pub fn over_losses(take moved: Moved, taken: [Ring]) -> List<Edge> {
 // Returns patches that cover each place where something thin was lost, as one region shrank to
 // another.
 fn over_thin(before: [Edge], after: [Edge], pen: Pen) -> List<Edge> {
+  outlines = curls.rings_of(before)
+
   // A piece with nothing left on it is gone, however small it was. What's left never touches the
   // old edges, since even the smallest pen reaches a unit in x and y, and rounding takes back half.
-  outlines = rings.rings(before)
   gone = rings.bare_pieces(before, outlines, after)
-  curls = corners.curls(before, outlines)
-  var patches = over_pieces(gone.filter(ring => not curls.has(ring.edges[0])))
-
-  // Rounding the pen and then the result can break a neck that's up to 3 units wider than the pen.
-  broken = necks.narrower_than(outlines, curls, 2 * pen.radius() + 3)
-  for neck in broken { patches.append(grid.edges_around(round_patch(neck))) }
-
-  // Rounding can flatten a step on even an ordinary corner, so a hair has to be longer than that.
+  broken = necks.narrower_than(outlines, 2 * pen.radius() + neck_margin)
   loss = loss_between(rings.without(before, gone), after, pen)
-  for ends in loss.hairs {
-    if length_of(ends) > corners.nick { patches.append(unit_pen.spread_ring(ends, is_hole: false)) }
-  }
 
-  // The pen can't reach into any corner, so those are always lost. But what an ordinary corner
-  // loses is shorter than the pen is wide. So a short loss only counts if it's at a sharp tip, or
-  // at a neck, as the middle of a thin link is.
+  var patches = over_pieces(gone.filter(ring => not ring.is_curl))
+  patches.append(over_necks(broken))
+  patches.append(over_hairs(loss.hairs))
+  patches.append(over_fins_and_tips(loss.pieces, outlines, broken, pen))
+
+  // A curl is only marked along with what it hangs on.
+  patches.append(over_pieces(beside(patches, gone.filter(ring => ring.is_curl))))
+  patches
+}
+
+// Rounding the pen and then the result can break a neck that's this much wider than the pen.
+const neck_margin = 3
+
+// Returns patches that cover some whole pieces, given all of their rings.
+fn over_pieces(outlines: [Ring]) -> List<Edge> {
+  outlines.flat_map(ring => patch_over(ring.corners, ring.is_hole))
+}
+
+fn over_necks(broken: [Neck]) -> List<Edge> {
+  broken.flat_map(neck => grid.edges_around(round_patch(neck)))
+}
+
+// Rounding can flatten a step on even an ordinary corner, so a hair has to be longer than that.
+fn over_hairs(hairs: [Hair]) -> List<Edge> {
+  hairs
+    .filter(ends => length_of(ends) > corners.nick)
+    .flat_map(ends => unit_pen.spread_ring(ends, is_hole: false))
+}
+
+// The pen can't reach into any corner, so those are always lost. But what an ordinary corner loses
+// is shorter than the pen is wide. So a short loss only counts if it's at a sharp tip, or at a
+// neck, as the middle of a thin link is.
+fn over_fins_and_tips(lost: [Piece], outlines: [Ring], broken: [Neck], pen: Pen) -> List<Edge> {
   pen_width = F64(2 * pen.radius())
-  tips = sharp_tips(outlines, curls, loss.pieces, pen_width)
+  tips = sharp_tips(outlines, lost, pen_width)
   near_necks = boxes.Tree<Neck>.new(broken, surroundings)
-  for piece in loss.pieces {
+
+  var patches = List<Edge>()
+  for piece in lost {
     is_long = length_of(piece.outer) > pen_width
     if is_long or piece.outer.any(corner => tips.has(corner) or is_at_neck(corner, near_necks)) {
       patches.append(patch_over(piece.outer, is_hole: false))
@@ -61,8 +85,6 @@ fn over_thin(before: [Edge], after: [Edge], pen: Pen) -> List<Edge> {
     }
   }
 
-  // A curl is only marked along with what it hangs on.
-  patches.append(over_pieces(beside(patches, gone.filter(ring => curls.has(ring.edges[0])))))
   patches
 }
 
@@ -75,11 +97,6 @@ fn beside(patches: [Edge], specks: [Ring]) -> List<Ring> {
     around = Bounds.of_points(speck.corners).grown(rounding_margin)
     tree.any_near(bounds => bounds.overlaps(around), edge => snap.enters(edge, around))
   })
-}
-
-// Returns patches that cover some whole pieces, given all of their rings.
-fn over_pieces(outlines: [Ring]) -> List<Edge> {
-  outlines.flat_map(ring => patch_over(ring.corners, ring.is_hole))
 }
 
 const unit_pen: Pen = Pen(1, 1)
@@ -97,7 +114,7 @@ fn patch_over(corners: [Point], is_hole: Bool) -> List<Edge> {
 // A tip of 53 degrees loses a length of twice the radius. But the length that's measured is
 // shorter, by an amount that depends on the radius and the tolerance, so a tip is judged by its
 // angle.
-fn sharp_tips(outlines: [Ring], curls: Set<Size>, lost: [rings.Piece], longest: F64) -> Set<Point> {
+fn sharp_tips(outlines: [Ring], lost: [Piece], longest: F64) -> Set<Point> {
   var lost_lengths = Map<Point, F64>()
   for piece in lost {
     length = length_of(piece.outer)
@@ -107,7 +124,7 @@ fn sharp_tips(outlines: [Ring], curls: Set<Size>, lost: [rings.Piece], longest: 
 
   var tips = Set<Point>()
   for ring in outlines {
-    if curls.has(ring.edges[0]) { continue }
+    if ring.is_curl { continue }
     for at, corner in ring.corners {
       length = lost_lengths.get(corner) else continue
       if corners.is_sharp(ring.corners, at, length) { tips.add(corner) }
@@ -122,7 +139,9 @@ fn sharp_tips(outlines: [Ring], curls: Set<Size>, lost: [rings.Piece], longest: 
 const rounding_margin = 2
 
 // A hair is a part so thin that rounding left only a line of it, which is given by its two ends.
-type Loss { pieces: List<rings.Piece>, hairs: List<[Point; 2]> }
+type Hair = [Point; 2]
+
+type Loss { pieces: List<Piece>, hairs: List<Hair> }
 
 // Returns the part of `before` that doesn't come back when `after` is grown again.
 fn loss_between(before: [Edge], after: [Edge], pen: Pen) -> Loss {

@@ -19,8 +19,8 @@ type Wall { before: Point, from: Point, to: Point, is_curl: Bool }
 // width. Of a row of necks along two walls that run side by side, it keeps only a few per width.
 //
 // A nick or a curl makes necks of its own, which are left out unless a piece could break there.
-pub fn narrower_than(rings: [Ring], curls: Set<Size>, widest: Int) -> List<Neck> {
-  walls = rings.flat_map(ring => walls_of(ring, curls))
+pub fn narrower_than(rings: [Ring], widest: Int) -> List<Neck> {
+  walls = rings.flat_map(walls_of)
   tree = boxes.Tree<Wall>.new(walls, wall => Bounds.spanning(wall.from, wall.to))
 
   // What's beyond a neck this narrow, and only a nick wider, has no room for the pen.
@@ -28,7 +28,7 @@ pub fn narrower_than(rings: [Ring], curls: Set<Size>, widest: Int) -> List<Neck>
 
   var found = List<Neck>(), ahead = List<Wall>()
   for ring in rings {
-    for at, wall in walls_of(ring, curls) {
+    for at, wall in walls_of(ring) {
       wall.find_ahead(tree, widest, edit ahead)
       for other in ahead {
         neck = wall.neck_to(other) else continue
@@ -48,13 +48,12 @@ pub fn narrower_than(rings: [Ring], curls: Set<Size>, widest: Int) -> List<Neck>
   found
 }
 
-fn walls_of(ring: Ring, curls: Set<Size>) -> List<Wall> {
-  is_curl = curls.has(ring.edges[0])
+fn walls_of(ring: Ring) -> List<Wall> {
   List.filled_by(ring.corners.size, at => Wall {
     before: corners.corner_at(ring.corners, at - 1),
     from: ring.corners[at],
     to: corners.corner_at(ring.corners, at + 1),
-    is_curl,
+    is_curl: ring.is_curl,
   })
 }
 

@@ -6,7 +6,7 @@ import ./rings
 test "no clear neck is as wide as the width that hems its corner in" (seed: u64, is_gap: Bool) {
   region = offsets.covered_by(drawings.awkward_edges(seed))
   outlines = rings.rings(if is_gap { regions.reversed(region) } else { region })
-  walls = outlines.flat_map(ring => walls_of(ring, Set()))
+  walls = outlines.flat_map(walls_of)
   tree = boxes.Tree<Wall>.new(walls, wall => Bounds.spanning(wall.from, wall.to))
 
   for wall in walls {

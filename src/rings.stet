@@ -11,6 +11,8 @@ pub type Ring {
   pub is_hole: Bool,
   // Positions in the region, with the least one first.
   pub readonly edges: List<Size>,
+  // Only the marks care about this, so only `curls.rings_of` sets it.
+  pub is_curl: Bool = false,
 }
 
 // No two of a region's rings share an edge, so the position of the first one serves as a ring's
