@@ -6,7 +6,7 @@
 import ./boxes { Bounds }
 import ./corners { nick }
 import ./grid { Point, along }
-import ./measures
+import ./measures { distance }
 import ./rings { Ring }
 
 // A circle that fits between the two walls, and touches both.
@@ -22,9 +22,7 @@ type Wall { before: Point, from: Point, to: Point, is_curl: Bool }
 pub fn narrower_than(rings: [Ring], widest: Int) -> List<Neck> {
   walls = rings.flat_map(walls_of)
   tree = boxes.Tree<Wall>.new(walls, wall => Bounds.spanning(wall.from, wall.to))
-
-  // What's beyond a neck this narrow, and only a nick wider, has no room for the pen.
-  narrow = F64(widest) * 2.0 / 3.0 - 2.0 * nick
+  narrow = widest_flaw(widest)
 
   var found = List<Neck>(), ahead = List<Wall>()
   for ring in rings {
@@ -47,6 +45,14 @@ pub fn narrower_than(rings: [Ring], widest: Int) -> List<Neck> {
 
   found
 }
+
+// Returns the widest neck that may be put down to a nick or a curl. What's beyond it has to have no
+// room for the pen, or a piece could break off there with no mark.
+//
+// That part is wider than the neck by a nick, or by a curl, which is under two nicks across. So two
+// nicks are subtracted. The two thirds is only a margin, and any share that's well under 1 is safe.
+// A smaller one gets more nicks marked at small distances.
+fn widest_flaw(widest: Int) -> F64 { F64(widest) * 2.0 / 3.0 - 2.0 * nick }
 
 fn walls_of(ring: Ring) -> List<Wall> {
   List.filled_by(ring.corners.size, at => Wall {
@@ -153,27 +159,48 @@ fn Neck.is_clear(self, tree: boxes.Tree<Wall>) -> Bool {
   )
 }
 
+// The next three numbers each have a limit that mustn't be passed, and some room within it. The
+// tests only notice a large change, but even a small one can change a borderline mark.
+
+// Rounding both ends can stretch a nick to 3 units in x and in y, so this has to be over 4.25. With
+// less, ordinary corners get marked. With more, larger burrs go unmarked.
+const stretched_nick = 1.5 * nick
+
+// A corner has to be this much nearer to the other wall to count as heading for it. It has to be
+// over 0, or walls that run side by side would count. If it's as large as a nick, ordinary corners
+// get marked.
+const least_approach = 0.5
+
+// How many of the neck's widths a side may take to get across it. One that meets the other wall at
+// 60 degrees takes 1.16, so an ordinary corner needs that many. This allows for 30 degrees, and
+// what's sharper is marked as a tip anyway.
+const longest_approach = 2.0
+
 // Whether the neck is only at the foot of a burr, or at a nick beside an outside corner. It is if
 // the ring, once it's past the nick, heads straight for the other wall. Behind a true neck, the
 // walls part or run side by side. The neck starts at the corner `at`.
 fn Neck.is_nick(self, ring: [Point], at: Size, other: Wall) -> Bool {
   if @width == 0.0 { return false }
 
-  (run, rise) = (@x - F64(ring[at].x), @y - F64(ring[at].y))
   [(1, other.from), (-1, other.to)].any(((step, last)) => {
     for count in 1..ring.size {
       next = corners.corner_at(ring, at + step * count)
-      away = measures.distance(ring[at], next)
-      across = (F64(next.x - ring[at].x) * run + F64(next.y - ring[at].y) * rise) / (@width / 2.0)
-      is_closing = 0.5 < across < @width + nick and away < 2.0 * (@width + nick)
-
-      // Rounding both of a nick's ends may have made it longer.
-      if away > 1.5 * nick and not is_closing { return false }
+      is_in_nick = distance(ring[at], next) <= stretched_nick
+      if not is_in_nick and not @is_closed_by(ring[at], next) { return false }
       if next == last { return true }
     }
 
     false
   })
+}
+
+// Whether a corner is on the way from the neck's start to its other wall. That wall may have a nick
+// in it too.
+fn Neck.is_closed_by(self, start: Point, corner: Point) -> Bool {
+  (run, rise) = (@x - F64(start.x), @y - F64(start.y))
+  across = (F64(corner.x - start.x) * run + F64(corner.y - start.y) * rise) / (@width / 2.0)
+  least_approach < across < @width + nick
+    and distance(start, corner) < longest_approach * (@width + nick)
 }
 
 fn Neck.distance_to_box(self, bounds: Bounds) -> F64 {
