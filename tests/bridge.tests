@@ -1,7 +1,7 @@
 // Examples of bridges.
 
 import outlines { Bridge, Bridged, Piece, Point, Shape, bridge, max_coordinate, offset, weld }
-import ./model { outline, rectangle, shape, solid, turned }
+import ./model { covers, hole_counts, outline, rectangle, shape, solid, turned }
 
 fn block(left: Int, bottom: Int, right: Int, top: Int) -> Shape {
   shape(rectangle(left, bottom, right, top))
@@ -14,19 +14,11 @@ fn frame() -> Shape {
 fn framed_island() -> List<Shape> { [frame(), block(3000, 4000, 6000, 6500)] }
 
 fn all_turned(shapes: [Shape], turn: u16) -> List<Shape> {
-  shapes.map(drawn => Shape {
-    outlines: drawn.outlines.flat_map(corners => turned(corners, turn).outlines),
-  })
+  shapes.map(drawn => Shape { outlines: drawn.outlines.map(corners => turned(corners, turn)) })
 }
 
 fn line(from: (Int, Int), to: (Int, Int)) -> Bridge {
   Bridge { from: Point { x: from.0, y: from.1 }, to: Point { x: to.0, y: to.1 } }
-}
-
-fn hole_counts(pieces: [Piece]) -> List<Int> { pieces.map(piece => piece.holes.size) }
-
-fn is_material(result: Bridged, x: Int, y: Int) -> Bool {
-  model.cover(result.pieces, Point { x, y }) == 1
 }
 
 test "an island is joined to the nearest wall, in the middle of the side that faces it" {
@@ -69,7 +61,7 @@ test "a drawing that's turned gets the same bridge" (turn: u16) {
   result = bridge(all_turned(framed_island(), turn), 400, 5000)
   expect hole_counts(result.pieces) == [1] and result.bridges.size == 1 and result.loose.is_empty()
 
-  wanted = turned(outline([(2000, 5250), (3000, 5250)]), turn).outlines[0]
+  wanted = turned(outline([(2000, 5250), (3000, 5250)]), turn)
   for at, end in [result.bridges[0].from, result.bridges[0].to] {
     expect F64(end.x - wanted[at].x).hypot(F64(end.y - wanted[at].y)) <= 10.0
   }
@@ -101,8 +93,10 @@ test "nothing pokes out through a thin wall" {
   expect result.bridges == [line((100, 5000), (600, 5000)), line((5900, 5100), (5200, 5100))]
   expect result.pieces.map(piece => piece.outer) == [neighbor, outer]
   expect hole_counts(result.pieces) == [0, 2] and result.loose.is_empty()
-  for (x, y) in [(350, 5450), (5550, 5550)] { expect is_material(result, x, y) }
-  for (x, y) in [(-25, 5000), (800, 5000), (6100, 5100)] { expect not is_material(result, x, y) }
+  for (x, y) in [(350, 5450), (5550, 5550)] { expect covers(result.pieces, Point { x, y }) }
+  for (x, y) in [(-25, 5000), (800, 5000), (6100, 5100)] {
+    expect not covers(result.pieces, Point { x, y })
+  }
 }
 
 test "an island that touches at a point gets a bridge of no length, in any direction" {
@@ -110,7 +104,8 @@ test "an island that touches at a point gets a bridge of no length, in any direc
   result = bridge([frame(), diamond], 400, 0, each(outlines.Direction.all))
   expect result.bridges == [line((2000, 5000), (2000, 5000))]
   expect hole_counts(result.pieces) == [1] and result.loose.is_empty()
-  expect is_material(result, 2020, 5150) and not is_material(result, 2020, 5250)
+  expect covers(result.pieces, Point { x: 2020, y: 5150 })
+    and not covers(result.pieces, Point { x: 2020, y: 5250 })
 }
 
 test "parts are never bridged" {

@@ -24,8 +24,8 @@ fn Job.run(self) -> outlines.Bridged { bridge(@shapes, @width, @reach, @directio
 fn awkward_job(seed: u64) -> Job {
   var rng = random.new(~seed)
   shapes = model.awkward_shapes(seed)
-  furthest = model.sides_of(shapes).map(side => max(side.from.x.abs(), side.from.y.abs())).max()
-  size = (furthest else 0) + [0, 1, 9][rng.below(3)]
+  furthest = model.extent(shapes)
+  size = max(furthest.x, furthest.y) + [0, 1, 9][rng.below(3)]
   outer = model.outline([
     (-size, -size),
     (size + 9, -size - 1),

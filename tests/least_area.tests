@@ -1,5 +1,5 @@
 import outlines { Offset, Piece, Shape, offset, subtract, weld }
-import ./model { outline, rectangle, rectangular_hole, shape, solid }
+import ./model { hole_counts, outline, rectangle, rectangular_hole, shape, solid }
 
 fn panel() -> Shape { shape(rectangle(0, 0, 10_000, 10_000)) }
 fn whole_panel() -> Piece { solid(rectangle(0, 0, 10_000, 10_000)) }
@@ -76,29 +76,29 @@ test "a least area that's out of range is refused by name" {
     == "the least area has to be from 0 to 1000000000000000000"
 }
 
-fn is_covered(square: [outlines.Point], marks: [Piece]) -> Bool {
+fn covers_all_of(marks: [Piece], square: [outlines.Point]) -> Bool {
   subtract([shape(square)], marks.map(model.as_shape)).is_empty()
 }
 
 test "a hole that an offset's least area fills is marked, and one that stays isn't" {
   small = Shape { outlines: panel().outlines + [rectangle(1_000, 1_000, 1_390, 1_390)] }
   filled = offset([small], 100, least_area: 40_000)
-  expect filled.pieces.map(piece => piece.holes.size) == [0] and filled.vanished.size == 1
-  expect is_covered(rectangle(1_100, 1_100, 1_290, 1_290), filled.vanished)
+  expect hole_counts(filled.pieces) == [0] and filled.vanished.size == 1
+  expect covers_all_of(filled.vanished, rectangle(1_100, 1_100, 1_290, 1_290))
   expect filled.vanished[0].outer.all(at => 995 <= at.x <= 1_395 and 995 <= at.y <= 1_395)
 
   large = Shape { outlines: panel().outlines + [rectangle(1_000, 1_000, 1_400, 1_400)] }
   kept = offset([large], 100, least_area: 40_000)
-  expect kept.pieces.map(piece => piece.holes.size) == [1] and kept.vanished.is_empty()
+  expect hole_counts(kept.pieces) == [1] and kept.vanished.is_empty()
 }
 
 test "a piece that an offset's least area leaves out is marked, even with no distance" {
   (side, distance) = each((390, 100), (10, 0))
   result = offset([shape(rectangle(0, 0, side, side))], -distance, least_area: 40_000)
   expect result.pieces.is_empty() and result.vanished.size == 1
-  expect is_covered(
-    rectangle(distance, distance, side - distance, side - distance),
+  expect covers_all_of(
     result.vanished,
+    rectangle(distance, distance, side - distance, side - distance),
   )
 }
 
@@ -123,5 +123,5 @@ test "a sliver of a hole has its whole feature marked, even if it only goes with
   // The slot is left 4 wide, and the piece is too small to keep.
   slot = rectangle(100, 100, 900, 304)
   result = offset([Shape { outlines: [rectangle(0, 0, 1_000, 404), slot] }], 100, 1, 1_000_000)
-  expect result.pieces.is_empty() and result.vanished.map(mark => mark.holes.size) == [0]
+  expect result.pieces.is_empty() and hole_counts(result.vanished) == [0]
 }

@@ -1,32 +1,31 @@
 import math { tau }
 import outlines { Piece, Point, Shape, offset, subtract, weld }
 import random
-import ./model { awkward_shapes, circle, outline, rectangle, shape, solid }
-
-fn is_marked(vanished: [Piece], point: Point) -> Bool {
-  model.cover(vanished, point) == 1
-    or model.distance_to(model.sides_of(vanished.map(model.as_shape)), point) <= 1.0
+import ./model {
+  awkward_shapes, circle, covers, hole_counts, nearly_covers, outline, rectangle, shape, solid,
+  turned,
 }
 
 // Returns the marks for shrinking the shapes by 100, or for growing a panel that they're cut out
 // of. The same things are thin either way.
-fn marks_for(shapes: [Shape], is_cut_out: Bool) -> List<Piece> {
-  if not is_cut_out { return offset(shapes, -100).vanished }
+fn marks_for(
+  shapes: [Shape],
+  is_cut_out: Bool,
+  tolerance: Int = 1,
+  least_area: Int = 0,
+) -> List<Piece> {
+  if not is_cut_out { return offset(shapes, -100, tolerance, least_area).vanished }
   panel = shape(rectangle(-50_000, -50_000, 50_000, 50_000))
-  offset(subtract([panel], shapes).map(model.as_shape), 100).vanished
+  offset(subtract([panel], shapes).map(model.as_shape), 100, tolerance, least_area).vanished
 }
 
-// Turns an outline about the origin by some 256ths of a circle.
-fn turned(corners: [Point], turn: u8) -> List<Point> {
-  corners.map(corner => {
-    (x, y) = (F64(corner.x), F64(corner.y))
-    model.moved(Point { x: 0, y: 0 }, x.hypot(y), y.atan2(x) + tau * F64(turn) / 256.0)
-  })
-}
+// These tests draw one of 256 headings, since any turn at all would seldom leave an edge level.
+fn turn_to(heading: u8) -> u16 { 256 * u16(heading) }
 
-fn turned_point(x: Int, y: Int, turn: u8) -> Point { turned([Point { x, y }], turn)[0] }
+fn turned_point(x: Int, y: Int, turn: u16) -> Point { turned([Point { x, y }], turn)[0] }
 
-test "sturdy parts aren't marked, at any angle" (turn: u8, sides: u8, is_cut_out: Bool) {
+test "sturdy parts aren't marked, at any angle" (heading: u8, sides: u8, is_cut_out: Bool) {
+  turn = turn_to(heading)
   polygon = turned(circle(0, 0, 5_000, 3 + Int(sides)), turn)
   window = turned(rectangle(-900, -900, 900, 900), turn)
   strip = turned(rectangle(-700, -105, 700, 105), turn)
@@ -40,7 +39,7 @@ test "a piece or a hole that vanishes whole is marked, however small" (is_cut_ou
 
 test "a thin ring is marked as a ring" (is_cut_out: Bool) {
   ring = Shape { outlines: [rectangle(0, 0, 900, 900), rectangle(50, 50, 850, 850)] }
-  expect marks_for([ring], is_cut_out).map(mark => mark.holes.size) == [1]
+  expect hole_counts(marks_for([ring], is_cut_out)) == [1]
 }
 
 test "a lost frame's mark leaves out the sturdy island inside it" (is_cut_out: Bool) {
@@ -55,17 +54,18 @@ test "a lost frame's mark leaves out the sturdy island inside it" (is_cut_out: B
   expect offset(drawing, -100).pieces.size == 2
 
   marks = marks_for(drawing, is_cut_out)
-  expect marks.map(mark => mark.holes.size) == [1]
-  expect model.cover(marks, Point { x: 6_950, y: 1_000 }) == 1
-  expect not is_marked(marks, Point { x: 5_000, y: 1_000 })
+  expect hole_counts(marks) == [1]
+  expect covers(marks, Point { x: 6_950, y: 1_000 })
+  expect not nearly_covers(marks, Point { x: 5_000, y: 1_000 })
 }
 
-test "a fin or a spike is marked, and its body isn't" (turn: u8, is_cut_out: Bool) {
+test "a fin or a spike is marked, and its body isn't" (heading: u8, is_cut_out: Bool) {
+  turn = turn_to(heading)
   body = turned(rectangle(-1_000, -500, 0, 500), turn)
   fin = each(rectangle(-9, -40, 700, 40), outline([(-9, -150), (700, 0), (-9, 150)]))
   marks = marks_for([shape(body), shape(turned(fin, turn))], is_cut_out)
-  expect marks.size == 1 and is_marked(marks, turned_point(680, 0, turn))
-  expect not is_marked(marks, turned_point(-100, 0, turn))
+  expect marks.size == 1 and nearly_covers(marks, turned_point(680, 0, turn))
+  expect not nearly_covers(marks, turned_point(-100, 0, turn))
 }
 
 test "whatever was lost far from all that's left is marked" (
@@ -75,7 +75,7 @@ test "whatever was lost far from all that's left is marked" (
 ) {
   before = weld(awkward_shapes(seed)).map(model.as_shape)
   sides = model.sides_of(before)
-  distance = 1 + (sides.map(side => side.from.x.abs()).max() else 0) / (4 + Int(fraction) / 4)
+  distance = 1 + model.extent(before).x / (4 + Int(fraction) / 4)
   result = offset(before, if is_inward { -distance } else { distance }, 1 + distance / 50)
   model.expect_clean(result.vanished)
 
@@ -83,11 +83,11 @@ test "whatever was lost far from all that's left is marked" (
   new_sides = model.sides_of(after)
   for point in model.probes(sides, seed, 100) {
     depth = model.distance_to(sides, point)
-    if depth > 1.5 * F64(distance) + 10.0 { expect not is_marked(result.vanished, point) }
+    if depth > 1.5 * F64(distance) + 10.0 { expect not nearly_covers(result.vanished, point) }
 
     is_lost = model.is_material(before, point) != model.is_material(after, point)
     if is_lost and depth > 1.0 and model.distance_to(new_sides, point) > F64(4 * distance + 6) {
-      expect is_marked(result.vanished, point)
+      expect nearly_covers(result.vanished, point)
     }
   }
 }
@@ -95,7 +95,7 @@ test "whatever was lost far from all that's left is marked" (
 // A panel, and hairs that start on it or near it, taper from a unit or two and cross each other.
 fn hairy_shapes(seed: u64) -> List<Shape> {
   var rng = random.new(seed)
-  panel = shape(turned(rectangle(-150, -150, 150, 150), u8(rng.below(256))))
+  panel = shape(turned(rectangle(-150, -150, 150, 150), turn_to(u8(rng.below(256)))))
   [panel] + List.filled_by(4, _ => {
     root = Point { x: rng.below(400) - 200, y: rng.below(400) - 200 }
     beside = Point { x: root.x + rng.below(3) - 1, y: root.y + 1 }
@@ -111,21 +111,23 @@ test "an outline that was lost far from all that's left is marked, however thin 
   hairs = hairy_shapes(seed)
   stencil = subtract([shape(rectangle(-2_000, -2_000, 2_000, 2_000))], hairs).map(model.as_shape)
   for (shapes, sign) in [(hairs, -1), (stencil, 1), (awkward_shapes(seed), each(-1, 1))] {
-    sides = model.sides_of(weld(shapes).map(model.as_shape))
-    distance = 1 + (sides.map(side => side.from.x.abs()).max() else 0) / (20 + Int(fraction))
+    before = weld(shapes).map(model.as_shape)
+    sides = model.sides_of(before)
+    distance = 1 + model.extent(before).x / (20 + Int(fraction))
     result = offset(shapes, sign * distance, 1 + distance / 50)
     new_sides = model.sides_of(result.pieces.map(model.as_shape))
     for side in sides {
       middle = Point { x: (side.from.x + side.to.x) / 2, y: (side.from.y + side.to.y) / 2 }
       for point in [side.from, middle] {
         is_far = model.distance_to(new_sides, point) > F64(3 * distance + 9)
-        if is_far { expect is_marked(result.vanished, point) }
+        if is_far { expect nearly_covers(result.vanished, point) }
       }
     }
   }
 }
 
-test "a thin link that breaks gets one mark, however short it is" (turn: u8, is_cut_out: Bool) {
+test "a thin link that breaks gets one mark, however short it is" (heading: u8, is_cut_out: Bool) {
+  turn = turn_to(heading)
   (half_length, half_width) = (each(1, 30, 600), each(5, 95))
   parts = [
     rectangle(-2_000, -500, -half_length, 500),
@@ -134,10 +136,11 @@ test "a thin link that breaks gets one mark, however short it is" (turn: u8, is_
   ]
 
   marks = marks_for(parts.map(part => shape(turned(part, turn))), is_cut_out)
-  expect marks.size == 1 and is_marked(marks, Point { x: 0, y: 0 })
+  expect marks.size == 1 and nearly_covers(marks, Point { x: 0, y: 0 })
 }
 
-test "a waist is marked if it breaks, and not if it holds" (turn: u8, is_cut_out: Bool) {
+test "a waist is marked if it breaks, and not if it holds" (heading: u8, is_cut_out: Bool) {
+  turn = turn_to(heading)
   half = each(98, 104)
   waisted = outline([(-900, -400), (0, -half), (900, -400), (900, 400), (0, half), (-900, 400)])
   expect marks_for([shape(turned(waisted, turn))], is_cut_out).size == Int(half < 100)
@@ -146,14 +149,14 @@ test "a waist is marked if it breaks, and not if it holds" (turn: u8, is_cut_out
 test "the wall between a round hole and the edge is marked where it breaks" {
   panel = Shape { outlines: [rectangle(-2_000, 0, 2_000, 3_000), circle(0, 1_190, 1_000, 90)] }
   result = offset([panel], -100)
-  expect result.pieces.map(piece => piece.holes.size) == [0]
-  expect result.vanished.size == 1 and is_marked(result.vanished, Point { x: 0, y: 95 })
+  expect hole_counts(result.pieces) == [0]
+  expect result.vanished.size == 1 and nearly_covers(result.vanished, Point { x: 0, y: 95 })
 }
 
 test "a point where pieces touch is marked" {
   result =
     offset([shape(rectangle(-900, -900, 0, 0)), shape(rectangle(0, 0, 900, 900))], each(9, -9))
-  expect result.vanished.size == 1 and is_marked(result.vanished, Point { x: 0, y: 0 })
+  expect result.vanished.size == 1 and nearly_covers(result.vanished, Point { x: 0, y: 0 })
 }
 
 // Blunt shapes, so that many drawings have nothing to mark.
@@ -161,7 +164,7 @@ fn blobs(seed: u64) -> List<Shape> {
   var rng = random.new(seed)
   all = List.filled_by(4, _ => {
     corners = circle(rng.below(2_000), rng.below(2_000), 100 + rng.below(900), 4 + rng.below(12))
-    shape(turned(corners, u8(rng.below(32))))
+    shape(turned(corners, turn_to(u8(rng.below(32)))))
   })
 
   subtract(all[..2], all[2..]).map(model.as_shape) + all[2..2 + rng.below(2)]
@@ -172,8 +175,7 @@ test "if nothing is marked, no piece or hole has come or gone" (seed: u64, dista
     before = weld(blobs(seed +% u64(variation)))
     result = offset(before.map(model.as_shape), distance)
     if not result.vanished.is_empty() { continue }
-    expect result.pieces.map(piece => piece.holes.size).sorted()
-      == before.map(piece => piece.holes.size).sorted()
+    expect hole_counts(result.pieces).sorted() == hole_counts(before).sorted()
   }
 }
 
@@ -189,12 +191,13 @@ test "a neck is marked up to 3 units wider than twice the distance" (is_cut_out:
   expect marks.size == Int(width <= 203)
 }
 
-test "each of several necks is marked, however close they are" (turn: u8, is_cut_out: Bool) {
+test "each of several necks is marked, however close they are" (heading: u8, is_cut_out: Bool) {
+  turn = turn_to(heading)
   (width, gap) = (each(10, 150), each(5, 400))
   bottoms = List.filled_by(3, index => index * (width + gap))
   drawing = necked_panels(bottoms.map(bottom => rectangle(-9, bottom, 9, bottom + width)))
   marks = marks_for(drawing.map(part => shape(turned(part.outlines[0], turn))), is_cut_out)
-  expect bottoms.all(bottom => is_marked(marks, turned_point(0, bottom + width / 2, turn)))
+  expect bottoms.all(bottom => nearly_covers(marks, turned_point(0, bottom + width / 2, turn)))
 }
 
 test "a loss is marked once it's more than 2 units from what was kept" (is_cut_out: Bool) {
@@ -202,16 +205,16 @@ test "a loss is marked once it's more than 2 units from what was kept" (is_cut_o
   height = each(2, 3)
   hair = [rectangle(0, 0, 9, height), rectangle(0, 1, 3_000, height)]
   marks = marks_for([shape(rectangle(-900, -900, 4_000, 0))] + hair.map(shape), is_cut_out)
-  expect is_marked(marks, Point { x: 9, y: 1 })  // Its root is a neck.
-  expect is_marked(marks, Point { x: 2_000, y: height }) == (height == 3)
+  expect nearly_covers(marks, Point { x: 9, y: 1 })  // Its root is a neck.
+  expect nearly_covers(marks, Point { x: 2_000, y: height }) == (height == 3)
 }
 
 test "a slanting hair that vanishes right beside a panel is marked" (is_cut_out: Bool) {
   panel = outline([(0, 0), (3_000, 3_000), (0, 6_000), (-3_000, 3_000)])
   hair = outline([(501, 500), (502, 500), (2_002, 2_000), (2_001, 2_000)])
   marks = marks_for([shape(panel), shape(hair)], is_cut_out)
-  expect marks.size == 1 and hair.all(corner => model.cover(marks, corner) == 1)
-  expect not is_marked(marks, Point { x: 1_000, y: 1_004 })
+  expect marks.size == 1 and hair.all(corner => covers(marks, corner))
+  expect not nearly_covers(marks, Point { x: 1_000, y: 1_004 })
 }
 
 test "a sliver that rounding would flatten is marked" {
@@ -220,15 +223,16 @@ test "a sliver that rounding would flatten is marked" {
   sliver = outline([(1, 0), (2, 2), (1, 1)])
   expect weld(drawing) == [solid(sliver)]
   marks = offset(drawing, -2).vanished
-  expect sliver.all(corner => model.cover(marks, corner) == 1)
+  expect sliver.all(corner => covers(marks, corner))
 }
 
 test "a fin or a crevice that's as thin as a hair is marked" (is_cut_out: Bool) {
   fin = outline([(0, 0), (3_536, -3_536), (1, 1)])
   body = outline([(-2_828, 0), (-1_414, -1_414), (1_414, 1_414), (0, 2_828)])
   marks = marks_for([shape(body), shape(fin)], is_cut_out)
-  expect marks.size == 1 and is_marked(marks, Point { x: 3_536, y: -3_536 })
-  expect is_marked(marks, Point { x: 9, y: -9 }) and not is_marked(marks, Point { x: -9, y: 9 })
+  expect marks.size == 1 and nearly_covers(marks, Point { x: 3_536, y: -3_536 })
+  expect nearly_covers(marks, Point { x: 9, y: -9 })
+    and not nearly_covers(marks, Point { x: -9, y: 9 })
 }
 
 test "a hair is marked even if it's shorter than twice the distance" (is_cut_out: Bool) {
@@ -237,10 +241,11 @@ test "a hair is marked even if it's shorter than twice the distance" (is_cut_out
   expect offset(drawing, -100).pieces.size == 1
 
   marks = marks_for(drawing, is_cut_out)
-  expect marks.size == 1 and model.cover(marks, Point { x: 106, y: -106 }) == 1
+  expect marks.size == 1 and covers(marks, Point { x: 106, y: -106 })
 }
 
-test "a hairline crack that the offset widens isn't marked" (turn: u8, is_cut_out: Bool) {
+test "a hairline crack that the offset widens isn't marked" (heading: u8, is_cut_out: Bool) {
+  turn = turn_to(heading)
   crack = [turned_point(-2_000, 0, turn), turned_point(-2_000, 1, turn), turned_point(0, 0, turn)]
   panel = shape(turned(rectangle(-900, -900, 900, 900), turn))
   expect marks_for(subtract([panel], [shape(crack)]).map(model.as_shape), is_cut_out).is_empty()
@@ -267,14 +272,14 @@ test "every piece or hole that's gone is marked, unless it's a curl" (seed: u64,
   for variation in 0..4 {
     shapes = awkward_shapes(seed +% u64(variation))
     before = weld(shapes)
-    size = model.sides_of(shapes).map(side => side.from.x.abs()).max() else 0
+    size = model.extent(shapes).x
     distance = 1 + size / (2 + Int(fraction))
     for sign in [-1, 1] {
       result = offset(shapes, sign * distance, 1 + distance / 50)
       kept = model.sides_of(result.pieces.map(model.as_shape)).map(side => side.from)
       for gone in without_any(if sign < 0 { before } else { empty_holes(before) }, kept) {
         if model.is_curl(gone.outer, before) { continue }
-        expect gone.outer.any(corner => is_marked(result.vanished, corner))
+        expect gone.outer.any(corner => nearly_covers(result.vanished, corner))
       }
     }
   }
@@ -292,7 +297,8 @@ fn pointed_bar(degrees: Int, length: Int) -> List<Point> {
   ])
 }
 
-test "a tip that's sharper than 55 degrees is marked, and one of 60 isn't" (turn: u8) {
+test "a tip that's sharper than 55 degrees is marked, and one of 60 isn't" (heading: u8) {
+  turn = turn_to(heading)
   for (distance, tolerance) in [(5, 1), (20, 1), (100, 1), (100_000, 100), (100_000, 100_000)] {
     length = 1_000 + 20 * distance
     panel = shape(rectangle(-5 * length, -5 * length, 5 * length, 5 * length))
@@ -301,18 +307,21 @@ test "a tip that's sharper than 55 degrees is marked, and one of 60 isn't" (turn
       crevice = subtract([panel], [bar]).map(model.as_shape)
       for result in [offset([bar], -distance, tolerance), offset(crevice, distance, tolerance)] {
         expect result.vanished.size == Int(degrees < 55)
-        expect is_marked(result.vanished, Point { x: 0, y: 0 }) == (degrees < 55)
+        expect nearly_covers(result.vanished, Point { x: 0, y: 0 }) == (degrees < 55)
       }
     }
   }
 }
 
-test "an ordinary corner isn't marked, even if rounding flattens its last unit" (turn: u8) {
+test "an ordinary corner isn't marked, even if rounding flattens its last unit" (heading: u8) {
+  turn = turn_to(heading)
   bar = shape(turned(pointed_bar(each(60, 70, 80), 3_000), turn))
   for distance in 1..=9 { expect offset([bar], -distance).vanished.is_empty() }
 }
 
-test "a blunt fin is marked if it loses more than twice the distance" (turn: u8) {
+test "a blunt fin is marked if it loses more than twice the distance" (heading: u8) {
+  turn = turn_to(heading)
+
   // With its point cut off, it has neither a sharp tip nor a neck. At 51 degrees it loses 2.1 times
   // the distance, and at 55 degrees 1.9 times.
   degrees = each(51, 55)
@@ -322,18 +331,19 @@ test "a blunt fin is marked if it loses more than twice the distance" (turn: u8)
 }
 
 test "a low tab isn't a neck, though it's narrower than twice the distance" (
-  turn: u8,
+  heading: u8,
   is_cut_out: Bool,
 ) {
+  turn = turn_to(heading)
   parts = [rectangle(-900, -900, 900, 0), rectangle(0, -9, 150, each(3, 60))]
   expect marks_for(parts.map(part => shape(turned(part, turn))), is_cut_out).is_empty()
 }
 
 test "a neck's mark spans the neck, and stops a few units beyond it" (is_cut_out: Bool) {
   marks = marks_for(necked_panels([rectangle(-1, -100, 1, 100)]), is_cut_out)
-  for turn in 0..256 by 8 {
-    expect is_marked(marks, turned_point(100, 0, u8(turn)))
-    expect not is_marked(marks, turned_point(112, 0, u8(turn)))
+  for turn in 0..65_536 by 2_048 {
+    expect nearly_covers(marks, turned_point(100, 0, u16(turn)))
+    expect not nearly_covers(marks, turned_point(112, 0, u16(turn)))
   }
 }
 
@@ -342,10 +352,11 @@ test "a corner that comes close to a wall makes a neck, even if it touches" (is_
   (gap, half) = (each(0, 1, 200, 203, 204), each(300, 900))
   hole = outline([(0, gap), (half, gap + 900), (0, gap + 1_800), (-half, gap + 900)])
   marks = marks_for([Shape { outlines: [rectangle(-3_000, 0, 3_000, 3_000), hole] }], is_cut_out)
-  expect is_marked(marks, Point { x: 0, y: gap / 2 }) == (gap <= 203)
+  expect nearly_covers(marks, Point { x: 0, y: gap / 2 }) == (gap <= 203)
 }
 
-test "a waist that breaks is marked, however narrowly" (turn: u8, size: u8, has_wall: Bool) {
+test "a waist that breaks is marked, however narrowly" (heading: u8, size: u8, has_wall: Bool) {
+  turn = turn_to(heading)
   distance = 1 + Int(size) % 40
   for spare in -1..=4 {
     width = 2 * distance + spare
@@ -353,7 +364,7 @@ test "a waist that breaks is marked, however narrowly" (turn: u8, size: u8, has_
     waisted = outline([(-900, bottom), (0, 0), (900, bottom), (900, 500), (0, width), (-900, 500)])
     result = offset([shape(turned(waisted, turn))], -distance)
     if result.pieces.size != 1 {
-      expect is_marked(result.vanished, turned_point(0, width / 2, turn))
+      expect nearly_covers(result.vanished, turned_point(0, width / 2, turn))
     }
   }
 }
@@ -362,14 +373,7 @@ test "the wall between two round holes is marked up to the same width" (is_cut_o
   width = each(203, 204)
   holes = [circle(-1_000, 0, 1_000, 64), circle(1_000 + width, 0, 1_000, 64)]
   panel = Shape { outlines: [rectangle(-4_000, -4_000, 4_000, 4_000)] + holes }
-  expect is_marked(marks_for([panel], is_cut_out), Point { x: 100, y: 0 }) == (width == 203)
-}
-
-// Like `marks_for`, with a tolerance and a least area.
-fn sifted_marks(shapes: [Shape], is_cut_out: Bool, tolerance: Int, least_area: Int) -> List<Piece> {
-  if not is_cut_out { return offset(shapes, -100, tolerance, least_area).vanished }
-  panel = shape(rectangle(-50_000, -50_000, 50_000, 50_000))
-  offset(subtract([panel], shapes).map(model.as_shape), 100, tolerance, least_area).vanished
+  expect nearly_covers(marks_for([panel], is_cut_out), Point { x: 100, y: 0 }) == (width == 203)
 }
 
 test "a thin strip is marked if a least area takes the sliver that's left of it" (
@@ -377,33 +381,34 @@ test "a thin strip is marked if a least area takes the sliver that's left of it"
 ) {
   // It's 199.1 wide, but the pen's flat side falls short of 100.
   strip = outline([(0, 0), (5_000, 1_000), (4_960, 1_195), (-40, 195)])
-  expect sifted_marks([shape(strip)], is_cut_out, 5, 0).is_empty()
+  expect marks_for([shape(strip)], is_cut_out, 5, 0).is_empty()
 
-  marks = sifted_marks([shape(strip)], is_cut_out, 5, 100_000)
-  expect marks.size == 1 and strip.all(corner => is_marked(marks, corner))
+  marks = marks_for([shape(strip)], is_cut_out, 5, 100_000)
+  expect marks.size == 1 and strip.all(corner => nearly_covers(marks, corner))
 }
 
 test "a thin part that a least area takes is marked whole, and a wider one in its middle" (
-  turn: u8,
+  heading: u8,
   is_cut_out: Bool,
 ) {
+  turn = turn_to(heading)
   (tolerance, width) = (each(1, 1_000), each(197, 198, 199, 212))
   strip = shape(turned(rectangle(0, 0, 3_000, width), turn))
   disc = shape(turned(circle(0, -2_000, width / 2, 64), turn))
-  marks = sifted_marks([strip, disc], is_cut_out, tolerance, 100_000)
+  marks = marks_for([strip, disc], is_cut_out, tolerance, 100_000)
   for middle in [turned_point(1_500, 100, turn), turned_point(0, -2_000, turn)] {
-    expect is_marked(marks, middle)
+    expect nearly_covers(marks, middle)
   }
 
   for rim in [turned_point(1_500, 10, turn), turned_point(0, -2_080, turn)] {
-    expect is_marked(marks, rim) == (width < 200)
+    expect nearly_covers(marks, rim) == (width < 200)
   }
 }
 
 test "a sliver that's taken has its whole feature marked, up to 6 units wide" (is_cut_out: Bool) {
   (spare, extra) = (each(1, 6, 7), each(0, 1))
   (strip, left) = (rectangle(0, 0, 1_200, 200 + spare), rectangle(100, 100, 1_100, 100 + spare))
-  expect sifted_marks([shape(strip)], is_cut_out, 1, 1_000 * spare + extra)
+  expect marks_for([shape(strip)], is_cut_out, 1, 1_000 * spare + extra)
     == if extra == 0 { [] } else if spare <= 6 { [solid(strip)] } else { [solid(left)] }
 }
 
@@ -411,12 +416,12 @@ test "a thin ring that a least area takes is marked, and its island isn't" (is_c
   // It's round, since a square frame would be sturdy at its corners.
   ring = Shape { outlines: [circle(0, 0, 1_500, 200), circle(0, 0, 1_296, 200)] }
   drawing = [ring, shape(rectangle(-500, -500, 500, 500))]
-  expect sifted_marks(drawing, is_cut_out, 1, 0).all(mark => mark.holes.is_empty())
+  expect marks_for(drawing, is_cut_out, 1, 0).all(mark => mark.holes.is_empty())
 
-  marks = sifted_marks(drawing, is_cut_out, 1, 100_000)
-  expect marks.map(mark => mark.holes.size) == [1]
-  expect model.cover(marks, Point { x: 1_400, y: 0 }) == 1
-  expect not is_marked(marks, Point { x: 0, y: 0 })
+  marks = marks_for(drawing, is_cut_out, 1, 100_000)
+  expect hole_counts(marks) == [1]
+  expect covers(marks, Point { x: 1_400, y: 0 })
+  expect not nearly_covers(marks, Point { x: 0, y: 0 })
 }
 
 test "a least area keeps every mark, and adds none that's deep in a part that I get back" (
@@ -425,8 +430,9 @@ test "a least area keeps every mark, and adds none that's deep in a part that I 
   is_inward: Bool,
 ) {
   shapes = awkward_shapes(seed)
-  sides = model.sides_of(weld(shapes).map(model.as_shape))
-  distance = 1 + (sides.map(side => side.from.x.abs()).max() else 0) / (4 + Int(fraction) / 4)
+  before = weld(shapes).map(model.as_shape)
+  sides = model.sides_of(before)
+  distance = 1 + model.extent(before).x / (4 + Int(fraction) / 4)
   (signed, tolerance) = (if is_inward { -distance } else { distance }, 1 + distance / 50)
   least_area = each(1 + min(distance, 1_000_000_000).pow(2) / 2, outlines.max_least_area)
   (whole, sifted) =
@@ -436,11 +442,11 @@ test "a least area keeps every mark, and adds none that's deep in a part that I 
   model.expect_clean(marks)
 
   for point in model.probes(model.sides_of(plain.map(model.as_shape)) + sides, seed, 100) {
-    if model.cover(plain, point) == 1 { expect is_marked(marks, point) }
+    if covers(plain, point) { expect nearly_covers(marks, point) }
     if model.distance_to(sides, point) > 1.5 * F64(distance) + 10.0 {
       is_taken =
         model.cover(large, point) == 0 and model.cover(whole.pieces + sifted.pieces, point) > 0
-      expect is_marked(marks, point) == is_taken
+      expect nearly_covers(marks, point) == is_taken
     }
   }
 }

@@ -29,12 +29,16 @@ pub fn shape(corners: [Point]) -> Shape { Shape { outlines: [corners] } }
 pub fn solid(corners: [Point]) -> Piece { Piece { outer: corners, holes: [] } }
 pub fn as_shape(piece: Piece) -> Shape { Shape { outlines: [piece.outer] + piece.holes } }
 
+pub fn hole_counts(pieces: [Piece]) -> List<Int> { pieces.map(piece => piece.holes.size) }
+
+// Turns a place about the origin by an angle in radians, and only then rounds it to the grid.
+pub fn placed(x: F64, y: F64, angle: F64) -> Point {
+  moved(Point { x: 0, y: 0 }, x.hypot(y), y.atan2(x) + angle)
+}
+
 // Turns an outline about the origin by some 65,536ths of a circle, and rounds its corners.
-pub fn turned(corners: [Point], turn: u16) -> Shape {
-  shape(corners.map(corner => {
-    (x, y) = (F64(corner.x), F64(corner.y))
-    moved(Point { x: 0, y: 0 }, x.hypot(y), y.atan2(x) + tau * F64(turn) / 65_536.0)
-  }))
+pub fn turned(corners: [Point], turn: u16) -> List<Point> {
+  corners.map(corner => placed(F64(corner.x), F64(corner.y), tau * F64(turn) / 65_536.0))
 }
 
 pub fn awkward_shapes(seed: u64) -> List<Shape> {
@@ -65,6 +69,15 @@ fn sides_around(corners: [Point]) -> List<Side> {
 
 pub fn sides_of(shapes: [Shape]) -> List<Side> {
   shapes.flat_map(drawn => drawn.outlines.flat_map(corners => sides_around(corners)))
+}
+
+// Returns how far the drawing goes from the origin, in x and in y.
+pub fn extent(shapes: [Shape]) -> Point {
+  corners = sides_of(shapes).map(side => side.from)
+  Point {
+    x: corners.map(corner => corner.x.abs()).max() else 0,
+    y: corners.map(corner => corner.y.abs()).max() else 0,
+  }
 }
 
 fn Side.area_with(self, point: Point) -> i128 {
@@ -128,6 +141,13 @@ pub fn cover(pieces: [Piece], point: Point) -> Int {
     expect count == 0 or count == 1
     count
   })
+}
+
+pub fn covers(pieces: [Piece], point: Point) -> Bool { cover(pieces, point) == 1 }
+
+// Whether the pieces cover the point, or come within a unit of it.
+pub fn nearly_covers(pieces: [Piece], point: Point) -> Bool {
+  covers(pieces, point) or distance_to(sides_of(pieces.map(as_shape)), point) <= 1.0
 }
 
 // Each outline starts at its lowest leftmost corner, and pieces and holes are in that order. So an

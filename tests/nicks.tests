@@ -3,20 +3,20 @@
 import math { pi, tau }
 import outlines { Piece, Point, Shape, offset, subtract, weld }
 import random
-import ./model { circle, outline, rectangle, shape }
-
-fn is_covered(marks: [Piece], x: Int, y: Int) -> Bool { model.cover(marks, Point { x, y }) == 1 }
+import ./model { circle, covers, hole_counts, outline, placed, rectangle, shape }
 
 test "a sharp tip is marked, even if its path closes a unit off" {
   corners = outline([(0, 0), (4_994, -243), (3_297, 3_759), (0, 1)])
   marks = offset([shape(corners[..each(3, 4)])], -100).vanished
-  expect marks.size == 1 and is_covered(marks, 0, 0)
+  expect marks.size == 1 and covers(marks, Point { x: 0, y: 0 })
 }
 
 test "the sharp crevices where two discs cross are marked" {
   discs = [shape(circle(0, 0, 5_000, 100)), shape(circle(-9_138, 866, 5_000, 100))]
   marks = offset(discs, 100).vanished
-  expect marks.size == 2 and is_covered(marks, -4_756, -1_543) and is_covered(marks, -4_382, 2_409)
+  expect marks.size == 2
+    and covers(marks, Point { x: -4_756, y: -1_543 })
+    and covers(marks, Point { x: -4_382, y: 2_409 })
 }
 
 test "a right angle isn't marked, even if its path closes a unit off" {
@@ -35,11 +35,6 @@ test "a turned tab that's welded with a slack isn't marked" {
   panel = outline([(0, 0), (79_335, 60_876), (-11_979, 179_879), (-91_314, 119_003)])
   tab = outline([(73_248, 68_810), (75_628, 70_636), (66_496, 82_536), (64_116, 80_710)])
   expect offset(weld([shape(panel), shape(tab)], 2).map(model.as_shape), 100).vanished.is_empty()
-}
-
-// Turns a place about the origin, and only then rounds it to the grid.
-fn placed(x: F64, y: F64, turn: F64) -> Point {
-  model.moved(Point { x: 0, y: 0 }, x.hypot(y), y.atan2(x) + turn)
 }
 
 test "a square whose corners are rounded to a radius of 2 isn't marked, at any angle" {
@@ -103,7 +98,7 @@ test "a tip of under 55 degrees is marked and a corner of 60 isn't, whatever its
       bar = flawed_bar(flaw, degrees, F64(length), edit rng) else continue
 
       // A step may cross itself and leave a curl. Any more of a knot may leave a crumb of its own.
-      is_knotted = weld([shape(bar)]).map(piece => piece.holes.size) != [0]
+      is_knotted = hole_counts(weld([shape(bar)])) != [0]
       if is_knotted and flaw is not :step { continue }
 
       panel = rectangle(-5 * length, -5 * length, 5 * length, 5 * length)
@@ -136,23 +131,25 @@ test "a spike or a fin that's a little larger than a nick is still marked" (turn
   )
 
   panel = outline([(2_000, 0), (2_000, 2_000), (0, 2_000), (0, 0)])
-  expect offset([model.turned(panel + spike, turn)], -100).vanished.size == 1
+  expect offset([shape(model.turned(panel + spike, turn))], -100).vanished.size == 1
 }
 
 test "a nick is marked if a piece breaks there" {
   // The strip is 202 wide, and the nick is 150 from its end.
   strip = outline([(0, 0), (149, 0), (150, 2), (151, 0), (900, 0), (900, 202), (0, 202)])
   result = offset([shape(strip)], -100)
-  expect result.pieces.size == 2 and is_covered(result.vanished, 150, 100)
+  expect result.pieces.size == 2 and covers(result.vanished, Point { x: 150, y: 100 })
 }
 
 test "a crumb is marked unless it's a speck that hangs on a larger piece by one point" {
   (left, right) = (rectangle(-900, -900, 0, 0), rectangle(2, 2, 900, 900))
   speck = rectangle(0, 0, 2, 2)
   expect offset([shape(left), shape(speck)], -100).vanished.is_empty()
-  expect is_covered(offset([shape(left), shape(speck), shape(right)], -100).vanished, 1, 1)
-  expect is_covered(offset([shape(left), shape(rectangle(0, 0, 3, 3))], -100).vanished, 2, 2)
-  expect is_covered(offset([shape(rectangle(-2, -2, 0, 0)), shape(speck)], -100).vanished, 1, 1)
+
+  (near, far) = (Point { x: 1, y: 1 }, Point { x: 2, y: 2 })
+  expect covers(offset([shape(left), shape(speck), shape(right)], -100).vanished, near)
+  expect covers(offset([shape(left), shape(rectangle(0, 0, 3, 3))], -100).vanished, far)
+  expect covers(offset([shape(rectangle(-2, -2, 0, 0)), shape(speck)], -100).vanished, near)
 }
 
 test "a pinhole on an edge is marked if a piece breaks there, and doesn't hide a neck" {
@@ -160,14 +157,14 @@ test "a pinhole on an edge is marked if a piece breaks there, and doesn't hide a
   waist = each(3, 100, 130, 202)
   bar = outline([(0, 0), (900, 0), (900, 900), (450, waist), (0, 900)])
   result = offset([Shape { outlines: [bar, pinhole] }], -100)
-  expect result.pieces.size == 2 and is_covered(result.vanished, 450, waist / 2)
+  expect result.pieces.size == 2 and covers(result.vanished, Point { x: 450, y: waist / 2 })
 }
 
 test "a curl is marked along with the hair or the fin that it hangs on" {
   (fin, curl) = (rectangle(0, 0, 900, 20), outline([(900, 20), (903, 22), (903, 23)]))
   body = each(rectangle(-900, -900, 0, 900), rectangle(-900, -900, -1, 900))
   marks = offset([shape(body), shape(fin), shape(curl)], -100).vanished
-  expect marks.size == 1 and is_covered(marks, 903, 23)
+  expect marks.size == 1 and covers(marks, Point { x: 903, y: 23 })
 }
 
 // This is one of the limits that README.md gives.

@@ -1,7 +1,7 @@
 import math { tau }
 import outlines { Offset, Point, Shape, max_coordinate, offset, weld }
 import random
-import ./model { awkward_shapes, circle, rectangle, shape, solid }
+import ./model { awkward_shapes, circle, hole_counts, rectangle, shape, solid }
 
 fn sum(a: Point, b: Point) -> Point { Point { x: a.x + b.x, y: a.y + b.y } }
 
@@ -42,7 +42,7 @@ test "an offset is clean, and changes just what's within its distance of an edge
   is_inward: Bool,
 ) {
   shapes = awkward_shapes(seed)
-  size = model.sides_of(shapes).map(side => side.from.x.abs()).max() else 0
+  size = model.extent(shapes).x
   distance = 1 + size / (1 + Int(fraction) / 4)
   expect_true_offset(shapes, if is_inward { -distance } else { distance }, 1 + distance / 50, seed)
 }
@@ -84,7 +84,7 @@ test "a hole vanishes if only its dents are wider than twice the distance" {
   hole.insert(301, Point { x: -26, y: 10_025 })
   hole.insert(1, Point { x: 10_025, y: 26 })
   panel = Shape { outlines: [rectangle(-50_000, -50_000, 50_000, 50_000), hole] }
-  expect offset([panel], 10_000).pieces.map(piece => piece.holes.size) == [0]
+  expect hole_counts(offset([panel], 10_000).pieces) == [0]
 }
 
 test "level and upright edges move by exactly the distance" {
@@ -106,7 +106,7 @@ test "a piece or a hole vanishes if it's twice the distance wide, and not if it'
   expect offset([shape(slot)], -100).pieces.size == Int(width > 200)
 
   panel = Shape { outlines: [rectangle(-900, -900, 900, 900), slot] }
-  expect offset([panel], 100).pieces.map(piece => piece.holes.size) == [Int(width > 200)]
+  expect hole_counts(offset([panel], 100).pieces) == [Int(width > 200)]
 }
 
 test "a quarter circle has four sides, however loose the tolerance is" {
@@ -131,9 +131,8 @@ test "an island and the letter around it keep their places as they grow" {
     rectangle(-half, -half, half, half)
   })
 
-  expect offset([Shape { outlines: squares }], 99).pieces.map(piece => piece.holes.size)
-    == [1, 1, 0]
-  expect offset([Shape { outlines: squares }], 150).pieces.map(piece => piece.holes.size) == [0]
+  expect hole_counts(offset([Shape { outlines: squares }], 99).pieces) == [1, 1, 0]
+  expect hole_counts(offset([Shape { outlines: squares }], 150).pieces) == [0]
 }
 
 test "no distance is just a weld" (seed: u64) {

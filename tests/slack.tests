@@ -4,10 +4,10 @@ import math { tau }
 import outlines { Piece, Point, Shape, max_coordinate, offset, subtract, weld }
 import random
 import ./model {
-  awkward_shapes, circle, outline, rectangle, rectangular_hole, shape, solid, turned,
+  awkward_shapes, circle, hole_counts, outline, rectangle, rectangular_hole, shape, solid, turned,
 }
 
-fn is_one_solid(pieces: [Piece]) -> Bool { pieces.map(piece => piece.holes.size) == [0] }
+fn is_one_solid(pieces: [Piece]) -> Bool { hole_counts(pieces) == [0] }
 
 fn cut_length(pieces: [Piece]) -> F64 {
   var total = 0.0
@@ -20,7 +20,7 @@ fn cut_length(pieces: [Piece]) -> F64 {
 
 fn five_joints(left: Int, turn: u16) -> List<Shape> {
   bottoms = [10_000, 40_000, 70_000, 100_000, 130_000]
-  bottoms.map(y => turned(rectangle(left, y, left + 3_000, y + 15_000), turn))
+  bottoms.map(y => shape(turned(rectangle(left, y, left + 3_000, y + 15_000), turn)))
 }
 
 test "a tab that misses a slanting panel is welded on" {
@@ -33,14 +33,15 @@ test "a tab that misses a slanting panel is welded on" {
 }
 
 test "five tabs are welded on at any angle" (turn: u16) {
-  pieces = weld([turned(rectangle(0, 0, 100_000, 150_000), turn)] + five_joints(100_000, turn), 2)
+  pieces =
+    weld([shape(turned(rectangle(0, 0, 100_000, 150_000), turn))] + five_joints(100_000, turn), 2)
   expect is_one_solid(pieces) and (cut_length(pieces) - 530_000.0).abs() <= 100.0
 }
 
 test "a notch that misses a slanting edge is opened" {
   panel = shape(outline([(0, 0), (97_437, 22_495), (86_189, 71_214), (-11_248, 48_719)]))
   notch = shape(outline([(20_233, 45_723), (39_720, 50_222), (37_471, 59_966), (17_984, 55_467)]))
-  expect subtract([panel], [notch]).map(piece => piece.holes.size) == [1]
+  expect hole_counts(subtract([panel], [notch])) == [1]
 
   pieces = subtract([panel], [notch], 2)
   expect is_one_solid(pieces) and (cut_length(pieces) - 320_000.0).abs() <= 20.0
@@ -50,14 +51,15 @@ test "a notch that misses a slanting edge is opened" {
 }
 
 test "five notches are opened at any angle" (turn: u16) {
-  pieces = subtract([turned(rectangle(0, 0, 100_000, 150_000), turn)], five_joints(97_000, turn), 2)
+  pieces =
+    subtract([shape(turned(rectangle(0, 0, 100_000, 150_000), turn))], five_joints(97_000, turn), 2)
   expect is_one_solid(pieces) and (cut_length(pieces) - 530_000.0).abs() <= 100.0
 }
 
 test "two cutters leave no wall between them" {
   panel = rectangle(0, 0, 1_000, 1_000)
   slots = [shape(rectangle(100, 100, 500, 900)), shape(rectangle(502, 100, 900, 900))]
-  expect subtract([shape(panel)], slots).map(piece => piece.holes.size) == [2]
+  expect hole_counts(subtract([shape(panel)], slots)) == [2]
   expect subtract([shape(panel)], slots, 2)
     == [Piece { outer: panel, holes: [rectangular_hole(100, 100, 900, 900)] }]
 }
@@ -94,8 +96,7 @@ test "a gap is measured to the nearest unit" {
   (left, count) = each((4, 1), (5, 2))
   upper = outline([(0, 0), (4_000, 3_000), (0, 3_000)])
   lower = outline([(left, 0), (left + 4_000, 0), (left + 4_000, 3_000)])
-  expect weld([shape(upper), shape(lower)], 2).map(piece => piece.holes.size)
-    == List.filled(count, 0)
+  expect hole_counts(weld([shape(upper), shape(lower)], 2)) == List.filled(count, 0)
 }
 
 test "a gap is closed whether its edges are parallel, meet or cross" {
@@ -132,7 +133,7 @@ test "a slit within one shape stays as drawn" {
 fn bricks(gap: Int, shift: Int, turn: u16) -> List<Shape> {
   List.filled_by(9, at => {
     (x, y) = (at % 3 * 9_000 + at / 3 % 2 * shift, at / 3 * 4_000)
-    turned(rectangle(x, y, x + 9_000 - gap, y + 4_000 - gap), turn)
+    shape(turned(rectangle(x, y, x + 9_000 - gap, y + 4_000 - gap), turn))
   })
 }
 
@@ -148,7 +149,7 @@ test "no crumb is left where the gaps between cutters meet" (turn: u16) {
   for shift in [0, 1, 4_500] {
     for gap in [0, 1, 300] {
       wall = bricks(gap, shift, turn)
-      expect subtract([panel], wall, gap + 2).map(piece => piece.holes.size) == [1]
+      expect hole_counts(subtract([panel], wall, gap + 2)) == [1]
       expect subtract(wall, wall, gap + 2).is_empty()
     }
   }
@@ -163,7 +164,7 @@ test "no chip is pinched off a sharp tip at the end of a gap" {
   expect is_one_solid(weld(tips, 2))
 
   panel = shape(rectangle(-9_000, -9_000, 0, 0))
-  expect subtract([panel], tips, 2).map(piece => piece.holes.size) == [1]
+  expect hole_counts(subtract([panel], tips, 2)) == [1]
 }
 
 test "the smallest shapes are welded, and aren't taken for chips" {
@@ -178,7 +179,7 @@ test "the smallest shapes are welded, and aren't taken for chips" {
 // A panel with a hole, and an inlay for it.
 fn inlaid(hole: [Point], inlay: [Point], turn: u16) -> List<Shape> {
   panel = turned(rectangle(-90_000, -90_000, 90_000, 90_000), turn)
-  [Shape { outlines: panel.outlines + turned(hole, turn).outlines }, turned(inlay, turn)]
+  [Shape { outlines: [panel, turned(hole, turn)] }, shape(turned(inlay, turn))]
 }
 
 test "an inlay leaves no hole or crumb at its corners, however sharp" (turn: u16) {
@@ -187,7 +188,8 @@ test "an inlay leaves no hole or crumb at its corners, however sharp" (turn: u16
     for gap in [1, 5] {
       (hole, inlay) = (triangle(half, height, radius, 60 + gap), triangle(half, height, radius, 60))
       expect is_one_solid(weld(inlaid(hole, inlay, turn), gap * radius + 2))
-      expect subtract([turned(hole, turn)], [turned(inlay, turn)], gap * radius + 2).is_empty()
+      expect subtract([shape(turned(hole, turn))], [shape(turned(inlay, turn))], gap * radius + 2)
+        .is_empty()
     }
   }
 }
@@ -271,7 +273,7 @@ test "a slack that's out of range is refused, and named" {
 
 // Mostly a few units, and sometimes a good part of the drawing or more than all of it.
 fn slack_for(shapes: [Shape], choice: u8) -> Int {
-  size = model.sides_of(shapes).map(side => side.from.x.abs()).max() else 0
+  size = model.extent(shapes).x
   [1, 2, 3, 7, size / 20, size / 4, size, max_coordinate][choice % 8]
 }
 
