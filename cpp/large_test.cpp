@@ -37,6 +37,16 @@ static Pieces plain_weld(const Shapes &shapes) { return weld(shapes); }
 static Pieces slack_weld(const Shapes &shapes) { return weld(shapes, 2); }
 static Bridged far_bridge(const Shapes &shapes) { return bridge(shapes, 400, 100'000'000'000); }
 
+// The heap's limit stands in for a limit on time, since it doesn't depend on the machine.
+static Offset offset_within(size_t bytes, const Shapes &shapes, int64_t distance, const char *what) {
+  detail::Call call;
+  call.heap.limit = bytes;
+  outlines_OffsetOrProblem result;
+  auto status = outlines_try_offset(&call.heap, detail::Lent(shapes).slice(), distance, 1, 0, &result);
+  expect(status == outlines_RETURNED && result.kind == outlines_OffsetOrProblem_ok, what);
+  return {detail::copy(result.ok.pieces), detail::copy(result.ok.vanished)};
+}
+
 static bool holds_all(const Bridged &result, size_t islands) {
   return result.pieces.size() == 1 && result.bridges.size() == islands && result.loose.empty();
 }
@@ -190,22 +200,16 @@ static void test_fine_curve(int sides) {
   expect(kerf.pieces.size() == 1 && kerf.pieces[0].holes.size() == 1 && kerf.vanished.empty(), "a ring stays a ring");
 }
 
-// Rounding makes a curve with such short sides slightly jagged. The heap's limit stands in for a
-// limit on time, since it doesn't depend on the machine.
+// Rounding makes a curve with such short sides slightly jagged.
 static void test_jagged_curve(const char *name, int sides, int64_t distance) {
-  timed(name, {{{circle(0, 0, 50'000, sides)}}}, [&](const Shapes &all) {
-    detail::Call call;
-    call.heap.limit = 200'000'000;
-    outlines_OffsetOrProblem result;
-    auto status = outlines_try_offset(&call.heap, detail::Lent(all).slice(), distance, 1, 0, &result);
-    expect(status == outlines_RETURNED, "a jagged disc is offset within 200 MB");
-    expect(result.kind == outlines_OffsetOrProblem_ok && result.ok.pieces.size == 1, "a disc stays whole");
-    expect(result.ok.pieces.data[0].holes.size == 0 && result.ok.vanished.size == 0, "a disc loses nothing");
-    return status;
+  Offset disc = timed(name, {{{circle(0, 0, 50'000, sides)}}}, [&](const Shapes &all) {
+    return offset_within(200'000'000, all, distance, "a jagged disc is offset within 200 MB");
   });
+  expect(is_one_solid(disc.pieces), "a disc stays whole");
+  expect(disc.vanished.empty(), "a disc loses nothing");
 }
 
-// Each dot's offset overlaps thousands of others. Here too, the heap's limit stands in for time.
+// Each dot's offset overlaps thousands of others.
 static void test_backing_plate() {
   Shapes dots;
   for (int64_t i = 0; i < 10'000; i++) dots.push_back({{circle(i % 100 * 2000, i / 100 * 2000, 500, 16)}});
@@ -214,12 +218,7 @@ static void test_backing_plate() {
   expect(is_one_solid(touching.pieces), "the dots join");
 
   Offset plate = timed("  or into a backing plate", dots, [](const Shapes &all) {
-    detail::Call call;
-    call.heap.limit = 1'000'000'000;
-    outlines_OffsetOrProblem result;
-    auto status = outlines_try_offset(&call.heap, detail::Lent(all).slice(), 40'000, 1, 0, &result);
-    expect(status == outlines_RETURNED && result.kind == outlines_OffsetOrProblem_ok, "a plate takes under 1 GB");
-    return Offset{detail::copy(result.ok.pieces), detail::copy(result.ok.vanished)};
+    return offset_within(1'000'000'000, all, 40'000, "a plate takes under 1 GB");
   });
   expect(is_one_solid(plate.pieces), "the plate is one piece with no hole");
   expect(plate.vanished.size() == 1 && plate.vanished[0].holes.size() >= 98 * 98, "the gaps between dots are marked");

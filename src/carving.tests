@@ -1,11 +1,7 @@
 import random
-import ./drawings { outline, rectangle }
+import ./drawings { outline, rectangle, region_of }
 import ./measures
 import ./rings
-
-fn region_of(outlines: [List<Point>]) -> List<Edge> {
-  regions.region(snap.snapped([outlines.flat_map(corners => grid.edges_around(corners))])[0], :odd)
-}
 
 // Probes are on a finer grid, to catch an edge that moves the wrong way by part of a unit.
 const zoom = 16

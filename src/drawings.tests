@@ -2,6 +2,8 @@
 
 import random
 import ./grid { Edge, Point }
+import ./regions
+import ./snap
 
 // On a grid of a few points, nearly everything touches, overlaps or meets at a shared point.
 // Scaling it up keeps those coincidences, and a nudge then turns them into near misses.
@@ -30,6 +32,12 @@ pub fn awkward_edges(seed: u64) -> List<Edge> {
   var edges = awkward_outlines(seed).flat_map(outline => grid.edges_around(outline))
   edges.sort_with((a, b) => a.is_before(b))
   edges
+}
+
+// Returns the region that's inside an odd number of the outlines.
+pub fn region_of(outlines: [List<Point>]) -> List<Edge> {
+  edges = outlines.flat_map(corners => grid.edges_around(corners))
+  regions.region(snap.snapped([edges])[0], :odd)
 }
 
 // Whether two edges have anything in common but an end of both. It shares no code with the library.

@@ -1,12 +1,6 @@
 import sim
 import tasks
-import ./drawings { outline, rectangle, rectangular_hole }
-import ./snap
-
-fn region_of(outlines: [List<Point>]) -> List<Edge> {
-  edges = outlines.flat_map(corners => grid.edges_around(corners))
-  regions.region(snap.snapped([edges])[0], :odd)
-}
+import ./drawings { outline, rectangle, rectangular_hole, region_of }
 
 fn pieces_of(outlines: [List<Point>]) -> List<Piece> { pieces(region_of(outlines)) }
 

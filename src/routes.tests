@@ -1,13 +1,9 @@
-import ./drawings { rectangle }
-import ./regions
-import ./snap
+import ./drawings { rectangle, region_of }
 
 // Returns the ends of each route to some islands, in a frame whose hole is 1000 square.
 fn ends(islands: [List<Point>], reach: Size) -> List<(Int, Int, Int, Int)> {
   frame: List<List<Point>> = [rectangle(-9, -9, 1009, 1009), rectangle(0, 0, 1000, 1000)]
-  edges = (frame + islands).flat_map(corners => grid.edges_around(corners))
-  nest = Nest(regions.region(snap.snapped([edges])[0], :odd))
-  routes(nest, reach, :any)
+  routes(Nest(region_of(frame + islands)), reach, :any)
     .map(route => (route.line.from.x, route.line.from.y, route.line.to.x, route.line.to.y))
 }
 

@@ -1,12 +1,9 @@
-import ./drawings { outline, rectangle, rectangular_hole }
+import ./drawings { outline, rectangle, rectangular_hole, region_of }
 import ./grid { Point }
-import ./regions
 import ./rings { Piece }
-import ./snap
 
 fn sifted_pieces(outlines: [List<Point>], least_area: Int) -> List<Piece> {
-  edges = outlines.flat_map(corners => grid.edges_around(corners))
-  sifted(Nest(regions.region(snap.snapped([edges])[0], :odd)), least_area).kept.into_pieces()
+  sifted(Nest(region_of(outlines)), least_area).kept.into_pieces()
 }
 
 fn solid(outer: [Point]) -> Piece { Piece { outer, holes: [] } }
