@@ -1,3 +1,5 @@
+// Examples of least areas.
+
 import outlines { Offset, Piece, Shape, offset, subtract, weld }
 import ./model { hole_counts, outline, rectangle, rectangular_hole, shape, solid }
 
