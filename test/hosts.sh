@@ -22,3 +22,10 @@ dist/lamp dist 300 2000 > dist/lamp.txt
 test "$(head -n 1 dist/lamp.txt)" = "2 pieces, 24 cuts, 1701 mm"
 grep -qx '0 bridges, 1 loose pieces' dist/lamp.txt
 grep -qx 'a loose piece will fall out near (49.4, 42.5) mm' dist/lamp.txt
+
+# README.md's example prints just what README.md says.
+readme_block() { sed -n "/^\`\`\`$1\$/,/^\`\`\`\$/p" README.md | sed '1d;$d'; }
+readme_block cpp > dist/example.cpp
+g++ -std=c++17 -Icpp -Idist/c dist/example.cpp dist/c/*.o dist/c/liboutlines.a -pthread -o dist/example
+dist/example > dist/example.txt
+readme_block text | diff - dist/example.txt
