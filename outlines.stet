@@ -5,10 +5,11 @@
 pub module
 
 import ./src/bridges
-import ./src/grid
+import ./src/grid { Edge }
 import ./src/lines
 import ./src/marks
 import ./src/offsets
+import ./src/regions { Rule }
 import ./src/rims
 import ./src/rings { Nest }
 import ./src/routes
@@ -118,7 +119,7 @@ export fn weld(shapes: [Shape], slack: Int = 0, least_area: Int = 0) -> List<Pie
   if not 0 <= slack <= max_coordinate { fail :slack_out_of_range }
   if not 0 <= least_area <= max_least_area { fail :least_area_out_of_range }
 
-  welded = welds.welded(shapes.map(figure_of), slack)
+  welded = welds.welded(shapes, slack)
   pieces_of(sieve.sifted(Nest(welded), least_area).kept)
 }
 
@@ -148,7 +149,7 @@ export fn subtract(
   if not 0 <= slack <= max_coordinate { fail :slack_out_of_range }
   if not 0 <= least_area <= max_least_area { fail :least_area_out_of_range }
 
-  left = welds.subtracted(shapes.map(figure_of), cutters.map(figure_of), slack)
+  left = welds.subtracted(shapes, cutters, slack)
   pieces_of(sieve.sifted(Nest(left), least_area).kept)
 }
 
@@ -180,7 +181,7 @@ export fn offset(shapes: [Shape], distance: Int, tolerance: Int = 1, least_area:
   if tolerance < 1 { fail :tolerance_too_small }
   if not 0 <= least_area <= max_least_area { fail :least_area_out_of_range }
 
-  moved = offsets.moved(welds.welded(shapes.map(figure_of)), distance, tolerance)
+  moved = offsets.moved(welds.welded(shapes), distance, tolerance)
   Sifting { kept, taken } = sieve.sifted(moved.nest, least_area)
   vanished = marks.over_losses(moved, taken)
   Offset { pieces: pieces_of(kept), vanished: pieces_of(Nest(vanished)) }
@@ -206,7 +207,7 @@ export fn bridge(shapes: [Shape], width: Int, reach: Int, direction: Direction =
   if not min_width <= width <= max_coordinate { fail :width_out_of_range }
   if not 0 <= reach <= max_coordinate { fail :reach_out_of_range }
 
-  welded = welds.welded(shapes.map(figure_of))
+  welded = welds.welded(shapes)
   var nest = Nest(welded)
   taken = routes.routes(nest, reach, direction)
   radius = width.ceil_div(2)
@@ -264,17 +265,20 @@ fn is_off_grid(point: Point) -> Bool {
   min(point.x, point.y) < -max_coordinate or max(point.x, point.y) > max_coordinate
 }
 
-fn figure_of(shape: Shape) -> Figure {
-  Figure {
-    outlines: shape.outlines.map(outline => outline.map(grid_point_of)),
-    rule: match shape.fill {
+Shape is Figure {
+  fn rule(self) -> Rule {
+    match @fill {
       :even_odd => :odd
       :nonzero => :nonzero
-    },
+    }
+  }
+
+  fn outline_count(self) -> Size { @outlines.size }
+
+  fn edges_around(self, outline: Size) -> List<Edge> {
+    grid.edges_around(@outlines[outline].map(point => grid.Point { x: point.x, y: point.y }))
   }
 }
-
-fn grid_point_of(point: Point) -> grid.Point { grid.Point { x: point.x, y: point.y } }
 
 fn pieces_of(take nest: Nest) -> List<Piece> { nest.into_pieces().map(piece_of) }
 
